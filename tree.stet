@@ -1,0 +1,101 @@
+// The tree of steps. Each is stored as a patch on an earlier step or as a full snapshot, and never
+// changes once it's added.
+//
+// Steps are held in the order that they were made, and in the form that the file has them, so a
+// save only has to copy bytes. A record has three LEB128 numbers and then a body:
+// - how much greater its id is than the one before
+// - how many steps back its parent is, or 0 if it has none
+// - the size of the body, which is a snapshot if that's the size of the parameters
+
+import leb128
+import ./patch
+
+// Names a step for good. Later steps have greater ids, and the first is 1.
+pub type StepId = distinct Int
+
+// A position in `Tree.steps`. Unlike an id, it only has meaning in one tree.
+pub type Index = Size
+
+pub data Step {
+  id: StepId,
+  parent: Index?,
+  newest_child: Index?,
+  body: patch.Span,  // where the body is in `Tree.records`
+  replay: Size,      // the cost of the patches since the last snapshot, which is 0 for a snapshot
+}
+
+pub type Tree {
+  pub readonly parameter_size: Size,
+  pub readonly steps: List<Step>,
+  pub readonly records: List<u8>,
+}
+  // Replaying never costs more than reading one more snapshot would.
+  claim every step in @steps { step.replay <= @parameter_size }
+
+pub fn Tree.new(parameter_size: Size) -> Tree { Tree { parameter_size, steps: [], records: [] } }
+
+pub fn Tree.find(self, id: StepId) -> Index? {
+  claim if result is some(index) { index < @steps.size and @steps[index].id == id }
+
+  index = @steps.partition_point(step => step.id < id)
+  if @steps.get(index)?.id == id { index } else { none }
+}
+
+// Adds a step that has `parameters`, where `change` is the patch that makes those from its base.
+pub fn Tree.add(edit self, id: StepId, parent: Index?, change: [u8], parameters: [u8]) -> Index {
+  require parameters.size == @parameter_size
+
+  match @replay_with(parent, change.size) {
+    some(replay) => @push(id, parent, change, replay)
+    none => @push(id, parent, parameters, 0)
+  }
+}
+
+// Overwrites `parameters` with the bytes that a step had.
+pub fn Tree.restore(self, index: Index, edit parameters: [u8]) {
+  require index < @steps.size, parameters.size == @parameter_size
+
+  var patched = List<Index>(), at = index
+  while @steps[at].replay > 0 {
+    patched.push(at)
+    at = base_of(at, @steps[at].parent) else panic("the first step is a snapshot")
+  }
+
+  parameters.copy_from(@body(at))
+  for each in reverse patched { patch.apply(@body(each), edit parameters) }
+}
+
+// The step that a patch applies to. That's the parent, but a step that has none makes do with the
+// one before it, so that it needn't take up a whole snapshot.
+fn base_of(index: Index, parent: Index?) -> Index? { parent else Size.of(index - 1) }
+
+// Returns the next step's replay cost if it's stored as a patch, or none if it has to be a
+// snapshot. A patch costs one more than its size, so that even empty ones can't pile up for ever.
+fn Tree.replay_with(self, parent: Index?, patch_size: Size) -> Size? {
+  claim if result is some(replay) { patch_size < replay <= @parameter_size }
+
+  replay = @steps[try base_of(@steps.size, parent)].replay + patch_size + 1
+  if replay <= @parameter_size { replay } else { none }
+}
+
+fn Tree.push(edit self, id: StepId, parent: Index?, body: [u8], replay: Size) -> Index {
+  require replay <= @parameter_size, id > @last_id()
+
+  index = @steps.size
+  leb128.put(edit @records, u64(id - @last_id()))
+  leb128.put(edit @records, u64(index - (parent else index)))
+  leb128.put(edit @records, u64(body.size))
+  from = @records.size
+  @records.extend(body)
+
+  if parent is some(above) { @steps[above].newest_child = index }
+  span = patch.Span { from, to: @records.size }
+  @steps.push(Step { id, parent, newest_child: none, body: span, replay })
+  index
+}
+
+pub fn Tree.last_id(self) -> StepId { @steps.last()?.id else 0 }
+
+fn Tree.body(self, index: Index) -> [u8] {
+  @records[@steps[index].body.from..@steps[index].body.to]
+}

@@ -1,0 +1,60 @@
+import ./patch
+
+const size = 24
+
+// Sets one byte of an earlier step. With no parent, it starts from the last step.
+data Growth { parent: u8?, at: u8, value: u8 }
+
+// Returns a tree, and each of its steps' bytes.
+fn grow(growths: [Growth]) -> (Tree, List<List<u8>>) {
+  var tree = Tree.new(size), states: List<List<u8>> = [List.filled(size, u8(0))]
+  _ = tree.add(1, none, [], states[0])
+  for growth in growths {
+    parent: Index? = growth.parent.map(back => states.size - 1 - Int(back) % states.size)
+    before = states[parent else (states.size - 1)]
+    var after = copy before
+    after[Int(growth.at) % size] = growth.value
+    change = patch.between(before, after, patch.Span { from: 0, to: size })
+    _ = tree.add(tree.last_id() + 2, parent, change, after)
+    states.push(after)
+  }
+
+  (tree, states)
+}
+
+fn line(steps: Size) -> List<Growth> {
+  List.filled_by(steps, i => Growth { parent: 0, at: u8.wrap(i), value: u8(i % 255 + 1) })
+}
+
+fn states_of(tree: Tree) -> List<List<u8>> {
+  List.filled_by(tree.steps.size, index => {
+    var parameters = List.filled(size, u8(0xee))
+    tree.restore(index, edit parameters)
+    parameters
+  })
+}
+
+test "every step gives back its bytes" (growths: List<Growth>) {
+  (tree, states) = grow(line(5) + growths)
+  expect states_of(tree) == states
+}
+
+test "a snapshot is placed just where replay would cost more than one" {
+  (tree, states) = grow(line(15))
+
+  // Each patch has three bytes, and so costs four.
+  expect tree.steps.map(step => Int(step.replay))
+    == [0, 4, 8, 12, 16, 20, 24, 0, 4, 8, 12, 16, 20, 24, 0, 4]
+  expect states_of(tree) == states
+}
+
+test "steps that change nothing get snapshots too" {
+  (tree, _) = grow(List.filled(60, Growth { parent: 0, at: 0, value: 0 }))
+  expect tree.steps.count(step => step.replay == 0) == 3
+}
+
+test "a step is found by its id" {
+  (tree, _) = grow(line(2))
+  expect tree.find(1) == 0 and tree.find(3) == 1 and tree.find(5) == 2
+  expect tree.find(each(0, 2, 6)) is none
+}
