@@ -1,0 +1,63 @@
+test "undo and redo walk a line of edits, and stop at its ends" {
+  var history = History.new("....")
+  history.set(0, "a")
+  history.set(2, "bc")
+  expect history.parameters == "a.bc" and not history.redo()
+  expect history.undo() and history.parameters == "a..."
+  expect history.undo() and history.parameters == "...." and not history.undo()
+  expect history.redo() and history.redo() and history.parameters == "a.bc"
+}
+
+test "editing after an undo keeps the old branch" {
+  var history = History.new("....")
+  history.set(0, "a")
+  history.undo()
+  history.set(1, "b")
+  expect history.steps() == [1, 2, 3] and history.parent(2) == 1 and history.parent(3) == 1
+  expect history.parameters_at(2) == "a..." and history.parameters == ".b.."
+  history.jump(2)
+  expect history.parameters == "a..." and history.current == 2
+}
+
+test "redo retraces an undo, but after a jump it takes the newest branch" {
+  var history = History.new("....")
+  history.set(0, "a")
+  history.undo()
+  history.set(1, "b")
+  history.jump(2)
+  expect history.undo() and history.redo() and history.current == 2
+  history.undo()
+  history.jump(1)
+  expect history.redo() and history.current == 3
+}
+
+test "an edit that changes nothing makes no step" {
+  var history = History.new("ab")
+  history.set(1, each("b", ""))
+  expect history.steps() == [1]
+}
+
+test "an edit outside the parameters is refused" {
+  var history = History.new("ab")
+  at = each(-1, 1, 3, Int.max_value(), Int.min_value())
+  expect history.set(at, "xy") fails OutOfRange { .. }
+  expect history.parameters == "ab" and history.steps() == [1]
+}
+
+test "a step that doesn't exist is refused" {
+  var history = History.new("ab")
+  expect history.jump(2) fails NoSuchStep { id: 2 }
+  expect history.bookmark(0) fails NoSuchStep { id: 0 }
+  expect history.parameters_at(-1) fails NoSuchStep { .. }
+}
+
+test "each bookmark is listed once, in order" {
+  var history = History.new("ab")
+  history.set(0, "x")
+  history.bookmark(2)
+  history.bookmark(1)
+  history.bookmark(2)
+  expect history.bookmarks == [1, 2]
+  history.remove_bookmark(1)
+  expect history.bookmarks == [2]
+}
