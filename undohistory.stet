@@ -22,13 +22,14 @@ NoSuchStep is Shown {
 }
 
 pub unique type History {
-  pub readonly parameters: List<u8>,  // the sound as it is now
-  pub readonly current: StepId,
+  pub readonly parameters: List<u8>,     // the sound as it is now
+  pub readonly current: StepId,          // during a drag, the step that it began from
   pub readonly bookmarks: List<StepId>,  // oldest step first
   tree: Tree,
   next_id: StepId,
   undone: List<StepId>,  // the steps that redo retraces, with the next one last
   settled: List<u8>,     // the bytes of the current step
+  dragged: Span?,        // covers every byte that the drag under way has written
 }
 
 // Starts a history whose only step has these parameters.
@@ -43,6 +44,7 @@ pub fn History.new(parameters: [u8]) -> History {
     next_id: 2,
     undone: [],
     settled: parameters,
+    dragged: none,
   }
 }
 
@@ -50,12 +52,33 @@ pub fn History.new(parameters: [u8]) -> History {
 // nothing makes no step.
 pub fn History.set(edit self, at: Int, bytes: [u8]) fails OutOfRange {
   span = @span_of(at, bytes)
+  @end_drag()
   @parameters[span.from..span.to].copy_from(bytes)
   @settle(span)
 }
 
+// Overwrites the bytes at `at` as one move of a drag. All of the moves become one step when the
+// drag ends, even if they write to several parameters, as an XY pad or a macro knob does.
+pub fn History.drag(edit self, at: Int, bytes: [u8]) fails OutOfRange {
+  claim never allocates
+  claim identical(@tree, old @tree) and @current == old @current
+
+  span = @span_of(at, bytes)
+  @parameters[span.from..span.to].copy_from(bytes)
+  so_far = @dragged else span
+  @dragged = Span { from: min(so_far.from, span.from), to: max(so_far.to, span.to) }
+}
+
+// Call this when the user lets go of the knob. `set`, `undo`, `redo` and `jump` end a drag too.
+pub fn History.end_drag(edit self) {
+  claim @tree.steps.size <= old @tree.steps.size + 1
+
+  if @dragged.take() is some(span) { @settle(span) }
+}
+
 // Goes to the current step's parent. Returns false if it has none.
 pub fn History.undo(edit self) -> ignorable Bool {
+  @end_drag()
   parent = @tree.steps[@index()].parent else return false
   @undone.push(@current)
   @go_to(parent)
@@ -65,6 +88,7 @@ pub fn History.undo(edit self) -> ignorable Bool {
 // Goes back to the step that was last undone, or else to the current step's newest child. Returns
 // false if it has none.
 pub fn History.redo(edit self) -> ignorable Bool {
+  @end_drag()
   child = if @undone.pop() is some(id) {
     @tree.find(id)
   } else {
@@ -78,6 +102,7 @@ pub fn History.redo(edit self) -> ignorable Bool {
 // Goes to any step, on any branch.
 pub fn History.jump(edit self, id: StepId) fails NoSuchStep {
   index = @index_of(id)
+  @end_drag()
   @undone.clear()
   @go_to(index)
 }

@@ -61,3 +61,57 @@ test "each bookmark is listed once, in order" {
   history.remove_bookmark(1)
   expect history.bookmarks == [2]
 }
+
+test "a drag is heard as it moves, and becomes one step" {
+  var history = History.new("....")
+  for value in 0..1000 {
+    history.drag(1, u16(value).le_bytes())
+    expect history.parameters.le16(1) == u16(value)
+  }
+
+  history.end_drag()
+  expect history.steps() == [1, 2] and history.parameters_at(2) == history.parameters
+  expect history.undo() and history.parameters == "...."
+}
+
+test "two drags of one knob are two steps, and one drag of two knobs is one" {
+  var history = History.new("....")
+  history.drag(3, "a")
+  history.end_drag()
+  history.drag(3, "b")
+  history.drag(0, "c")
+  history.end_drag()
+  expect history.steps().map(id => history.parameters_at(id).utf8_lossy())
+    == ["....", "...a", "c..b"]
+}
+
+test "a drag that ends where it began makes no step, and leaves redo as it was" {
+  var history = History.new("....")
+  history.set(0, "a")
+  history.undo()
+  history.drag(1, "b")
+  history.drag(1, ".")
+  expect history.redo() and history.parameters == "a..." and history.steps() == [1, 2]
+}
+
+test "a drag that's interrupted is kept as a step" {
+  var history = History.new("....")
+  history.drag(0, "a")
+  match each(0..4) {
+    0 => expect history.undo() and history.parameters == "...."
+    1 => expect not history.redo()
+    2 => history.jump(1)
+    else => history.set(1, "b")
+  }
+
+  expect history.parameters_at(2) == "a..."
+}
+
+test "a refused call doesn't end a drag" {
+  var history = History.new("....")
+  history.drag(0, "a")
+  expect history.drag(4, "b") fails OutOfRange { at: 4, size: 1 }
+  expect history.set(4, "b") fails OutOfRange { at: 4, size: 1 }
+  expect history.jump(9) fails NoSuchStep { id: 9 }
+  expect history.steps() == [1] and history.parameters == "a..."
+}
