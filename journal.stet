@@ -1,0 +1,168 @@
+// Keeps a series of payloads in a bounded file, so that a crash leaves each whole or absent.
+//
+// The file has `magic`, a stamp, and then a frame for each payload. A frame has the payload's size,
+// the payload's CRC-32C, a check, and then the payload. Each number has 32 bits, low byte first.
+//
+// The check covers the stamp, the frame's position, the size and the CRC. Each copy of the file
+// gets a new stamp, so a frame that a power cut brings back from an older one doesn't pass.
+
+import crc
+import ./storage { Storage, Target }
+
+const magic = "UNDOLOG1"
+const header_size = 12
+const frame_header_size = 12
+
+// What a file of one payload has besides that payload.
+pub const overhead = header_size + frame_header_size
+
+// The upper limit comes from a frame's 32-bit size.
+pub type FileSize = Int where 0 <= it < 1 << 32
+
+pub data DiskFailed { reason: Text }
+
+pub DiskFailed is Shown {
+  fn text(self) -> Text { "the disk failed: {@reason}" }
+}
+
+pub type Journal {
+  pub readonly max_size: FileSize,
+  stamp: u32,
+  // The file's size, if we wrote and synced all of it. Otherwise it may end in a torn frame, or in
+  // bytes that a failed sync has lost for good, so it has to be replaced and not added to.
+  pub readonly size: Size?,
+}
+
+pub data Contents {
+  stamp: u32,
+  payloads: List<[u8]>,
+  is_damaged: Bool,  // payloads that had been synced are missing after these
+}
+
+// `stamp` is that of the file that's there now, if any.
+pub fn Journal.new(max_size: FileSize, stamp: u32 = 0) -> Journal {
+  Journal { max_size, stamp, size: none }
+}
+
+pub fn Journal.can_append(self, payload_size: Size) -> Bool {
+  @size is some(size) and size + frame_header_size + payload_size <= @max_size
+}
+
+// Durably adds a payload.
+pub fn Journal.append(edit self, payload: [u8]) fails DiskFailed {
+  require @can_append(payload.size)
+
+  size = @size.take() else panic("can_append checks this")
+  var frame = List<u8>()
+  put_frame(edit frame, @stamp, size, payload)
+  match Storage.append(frame) {
+    :done => {}
+    :failed(reason) => fail DiskFailed { reason }
+    :timed_out | :canceled | :malformed => fail no_answer()
+  }
+
+  sync(:file)
+  @size = size + frame.size
+}
+
+// Durably replaces all of the payloads with one. The old file stands until the new one is whole.
+pub fn Journal.replace(edit self, payload: [u8]) fails DiskFailed {
+  require overhead + payload.size <= @max_size
+
+  @size = none
+  @stamp = crc.crc32c(@stamp, payload)
+  var file = copy magic.bytes
+  file.put_le32(@stamp)
+  put_frame(edit file, @stamp, header_size, payload)
+  match Storage.write_copy(file) {
+    :done => {}
+    :failed(reason) => fail DiskFailed { reason }
+    :timed_out | :canceled | :malformed => fail no_answer()
+  }
+
+  sync(:copy_of_file)
+  match Storage.install_copy() {
+    :done => {}
+    :failed(reason) => fail DiskFailed { reason }
+    :timed_out | :canceled | :malformed => fail no_answer()
+  }
+
+  sync(:folder)
+  @size = file.size
+}
+
+pub fn read_file() -> List<u8> fails DiskFailed {
+  match Storage.read() {
+    :found(bytes) => bytes
+    :failed(reason) => fail DiskFailed { reason }
+    :timed_out | :canceled | :malformed => fail no_answer()
+  }
+}
+
+// Finds the payloads up to the first frame that isn't whole. Returns none if it isn't a journal.
+pub fn parse(file: [u8]) -> Contents? {
+  if not file.starts_with(magic) { return none }
+  stamp = try file.le32(magic.size)
+
+  var payloads = List<[u8]>(), at: Size = header_size
+  while payload_at(file, stamp, at) is some(payload) {
+    decreases file.size - at
+
+    payloads.push(payload)
+    at += frame_header_size + payload.size
+  }
+
+  // A crash can only tear the last frame, since each is synced before the next is begun. Nor can
+  // it tear the first, which is synced before the file gets its name.
+  Contents { stamp, payloads, is_damaged: payloads.is_empty() or has_frame_after(file, stamp, at) }
+}
+
+fn has_frame_after(file: [u8], stamp: u32, broken_at: Size) -> Bool {
+  for at in broken_at + frame_header_size..file.size {
+    if header_at(file, stamp, at) is not none { return true }
+  }
+
+  false
+}
+
+data FrameHeader { size: u32, checksum: u32 }
+
+fn payload_at(file: [u8], stamp: u32, at: Size) -> [u8]? {
+  header = try header_at(file, stamp, at)
+  start = at + frame_header_size
+  payload = try file.slice(start, start + header.size)
+  if crc.crc32c(0, payload) == header.checksum { payload } else { none }
+}
+
+fn header_at(file: [u8], stamp: u32, at: Size) -> FrameHeader? {
+  header = FrameHeader { size: try file.le32(at), checksum: try file.le32(at + 4) }
+  if file.le32(at + 8) == header.check(stamp, at) { header } else { none }
+}
+
+fn put_frame(edit out: List<u8>, stamp: u32, at: Size, payload: [u8]) {
+  require payload.size < 1 << 32
+
+  header = FrameHeader { size: u32(payload.size), checksum: crc.crc32c(0, payload) }
+  out.put_le32(header.size)
+  out.put_le32(header.checksum)
+  out.put_le32(header.check(stamp, at))
+  out.extend(payload)
+}
+
+fn FrameHeader.check(self, stamp: u32, at: Size) -> u32 {
+  var covered = [u8(0); 16]
+  covered.store_le64(0, u64(at))
+  covered.store_le32(8, @size)
+  covered.store_le32(12, @checksum)
+  crc.crc32c(stamp, covered)
+}
+
+fn sync(target: Target) fails DiskFailed {
+  match Storage.sync(target) {
+    :done => {}
+    :failed(reason) => fail DiskFailed { reason }
+    :timed_out | :canceled | :malformed => fail no_answer()
+  }
+}
+
+fn no_answer() -> DiskFailed { DiskFailed { reason: "it gave no answer" } }

@@ -1,0 +1,82 @@
+import ./simulated { Fault, SimulatedDisk }
+
+// Returns a file with the payloads "one", "two" and "three".
+fn sample(stamp: u32 = 0) -> List<u8> {
+  var disk = SimulatedDisk.new(), journal = Journal.new(100, stamp)
+  with Storage = edit disk {
+    journal.replace("one")
+    journal.append("two")
+    journal.append("three")
+  }
+
+  copy disk.contents()
+}
+
+// Describes what's found in a file, as in "one two" or "one damaged".
+fn found(file: [u8]) -> Text {
+  contents = parse(file) else return "foreign"
+  var words = contents.payloads.map(payload => payload.utf8_lossy())
+  if contents.is_damaged { words.push("damaged") }
+  words.join(" ")
+}
+
+expect found(sample()) == "one two three"
+
+test "a file that's cut short keeps its whole frames" {
+  size = each(0..59)
+  expect found(sample()[..size]) == match size {
+    0..=11 => "foreign"
+    12..=26 => "damaged"
+    27..=41 => "one"
+    else => "one two"
+  }
+}
+
+test "a bad bit is reported as damage, unless a crash could have caused it" {
+  var file = sample()
+  at = each(0..59)
+  file[at] ^= each(1, 0x80)
+  expect found(file) == match at {
+    0..=7 => "foreign"
+    8..=26 => "damaged"
+    27..=41 => "one damaged"
+    else => "one two"
+  }
+}
+
+test "frames from an older copy, or from another position, are ignored" {
+  older = sample()
+  newer = sample(older.load_le32(8))
+  expect found(newer[..27] + older[27..]) == "one"
+  expect found(older + older[27..]) == "one two three"
+}
+
+test "a payload can be added only while it fits" with Storage = SimulatedDisk.new() {
+  var journal = Journal.new(42)
+  expect not journal.can_append(0)
+  journal.replace("one")
+  expect journal.can_append(3) and not journal.can_append(4)
+}
+
+test "a fault at any call leaves the payloads from before or after" {
+  fault = each(Fault.all)
+  (is_append, calls_before) =
+    each((true, 0), (true, 1), (false, 0), (false, 1), (false, 2), (false, 3))
+  for seed in 0..40 {
+    var disk = SimulatedDisk.new([], u64(seed)), journal = Journal.new(100)
+    disk.schedule(fault, 4 + calls_before)
+    with Storage = edit disk {
+      journal.replace("old")
+      if is_append {
+        expect journal.append("new") fails DiskFailed { .. }
+      } else {
+        expect journal.replace("new") fails DiskFailed { .. }
+      }
+    }
+
+    disk.cut_power()
+    left = found(disk.contents())
+    expect left == "old" or left == if is_append { "old new" } else { "new" }
+    expect not journal.can_append(0)
+  }
+}
