@@ -51,6 +51,31 @@ pub fn Tree.add(edit self, id: StepId, parent: Index?, change: [u8], parameters:
   }
 }
 
+// Adds the steps in part of another tree's `records`. Returns false at one that's malformed.
+pub fn Tree.load(edit self, records: [u8]) -> Bool {
+  var at = 0
+  while at < records.size {
+    if @load_step(records, edit at) is none { return false }
+  }
+
+  true
+}
+
+fn Tree.load_step(edit self, records: [u8], edit at: Int) -> Index? {
+  id_gap = try Size.of(try leb128.read(records, edit at))
+  distance = try Size.of(try leb128.read(records, edit at))
+  body_size = try Size.of(try leb128.read(records, edit at))
+  body = try records.slice(at, at + body_size)
+  at += body_size
+  if id_gap == 0 or distance > @steps.size { return none }
+
+  id = StepId(try Int(@last_id()).checked_add(id_gap))
+  parent: Index? = if distance > 0 { @steps.size - distance } else { none }
+  if body.size == @parameter_size { return @push(id, parent, body, 0) }
+  if not patch.is_valid(body, @parameter_size) { return none }
+  @push(id, parent, body, try @replay_with(parent, body.size))
+}
+
 // Overwrites `parameters` with the bytes that a step had.
 pub fn Tree.restore(self, index: Index, edit parameters: [u8]) {
   require index < @steps.size, parameters.size == @parameter_size
@@ -92,6 +117,17 @@ fn Tree.push(edit self, id: StepId, parent: Index?, body: [u8], replay: Size) ->
   span = patch.Span { from, to: @records.size }
   @steps.push(Step { id, parent, newest_child: none, body: span, replay })
   index
+}
+
+// Lists the steps that lead up from `bottom` to just below `top`. Returns none if they miss it.
+pub fn Tree.path(self, bottom: Index, top: Index) -> List<StepId>? {
+  var ids = List<StepId>(), at = bottom
+  while at != top {
+    ids.push(@steps[at].id)
+    at = try @steps[at].parent
+  }
+
+  ids
 }
 
 pub fn Tree.last_id(self) -> StepId { @steps.last()?.id else 0 }

@@ -58,3 +58,27 @@ test "a step is found by its id" {
   expect tree.find(1) == 0 and tree.find(3) == 1 and tree.find(5) == 2
   expect tree.find(each(0, 2, 6)) is none
 }
+
+test "a tree loads from its records" (growths: List<Growth>) {
+  (tree, _) = grow(line(9) + growths)
+  var loaded = Tree.new(size)
+  expect loaded.load(tree.records) and loaded.steps == tree.steps and loaded.records == tree.records
+}
+
+test "a malformed record is refused" {
+  var tree = Tree.new(4)
+  expect tree.load([1, 0, 4, 'a', 'b', 'c', 'd', 1, 1, 3, 0, 1, 'x'])
+  expect not tree.load(match each(0..6) {
+    0 => List.filled(1, u8(1))           // It's cut short.
+    1 => [0, 2, 0]                       // Its id is taken.
+    2 => [1, 3, 0]                       // Its parent is before the first step.
+    3 => [1, 2, 3, 4, 1, 'x']            // Its patch is out of range.
+    4 => [1, 2, 5, 0, 3, 'x', 'y', 'z']  // Its body is larger than a snapshot.
+    else => [1, 1, 0]                    // Its replay is too long.
+  })
+}
+
+test "the first step has to be a snapshot" {
+  var tree = Tree.new(4)
+  expect not tree.load([1, 0, 3, 0, 1, 'x'])
+}
