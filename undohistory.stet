@@ -2,7 +2,11 @@
 
 pub module
 
+part saving
+
+import ./journal { Journal }
 import ./patch { Span }
+import ./saves { Loaded, Marks }
 import ./tree { Index, Tree }
 
 pub type StepId = tree.StepId
@@ -30,22 +34,8 @@ pub unique type History {
   undone: List<StepId>,  // the steps that redo retraces, with the next one last
   settled: List<u8>,     // the bytes of the current step
   dragged: Span?,        // covers every byte that the drag under way has written
-}
-
-// Starts a history whose only step has these parameters.
-pub fn History.new(parameters: [u8]) -> History {
-  var steps = Tree.new(parameters.size)
-  _ = steps.add(1, none, [], parameters)
-  History {
-    parameters,
-    current: 1,
-    bookmarks: [],
-    tree: steps,
-    next_id: 2,
-    undone: [],
-    settled: parameters,
-    dragged: none,
-  }
+  journal: Journal,
+  saved: Saved?,
 }
 
 // Overwrites the bytes at `at` as one step, which becomes the current one. An edit that changes

@@ -1,5 +1,7 @@
+fn fresh(parameters: [u8]) -> History { History.start_over(parameters, 1000) }
+
 test "undo and redo walk a line of edits, and stop at its ends" {
-  var history = History.new("....")
+  var history = fresh("....")
   history.set(0, "a")
   history.set(2, "bc")
   expect history.parameters == "a.bc" and not history.redo()
@@ -9,7 +11,7 @@ test "undo and redo walk a line of edits, and stop at its ends" {
 }
 
 test "editing after an undo keeps the old branch" {
-  var history = History.new("....")
+  var history = fresh("....")
   history.set(0, "a")
   history.undo()
   history.set(1, "b")
@@ -20,7 +22,7 @@ test "editing after an undo keeps the old branch" {
 }
 
 test "redo retraces an undo, but after a jump it takes the newest branch" {
-  var history = History.new("....")
+  var history = fresh("....")
   history.set(0, "a")
   history.undo()
   history.set(1, "b")
@@ -32,27 +34,27 @@ test "redo retraces an undo, but after a jump it takes the newest branch" {
 }
 
 test "an edit that changes nothing makes no step" {
-  var history = History.new("ab")
+  var history = fresh("ab")
   history.set(1, each("b", ""))
   expect history.steps() == [1]
 }
 
 test "an edit outside the parameters is refused" {
-  var history = History.new("ab")
+  var history = fresh("ab")
   at = each(-1, 1, 3, Int.max_value(), Int.min_value())
   expect history.set(at, "xy") fails OutOfRange { .. }
   expect history.parameters == "ab" and history.steps() == [1]
 }
 
 test "a step that doesn't exist is refused" {
-  var history = History.new("ab")
+  var history = fresh("ab")
   expect history.jump(2) fails NoSuchStep { id: 2 }
   expect history.bookmark(0) fails NoSuchStep { id: 0 }
   expect history.parameters_at(-1) fails NoSuchStep { .. }
 }
 
 test "each bookmark is listed once, in order" {
-  var history = History.new("ab")
+  var history = fresh("ab")
   history.set(0, "x")
   history.bookmark(2)
   history.bookmark(1)
@@ -63,7 +65,7 @@ test "each bookmark is listed once, in order" {
 }
 
 test "a drag is heard as it moves, and becomes one step" {
-  var history = History.new("....")
+  var history = fresh("....")
   for value in 0..1000 {
     history.drag(1, u16(value).le_bytes())
     expect history.parameters.le16(1) == u16(value)
@@ -75,7 +77,7 @@ test "a drag is heard as it moves, and becomes one step" {
 }
 
 test "two drags of one knob are two steps, and one drag of two knobs is one" {
-  var history = History.new("....")
+  var history = fresh("....")
   history.drag(3, "a")
   history.end_drag()
   history.drag(3, "b")
@@ -86,7 +88,7 @@ test "two drags of one knob are two steps, and one drag of two knobs is one" {
 }
 
 test "a drag that ends where it began makes no step, and leaves redo as it was" {
-  var history = History.new("....")
+  var history = fresh("....")
   history.set(0, "a")
   history.undo()
   history.drag(1, "b")
@@ -95,7 +97,7 @@ test "a drag that ends where it began makes no step, and leaves redo as it was" 
 }
 
 test "a drag that's interrupted is kept as a step" {
-  var history = History.new("....")
+  var history = fresh("....")
   history.drag(0, "a")
   match each(0..4) {
     0 => expect history.undo() and history.parameters == "...."
@@ -108,7 +110,7 @@ test "a drag that's interrupted is kept as a step" {
 }
 
 test "a refused call doesn't end a drag" {
-  var history = History.new("....")
+  var history = fresh("....")
   history.drag(0, "a")
   expect history.drag(4, "b") fails OutOfRange { at: 4, size: 1 }
   expect history.set(4, "b") fails OutOfRange { at: 4, size: 1 }

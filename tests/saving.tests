@@ -1,0 +1,126 @@
+import undohistory { BadFile, DiskFailed, History }
+import undohistory/simulated { SimulatedDisk }
+import undohistory/storage { Storage }
+
+with Storage = SimulatedDisk.new()
+
+fn open() -> History { History.open("........", 1000) }
+
+test "a history reopens at its last save, with its branches, bookmarks and redo" {
+  var history = open()
+  history.set(0, "a")
+  history.bookmark(2)
+  history.save()
+  history.undo()
+  history.set(1, "b")
+  history.jump(2)
+  history.undo()
+  history.save()
+  history.set(2, "lost")
+
+  Storage.cut_power()
+  var reopened = open()
+  expect reopened.current == 1 and reopened.steps() == [1, 2, 3] and reopened.bookmarks == [2]
+  expect reopened.parameters_at(3) == ".b......"
+  expect reopened.redo() and reopened.parameters == "a......."
+}
+
+test "a save in the middle of a drag keeps the sound, and doesn't split the step" {
+  var history = open()
+  for value in "abc".bytes {
+    history.drag(0, [value])
+    history.save()
+  }
+
+  Storage.cut_power()
+  var reopened = open()
+  expect reopened.parameters == "c......." and reopened.steps() == [1, 2]
+  expect reopened.undo() and reopened.parameters == "........"
+
+  history.drag(0, "d")
+  history.end_drag()
+  history.save()
+  Storage.cut_power()
+  expect open().steps() == [1, 2] and open().parameters == "d......."
+}
+
+test "a save writes only what's new, and nothing if nothing is" {
+  var history = open()
+  expect Storage.bytes_written == 0
+  history.save()
+  first = Storage.bytes_written
+  history.save()
+  expect Storage.bytes_written == first
+  history.set(0, "a")
+  history.save()
+  expect Storage.bytes_written == first + 23
+}
+
+test "a save that fails can be tried again" {
+  var history = open()
+  is_append = each(false, true)
+  if is_append { history.save() }
+  history.set(0, "a")
+  Storage.schedule(:error, each(0..if is_append { 2 } else { 4 }))
+  expect history.save() fails DiskFailed { reason: "a simulated fault" }
+  history.save()
+  Storage.cut_power()
+  expect open().parameters == "a......."
+}
+
+test "a save that failed isn't left in the file by a later one with nothing new" {
+  var history = open()
+  history.save()
+  history.bookmark(1)
+  Storage.schedule(:error, 1)
+  expect history.save() fails DiskFailed { .. }
+  history.remove_bookmark(1)
+  history.save()
+  expect open().bookmarks.is_empty()
+}
+
+test "a file that can't be read isn't taken for a missing one" {
+  Storage.schedule(:error, 0)
+  expect open() fails DiskFailed { .. }
+}
+
+test "someone else's file is refused" with Storage = SimulatedDisk.new("RIFF....WAVEfmt ") {
+  expect open() fails BadFile.foreign
+}
+
+test "a file for another size of parameters is refused, until the plugin starts over" {
+  var small = History.open("ab", 1000)
+  small.save()
+  expect open() fails BadFile.other_size(2)
+  var history = History.start_over("ab......", 1000)
+  history.save()
+  expect open().parameters == "ab......"
+}
+
+test "damage is reported, and salvage finds the saves before it" {
+  var history = open()
+  for value in "abc".bytes {
+    history.set(0, [value])
+    history.save()
+  }
+
+  var file = copy Storage.contents()
+  file[file.size - 30] ^= 1
+  with Storage = SimulatedDisk.new(file) {
+    expect open() fails BadFile.damaged
+    var salvaged = History.salvage("........", 1000)
+    expect salvaged.parameters == "a......."
+    salvaged.save()
+    expect open().steps() == [1, 2]
+  }
+}
+
+// Users have files like this one, so a change to the format has to go on reading it.
+const version1: [u8] = embed "version1.undo"
+
+test "the first version's file still opens" with Storage = SimulatedDisk.new(version1) {
+  history = open()
+  expect history.steps().map(id => history.parameters_at(id).utf8_lossy())
+    == ["........", "a.......", "a..bc..."]
+  expect history.current == 3 and history.bookmarks == [2]
+}
