@@ -119,6 +119,39 @@ fn Tree.push(edit self, id: StepId, parent: Index?, body: [u8], replay: Size) ->
   index
 }
 
+// Returns a copy with just the steps that `is_kept` marks. Each has the id and the bytes that it
+// had, and its parent is its nearest ancestor that's left. Snapshots are placed afresh.
+pub fn Tree.keeping(self, is_kept: [Bool]) -> Tree {
+  require is_kept.size == @steps.size
+
+  var kept = Tree.new(@parameter_size)
+  var nearest = List<Index?>()  // for each step, where it or else its nearest ancestor is in `kept`
+  var before = List.filled(@parameter_size, u8(0)), after = List.filled(@parameter_size, u8(0))
+  for index, step in @steps {
+    parent: Index? = if step.parent is some(above) { nearest[above] } else { none }
+    if not is_kept[index] {
+      nearest.push(parent)
+      continue
+    }
+
+    // Most steps are patches on a parent that stays, and those can be copied without replaying.
+    if step.replay > 0
+        and step.parent is some(above)
+        and is_kept[above]
+        and kept.replay_with(parent, @body(index).size) is some(replay) {
+      nearest.push(kept.push(step.id, parent, @body(index), replay))
+      continue
+    }
+
+    @restore(index, edit after)
+    if base_of(kept.steps.size, parent) is some(base) { kept.restore(base, edit before) }
+    change = patch.between(before, after, patch.Span { from: 0, to: @parameter_size })
+    nearest.push(kept.add(step.id, parent, change, after))
+  }
+
+  kept
+}
+
 // Lists the steps that lead up from `bottom` to just below `top`. Returns none if they miss it.
 pub fn Tree.path(self, bottom: Index, top: Index) -> List<StepId>? {
   var ids = List<StepId>(), at = bottom
