@@ -44,6 +44,9 @@ pub fn Journal.new(max_size: FileSize, stamp: u32 = 0) -> Journal {
   Journal { max_size, stamp, size: none }
 }
 
+// The size of the largest payload that `replace` accepts.
+pub fn Journal.room(self) -> Int { @max_size - overhead }
+
 pub fn Journal.can_append(self, payload_size: Size) -> Bool {
   @size is some(size) and size + frame_header_size + payload_size <= @max_size
 }
@@ -67,7 +70,7 @@ pub fn Journal.append(edit self, payload: [u8]) fails DiskFailed {
 
 // Durably replaces all of the payloads with one. The old file stands until the new one is whole.
 pub fn Journal.replace(edit self, payload: [u8]) fails DiskFailed {
-  require overhead + payload.size <= @max_size
+  require payload.size <= @room()
 
   @size = none
   @stamp = crc.crc32c(@stamp, payload)

@@ -23,7 +23,7 @@ pub data Marks {
 }
 
 // A history as a file has it. Each of its marks names a step in its tree.
-pub data Loaded { tree: Tree, marks: Marks, undone: List<StepId> }
+pub data Stored { tree: Tree, marks: Marks, undone: List<StepId> }
 
 // Returns the payload that starts a file.
 pub fn whole(tree: Tree, marks: Marks) -> List<u8> {
@@ -32,6 +32,10 @@ pub fn whole(tree: Tree, marks: Marks) -> List<u8> {
   put_marks(edit out, marks, [])
   out.extend(tree.records)
   out
+}
+
+pub fn whole_size(tree: Tree, marks: Marks) -> Size {
+  whole(Tree.new(tree.parameter_size), marks).size + tree.records.size
 }
 
 // Returns a payload that follows one whose marks were `earlier`.
@@ -61,7 +65,7 @@ fn put_marks(edit out: List<u8>, marks: Marks, earlier_bookmarks: [StepId]) {
 }
 
 // Returns the history as of the last payload, or none if the payloads make no sense.
-pub fn load(payloads: [[u8]]) -> Loaded? {
+pub fn load(payloads: [[u8]]) -> Stored? {
   var first = cursor.new(try payloads.first())
   var tree = Tree.new(first.varint_size() catch _ { return none })
   var marks = Marks { next_id: 0, current: 0, last_undone: 0, bookmarks: [], drag: [] }
@@ -77,7 +81,7 @@ pub fn load(payloads: [[u8]]) -> Loaded? {
 
   if marks.bookmarks.any(id => tree.find(id) is none) { return none }
   undone = try tree.path(try tree.find(marks.last_undone), try tree.find(marks.current))
-  Loaded { tree, marks, undone }
+  Stored { tree, marks, undone }
 }
 
 data BadBookmark {}

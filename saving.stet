@@ -53,29 +53,40 @@ pub fn History.start_over(parameters: [u8], max_file_size: FileSize) -> History 
   var steps = Tree.new(parameters.size)
   _ = steps.add(1, none, [], parameters)
   marks = Marks { next_id: 2, current: 1, last_undone: 1, bookmarks: [], drag: [] }
-  resume(Loaded { tree: steps, marks, undone: [] }, Journal.new(max_file_size))
+  resume(Stored { tree: steps, marks, undone: [] }, Journal.new(max_file_size))
 }
 
 // Makes the history durable, along with any drag that's under way, which carries on afterward.
-// If it fails, the history in memory is as it was, and the save can be tried again.
-pub fn History.save(edit self) fails Full | DiskFailed uses storage.Storage {
+// Returns how many steps it pruned to make room. If it fails, the history in memory is as it was,
+// and the save can be tried again.
+pub fn History.save(edit self) -> ignorable Int fails Full | DiskFailed uses storage.Storage {
   marks = @marks()
   if @saved is some(saved) and @journal.size is not none {
-    if saved.marks == marks { return }  // A new step would have changed `next_id`.
+    if saved.marks == marks { return 0 }  // A new step would have changed `next_id`.
 
     payload = saves.update(saved.marks, marks, @tree.records[saved.records_size..])
-    if @journal.can_append(payload.size) {
-      @journal.append(payload)
-      @saved = Saved { marks, records_size: @tree.records.size }
-      return
-    }
+    if not @journal.can_append(payload.size) { return @save_pruned(marks) }
+    @journal.append(payload)
+  } else {
+    if saves.whole_size(@tree, marks) > @journal.room() { return @save_pruned(marks) }
+    @journal.replace(saves.whole(@tree, marks))
   }
 
-  payload = saves.whole(@tree, marks)
-  needed = journal.overhead + payload.size
-  if needed > @journal.max_size { fail Full { needed, max_file_size: @journal.max_size } }
-  @journal.replace(payload)
   @saved = Saved { marks, records_size: @tree.records.size }
+  0
+}
+
+fn History.save_pruned(edit self, marks: Marks) -> Int {
+  pruned = prune.to_fit(@tree, marks, @undone, @journal.room()) catch too_large {
+    fail Full { needed: journal.overhead + too_large.needed, max_file_size: @journal.max_size }
+  }
+
+  @journal.replace(saves.whole(pruned.tree, pruned.marks))
+  count = @tree.steps.size - pruned.tree.steps.size
+  @saved = Saved { marks: pruned.marks, records_size: pruned.tree.records.size }
+  @undone = take pruned.undone
+  @tree = take pruned.tree
+  count
 }
 
 fn History.marks(self) -> Marks {
@@ -94,14 +105,14 @@ fn read_history(defaults: [u8], max_file_size: FileSize, accepts_damage: Bool) -
 
   contents = journal.parse(file) else fail BadFile.foreign
   if contents.is_damaged and not accepts_damage { fail BadFile.damaged }
-  loaded = saves.load(contents.payloads) else fail BadFile.damaged
-  size = loaded.tree.parameter_size
+  stored = saves.load(contents.payloads) else fail BadFile.damaged
+  size = stored.tree.parameter_size
   if size != defaults.size { fail BadFile.other_size(size) }
-  resume(loaded, Journal.new(max_file_size, contents.stamp))
+  resume(stored, Journal.new(max_file_size, contents.stamp))
 }
 
-fn resume(take loaded: Loaded, take file: Journal) -> History {
-  Loaded { tree: steps, marks, undone } = take loaded
+fn resume(take stored: Stored, take file: Journal) -> History {
+  Stored { tree: steps, marks, undone } = take stored
   size = steps.parameter_size
   var history = History {
     parameters: List.filled(size, u8(0)),

@@ -163,6 +163,11 @@ pub fn Tree.path(self, bottom: Index, top: Index) -> List<StepId>? {
   ids
 }
 
+// How many bytes of `records` a step takes up.
+pub fn Tree.record_size(self, index: Index) -> Int {
+  @steps[index].body.to - if index > 0 { @steps[index - 1].body.to } else { 0 }
+}
+
 pub fn Tree.last_id(self) -> StepId { @steps.last()?.id else 0 }
 
 fn Tree.body(self, index: Index) -> [u8] {

@@ -6,7 +6,8 @@ part saving
 
 import ./journal { Journal }
 import ./patch { Span }
-import ./saves { Loaded, Marks }
+import ./prune
+import ./saves { Stored, Marks }
 import ./tree { Index, Tree }
 
 pub type StepId = tree.StepId

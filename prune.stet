@@ -1,0 +1,88 @@
+// Decides which steps to give up when the file is full.
+
+import ./saves { Marks, Stored }
+import ./tree { Index, StepId, Tree }
+
+// The current and bookmarked steps alone need a payload of this size.
+pub data TooLarge { needed: Size }
+
+// Returns a history whose payload fits in `room`. Of the room that the protected steps don't need,
+// it leaves a quarter free, so that the next save doesn't have to copy the file again.
+pub fn to_fit(tree: Tree, marks: Marks, undone: [StepId], room: Int) -> Stored fails TooLarge {
+  least = keeping(tree, marks, undone, tree.steps.map(step => is_protected(marks, step.id)))
+  needed = saves.whole_size(least.tree, least.marks)
+
+  // Don't give up yet if that's too large. Steps can be smaller with their common ancestor than
+  // without it.
+  target = if needed > room { room } else { room - (room - needed) / 4 }
+
+  order = drop_order(tree, marks)
+  var is_kept = List.filled(tree.steps.size, true), dropped = 0
+  var excess = saves.whole_size(tree, marks) - target, batch = 0
+  while dropped < order.size {
+    // A step's record is only an estimate of what dropping it frees, since a step that stays may
+    // grow. So measure, and go round again. The batches grow to keep the rounds few.
+    at_least = dropped + batch
+    while dropped < order.size and (excess > 0 or dropped < at_least) {
+      is_kept[order[dropped]] = false
+      excess -= tree.record_size(order[dropped])
+      dropped += 1
+    }
+
+    pruned = keeping(tree, marks, undone, is_kept)
+    excess = saves.whole_size(pruned.tree, pruned.marks) - target
+    if excess <= 0 { return pruned }
+    batch = 2 * batch + 1
+  }
+
+  if needed > room { fail TooLarge { needed } }
+  least
+}
+
+fn is_protected(marks: Marks, id: StepId) -> Bool {
+  id == marks.current
+    or marks.bookmarks.get(marks.bookmarks.partition_point(mark => mark < id)) == id
+}
+
+// Lists the steps that may go. First come the abandoned branches, starting with the one that was
+// last added to longest ago, and each from its tip down. Then come the others, oldest first.
+fn drop_order(tree: Tree, marks: Marks) -> List<Index> {
+  is_live = live_steps(tree, marks)
+  var newest_descendant = List.filled_by(tree.steps.size, index => index), order = List<Index>()
+  for index, step in reverse tree.steps {
+    if is_live[index] { continue }
+    order.push(index)
+    if step.parent is some(parent) {
+      newest_descendant[parent] = max(newest_descendant[parent], newest_descendant[index])
+    }
+  }
+
+  order.sort_by_int(index => newest_descendant[index])
+  for index, step in tree.steps {
+    if is_live[index] and not is_protected(marks, step.id) { order.push(index) }
+  }
+
+  order
+}
+
+// Marks the steps that aren't abandoned: those that undo or redo can reach, and those that lead to
+// a bookmark.
+fn live_steps(tree: Tree, marks: Marks) -> List<Bool> {
+  var is_live = tree.steps.map(step => is_protected(marks, step.id))
+  var tip = tree.find(marks.last_undone) else panic("an undone step is in the tree")
+  while tree.steps[tip].newest_child is some(child) { tip = child }
+  is_live[tip] = true
+
+  for index, step in reverse tree.steps {
+    if is_live[index] and step.parent is some(parent) { is_live[parent] = true }
+  }
+
+  is_live
+}
+
+fn keeping(tree: Tree, marks: Marks, undone: [StepId], is_kept: [Bool]) -> Stored {
+  kept = tree.keeping(is_kept)
+  still_undone = undone.filter(id => kept.find(id) is not none)
+  last_undone = still_undone.first() else marks.current
+  Stored { tree: kept, marks: Marks { ..marks, last_undone }, undone: still_undone }
+}
