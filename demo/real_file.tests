@@ -1,0 +1,62 @@
+// These use the standard library's model of Linux, which owes nothing to our own simulated disk.
+
+import io
+import system { FakeDisk }
+import undohistory { DiskFailed, History }
+import undohistory/storage { Storage }
+
+fn harsh_disk() -> FakeDisk {
+  var disk = FakeDisk.new()
+  disk.garbles_torn_writes = true
+  disk.shows_freed_blocks = true
+  disk
+}
+
+with Fs, Disk, FileInfo, FileControl = harsh_disk()
+
+const size = 300
+const limit = 1500
+
+// Saves the presets after the one that it finds, until `last` or a failure. Each fills every byte
+// with its number. Returns the last that was saved.
+fn save_presets(edit file: RealFile, last: u8) -> u8 {
+  with Storage = edit file {
+    var history = History.open([0; size], limit), saved = history.parameters[0]
+    while saved < last {
+      history.set(0, [saved + 1; size])
+      _ = history.save() catch DiskFailed(_) { break }
+      saved += 1
+    }
+
+    saved
+  }
+}
+
+// Returns the preset that the history reopens at, and checks every step that it has.
+fn reopened() -> u8 {
+  var file = RealFile.open("synth")
+  history = with Storage = edit file { History.open([0; size], limit) }
+  expect history.steps().all(id => history.parameters_at(id) == [u8(Int(id) - 1); size])
+  history.parameters[0]
+}
+
+test "a power cut at any point leaves the last save or the next" {
+  var file = RealFile.open("synth")
+  Disk.power_loss_after = each(1..33)
+  saved = save_presets(edit file, 20)
+  Disk.restart(each(0..6))
+  expect saved < 20 and saved <= reopened() <= saved + 1
+}
+
+test "saves that follow a disk error survive a power cut" {
+  var file = RealFile.open("synth")
+  Disk.failing_changes = [each(0..32)]
+  expect save_presets(edit file, 20) < 20 and save_presets(edit file, 21) == 21
+  Disk.restart(each(0..3))
+  expect reopened() == 21
+}
+
+test "a second instance can't open the same folder" {
+  _first = RealFile.open("synth")
+  expect RealFile.open("synth") fails io.Error { reason: :busy, .. }
+}
