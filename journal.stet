@@ -54,6 +54,22 @@ pub fn Journal.can_append(self, payload_size: Size) -> Bool {
 // Durably adds a payload.
 pub fn Journal.append(edit self, payload: [u8]) fails DiskFailed {
   require @can_append(payload.size)
+  claim before Storage.append(bytes) {
+    old @size is some(size) and size + bytes.size <= old @max_size
+  }
+
+  claim if succeeds {
+    Storage.append.calls.size == 1
+      and last Storage.append(bytes) returned :done
+      and old @size is some(size)
+      and @size == size + bytes.size
+  }
+
+  claim if succeeds {
+    after Storage.append(_) returned _ { Storage.sync(:file) returned :done }
+  }
+
+  claim if fails { @size is none }
 
   size = @size.take() else panic("can_append checks this")
   var frame = List<u8>()
@@ -71,6 +87,22 @@ pub fn Journal.append(edit self, payload: [u8]) fails DiskFailed {
 // Durably replaces all of the payloads with one. The old file stands until the new one is whole.
 pub fn Journal.replace(edit self, payload: [u8]) fails DiskFailed {
   require payload.size <= @room()
+  claim before Storage.write_copy(bytes) { bytes.size <= old @max_size }
+  claim before Storage.install_copy() {
+    Storage.write_copy returned :done
+      and after Storage.write_copy(_) returned _ { Storage.sync(:copy_of_file) returned :done }
+  }
+
+  claim if succeeds { Storage.install_copy returned :done }
+  claim if succeeds {
+    after Storage.install_copy() returned _ { Storage.sync(:folder) returned :done }
+  }
+
+  claim if succeeds {
+    last Storage.write_copy(bytes) returned :done and @size == bytes.size
+  } else {
+    @size is none
+  }
 
   @size = none
   @stamp = crc.crc32c(@stamp, payload)

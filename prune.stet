@@ -9,17 +9,32 @@ pub data TooLarge { needed: Size }
 // Returns a history whose payload fits in `room`. Of the room that the protected steps don't need,
 // it leaves a quarter free, so that the next save doesn't have to copy the file again.
 pub fn to_fit(tree: Tree, marks: Marks, undone: [StepId], room: Int) -> Stored fails TooLarge {
-  least = keeping(tree, marks, undone, tree.steps.map(step => is_protected(marks, step.id)))
+  claim if succeeds {
+    every step in tree.steps {
+      if step.id == marks.current or marks.bookmarks.has(step.id) { result.tree.has(step.id) }
+    }
+  }
+
+  claim if succeeds { saves.whole_size(result.tree, result.marks) <= room }
+
+  bookmarks = Set.of(marks.bookmarks)
+  is_protected = tree.steps.map(step => step.id == marks.current or bookmarks.has(step.id))
+  least = keeping(tree, marks, undone, is_protected)
   needed = saves.whole_size(least.tree, least.marks)
 
   // Don't give up yet if that's too large. Steps can be smaller with their common ancestor than
   // without it.
   target = if needed > room { room } else { room - (room - needed) / 4 }
 
-  order = drop_order(tree, marks)
+  order = drop_order(tree, is_protected, marks.last_undone)
   var is_kept = List.filled(tree.steps.size, true), dropped = 0
   var excess = saves.whole_size(tree, marks) - target, batch = 0
   while dropped < order.size {
+    invariant is_kept.size == tree.steps.size
+    invariant every index in 0..is_kept.size {
+      if is_protected[index] { is_kept[index] }
+    }
+
     // A step's record is only an estimate of what dropping it frees, since a step that stays may
     // grow. So measure, and go round again. The batches grow to keep the rounds few.
     at_least = dropped + batch
@@ -39,15 +54,13 @@ pub fn to_fit(tree: Tree, marks: Marks, undone: [StepId], room: Int) -> Stored f
   least
 }
 
-fn is_protected(marks: Marks, id: StepId) -> Bool {
-  id == marks.current
-    or marks.bookmarks.get(marks.bookmarks.partition_point(mark => mark < id)) == id
-}
-
 // Lists the steps that may go. First come the abandoned branches, starting with the one that was
 // last added to longest ago, and each from its tip down. Then come the others, oldest first.
-fn drop_order(tree: Tree, marks: Marks) -> List<Index> {
-  is_live = live_steps(tree, marks)
+fn drop_order(tree: Tree, is_protected: [Bool], last_undone: StepId) -> List<Index> {
+  require is_protected.size == tree.steps.size
+  claim every index in result { index < is_protected.size and not is_protected[index] }
+
+  is_live = live_steps(tree, is_protected, last_undone)
   var newest_descendant = List.filled_by(tree.steps.size, index => index), order = List<Index>()
   for index, step in reverse tree.steps {
     if is_live[index] { continue }
@@ -58,8 +71,8 @@ fn drop_order(tree: Tree, marks: Marks) -> List<Index> {
   }
 
   order.sort_by_int(index => newest_descendant[index])
-  for index, step in tree.steps {
-    if is_live[index] and not is_protected(marks, step.id) { order.push(index) }
+  for index in 0..tree.steps.size {
+    if is_live[index] and not is_protected[index] { order.push(index) }
   }
 
   order
@@ -67,9 +80,14 @@ fn drop_order(tree: Tree, marks: Marks) -> List<Index> {
 
 // Marks the steps that aren't abandoned: those that undo or redo can reach, and those that lead to
 // a bookmark.
-fn live_steps(tree: Tree, marks: Marks) -> List<Bool> {
-  var is_live = tree.steps.map(step => is_protected(marks, step.id))
-  var tip = tree.find(marks.last_undone) else panic("an undone step is in the tree")
+fn live_steps(tree: Tree, is_protected: [Bool], last_undone: StepId) -> List<Bool> {
+  claim result.size == is_protected.size
+  claim every index in 0..result.size {
+    if is_protected[index] { result[index] }
+  }
+
+  var is_live = copy is_protected
+  var tip = tree.find(last_undone) else panic("an undone step is in the tree")
   while tree.steps[tip].newest_child is some(child) { tip = child }
   is_live[tip] = true
 

@@ -38,13 +38,13 @@ type Saved { marks: Marks, records_size: Size }
 // Opens the history as it was last saved. If there's no file, it starts with `defaults` as its only
 // step. A drag that was under way is ended. Nothing is written until the first save.
 pub fn History.open(defaults: [u8], max_file_size: FileSize) -> History fails BadFile | DiskFailed
-    uses storage.Storage {
+    uses Storage {
   read_history(defaults, max_file_size, accepts_damage: false)
 }
 
 // Like `open`, but goes back to the last save before any damage. The next save discards the rest.
 pub fn History.salvage(defaults: [u8], max_file_size: FileSize) -> History
-    fails BadFile | DiskFailed uses storage.Storage {
+    fails BadFile | DiskFailed uses Storage {
   read_history(defaults, max_file_size, accepts_damage: true)
 }
 
@@ -59,7 +59,22 @@ pub fn History.start_over(parameters: [u8], max_file_size: FileSize) -> History 
 // Makes the history durable, along with any drag that's under way, which carries on afterward.
 // Returns how many steps it pruned to make room. If it fails, the history in memory is as it was,
 // and the save can be tried again.
-pub fn History.save(edit self) -> ignorable Int fails Full | DiskFailed uses storage.Storage {
+pub fn History.save(edit self) -> ignorable Int fails Full | DiskFailed uses Storage {
+  claim @parameters == old @parameters and @current == old @current and @bookmarks == old @bookmarks
+  claim @dragged == old @dragged
+  claim if fails { identical(@tree, old @tree) and @undone == old @undone }
+  claim if fails Full {
+    Storage.append never called
+      and Storage.write_copy never called
+      and Storage.install_copy never called
+  }
+
+  // Pruning never removes the current step or a bookmarked one.
+  claim if (old @tree).has(@current) { @tree.has(@current) }
+  claim every id in @bookmarks {
+    if (old @tree).has(id) { @tree.has(id) }
+  }
+
   marks = @marks()
   if @saved is some(saved) and @journal.size is not none {
     if saved.marks == marks { return 0 }  // A new step would have changed `next_id`.

@@ -34,6 +34,22 @@ pub type Tree {
 
 pub fn Tree.new(parameter_size: Size) -> Tree { Tree { parameter_size, steps: [], records: [] } }
 
+pub spec fn Tree.has(self, id: StepId) -> Bool {
+  any step in @steps { step.id == id }
+}
+
+// Whether all of an earlier tree's steps are still here, with the same parents and bodies.
+pub spec fn Tree.extends(self, earlier: Tree) -> Bool {
+  earlier.records.is_prefix_of(@records)
+    and earlier.steps.size <= @steps.size
+    and every index, was in earlier.steps {
+      @steps[index].id == was.id
+        and @steps[index].parent == was.parent
+        and @steps[index].body == was.body
+        and @steps[index].replay == was.replay
+    }
+}
+
 pub fn Tree.find(self, id: StepId) -> Index? {
   claim if result is some(index) { index < @steps.size and @steps[index].id == id }
 
@@ -44,6 +60,7 @@ pub fn Tree.find(self, id: StepId) -> Index? {
 // Adds a step that has `parameters`, where `change` is the patch that makes those from its base.
 pub fn Tree.add(edit self, id: StepId, parent: Index?, change: [u8], parameters: [u8]) -> Index {
   require parameters.size == @parameter_size
+  claim @has(id) and every step in old @steps { @has(step.id) }
 
   match @replay_with(parent, change.size) {
     some(replay) => @push(id, parent, change, replay)
@@ -105,6 +122,8 @@ fn Tree.replay_with(self, parent: Index?, patch_size: Size) -> Size? {
 
 fn Tree.push(edit self, id: StepId, parent: Index?, body: [u8], replay: Size) -> Index {
   require replay <= @parameter_size, id > @last_id()
+  claim @extends(old self) and @steps.size == old @steps.size + 1
+  claim @has(id) and every step in old @steps { @has(step.id) }
 
   index = @steps.size
   leb128.put(edit @records, u64(id - @last_id()))
@@ -123,11 +142,18 @@ fn Tree.push(edit self, id: StepId, parent: Index?, body: [u8], replay: Size) ->
 // had, and its parent is its nearest ancestor that's left. Snapshots are placed afresh.
 pub fn Tree.keeping(self, is_kept: [Bool]) -> Tree {
   require is_kept.size == @steps.size
+  claim every index, step in @steps {
+    if is_kept[index] { result.has(step.id) }
+  }
 
   var kept = Tree.new(@parameter_size)
   var nearest = List<Index?>()  // for each step, where it or else its nearest ancestor is in `kept`
   var before = List.filled(@parameter_size, u8(0)), after = List.filled(@parameter_size, u8(0))
   for index, step in @steps {
+    invariant every done in 0..index {
+      if is_kept[done] { kept.has(@steps[done].id) }
+    }
+
     parent: Index? = if step.parent is some(above) { nearest[above] } else { none }
     if not is_kept[index] {
       nearest.push(parent)

@@ -8,6 +8,7 @@ import ./journal { Journal }
 import ./patch { Span }
 import ./prune
 import ./saves { Stored, Marks }
+import ./storage { Storage }
 import ./tree { Index, Tree }
 
 pub type StepId = tree.StepId
@@ -42,6 +43,8 @@ pub unique type History {
 // Overwrites the bytes at `at` as one step, which becomes the current one. An edit that changes
 // nothing makes no step.
 pub fn History.set(edit self, at: Int, bytes: [u8]) fails OutOfRange {
+  claim @tree.extends(old @tree)
+
   span = @span_of(at, bytes)
   @end_drag()
   @parameters[span.from..span.to].copy_from(bytes)
@@ -62,7 +65,7 @@ pub fn History.drag(edit self, at: Int, bytes: [u8]) fails OutOfRange {
 
 // Call this when the user lets go of the knob. `set`, `undo`, `redo` and `jump` end a drag too.
 pub fn History.end_drag(edit self) {
-  claim @tree.steps.size <= old @tree.steps.size + 1
+  claim @tree.extends(old @tree) and @tree.steps.size <= old @tree.steps.size + 1
 
   if @dragged.take() is some(span) { @settle(span) }
 }
