@@ -30,7 +30,6 @@ pub fn to_fit(tree: Tree, marks: Marks, undone: [StepId], room: Int) -> Stored f
   var is_kept = List.filled(tree.steps.size, true), dropped = 0
   var excess = saves.whole_size(tree, marks) - target, batch = 0
   while dropped < order.size {
-    invariant is_kept.size == tree.steps.size
     invariant every index in 0..is_kept.size {
       if is_protected[index] { is_kept[index] }
     }

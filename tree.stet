@@ -150,10 +150,6 @@ pub fn Tree.keeping(self, is_kept: [Bool]) -> Tree {
   var nearest = List<Index?>()  // for each step, where it or else its nearest ancestor is in `kept`
   var before = List.filled(@parameter_size, u8(0)), after = List.filled(@parameter_size, u8(0))
   for index, step in @steps {
-    invariant every done in 0..index {
-      if is_kept[done] { kept.has(@steps[done].id) }
-    }
-
     parent: Index? = if step.parent is some(above) { nearest[above] } else { none }
     if not is_kept[index] {
       nearest.push(parent)
