@@ -1,4 +1,4 @@
-import undohistory { BadFile, DiskFailed, History }
+import undohistory { BadFile, DiskFailed, Full, History, NoSuchStep, OutOfRange }
 import undohistory/simulated { SimulatedDisk }
 import undohistory/storage { Storage }
 
@@ -123,4 +123,46 @@ test "the first version's file still opens" with Storage = SimulatedDisk.new(ver
   expect history.steps().map(id => history.parameters_at(id).utf8_lossy())
     == ["........", "a.......", "a..bc..."]
   expect history.current == 3 and history.bookmarks == [2]
+}
+
+test "a call that gets no answer fails the save, and the next one mends the file" {
+  var history = open()
+  call = each(0..4)
+  if call == 0 { history.save() }
+  history.set(0, "a")
+  match call {
+    0 => Storage.append.answer_next(:canceled)
+    1 => Storage.write_copy.answer_next(:timed_out)
+    2 => Storage.install_copy.answer_next(:malformed)
+    else => Storage.sync.answer_next(:canceled)
+  }
+
+  expect history.save() fails DiskFailed { reason: "it gave no answer" }
+  history.save()
+  Storage.cut_power()
+  expect open().parameters == "a......."
+}
+
+test "salvage has nothing to offer if the file's first save is damaged" {
+  var file = copy version1
+  file[30] ^= 1
+  with Storage = SimulatedDisk.new(file) {
+    expect History.salvage("........", 1000) fails BadFile.damaged
+  }
+}
+
+test "a plugin may have no parameters" {
+  var history = History.open([], 100)
+  history.set(0, [])
+  history.save()
+  expect History.open([], 100).steps() == [1]
+}
+
+test "each failure says what went wrong" {
+  expect "{Full { needed: 133, max_file_size: 100 }}"
+    == "the current and bookmarked steps need 133 bytes, but max_file_size is 100"
+  expect "{BadFile.other_size(2)}" == "the undo history is for 2 bytes of parameters"
+  expect "{DiskFailed { reason: "it's full" }}" == "the disk failed: it's full"
+  expect "{NoSuchStep { id: 7 }}" == "there's no step 7"
+  expect "{OutOfRange { at: 6, size: 4 }}" == "4 bytes at 6 aren't all inside the parameters"
 }
