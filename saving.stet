@@ -62,6 +62,7 @@ pub fn History.start_over(parameters: [u8], max_file_size: FileSize) -> History 
 pub fn History.save(edit self) -> ignorable Int fails Full | DiskFailed uses Storage {
   claim @parameters == old @parameters and @current == old @current and @bookmarks == old @bookmarks
   claim @dragged == old @dragged
+  claim never uses Storage except [Journal.append, Journal.replace]
   claim if fails { identical(@tree, old @tree) and @undone == old @undone }
   claim if fails Full {
     Storage.append never called
