@@ -7,6 +7,8 @@
   bookmarks, so the oldest of the other steps go next.
 - **What are "parameter bytes"?** They're taken to be one block of a fixed size, which the plugin
   lays out as it likes.
+- **Should the package open real files?** The spec speaks of a simulated disk, so it only has a
+  port and that disk. A provider for real files is in demo/.
 
 ## Rules that must always hold
 1. Going back to a step gives me exactly the bytes that it had, and does so quickly.
@@ -16,3 +18,20 @@
    alone don't fit, and a refusal costs me nothing.
 5. Editing after an undo keeps the branch that I left.
 6. One drag of a knob is one step.
+
+## Other rules
+- An edit or a drag that leaves the bytes as they were makes no step.
+- `set`, `undo`, `redo` and `jump` end a drag first. A save or a bookmark doesn't, and until the
+  drag ends, the current step is the one that it began from.
+- A drag that was saved partway reopens as a finished step. Its bytes count toward what has to fit.
+- Redo retraces the undos since the last edit or jump, and after that takes the newest child.
+- A step is abandoned if neither undo nor redo can reach it and it doesn't lead to a bookmark.
+- Abandoned branches are pruned from their tips, starting with the one that was extended least
+  recently. Pruning stops once a quarter of the room that protected steps don't need is free.
+- If a step's parent is pruned, undo goes to its nearest ancestor that's left.
+- A saved step's id is never reused. Ids of steps that a crash lost may be.
+- Only a save prunes, so unsaved steps take up memory without a limit.
+- A save with nothing new writes nothing, unless it's the first or follows a disk error.
+- The limit is under 4 GiB, and isn't stored. A larger file opens, and the next save shrinks it.
+- An empty file counts as missing. Damage to the last save, or a file that's cut short after its
+  first, looks like a crash, so it opens at an earlier save with no error.
