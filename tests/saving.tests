@@ -115,6 +115,24 @@ test "damage is reported, and salvage finds the saves before it" {
   }
 }
 
+// A power cut can leave an older file's sectors where an append was going.
+test "saves from before a reopening don't come back, even behind an identical first save" {
+  var history = open()
+  history.save()
+  first_size = Storage.contents().size
+  history.set(0, "a")
+  history.save()
+  older = copy Storage.contents()
+
+  with Storage = SimulatedDisk.new(older[..first_size]) {
+    var reopened = if each(false, true) { History.salvage("........", 1000) } else { open() }
+    reopened.save()
+    expect Storage.contents().size == first_size
+    torn = Storage.contents() + older[first_size..]
+    with Storage = SimulatedDisk.new(torn) { expect open().steps() == [1] }
+  }
+}
+
 // Users have files like this one, so a change to the format has to go on reading it.
 const version1: [u8] = embed "version1.undo"
 
