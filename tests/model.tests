@@ -56,15 +56,38 @@ fn Model.abandoned(self) -> Set<StepId> {
   abandoned
 }
 
-// Returns the model with only these steps, or none if pruning may not leave just those.
-fn Model.pruned_to(self, ids: [StepId]) -> Model? {
-  kept = Set.of(ids)
-  if not kept.has_all(@protected()) or ids.any(id => not @steps.has(id)) { return none }
-  abandoned = @abandoned()
-  if kept.has_any(abandoned) and @steps.any((id, _) => not kept.has(id) and not abandoned.has(id)) {
-    return none
+// The last id in the branch that starts at this step.
+fn Model.newest_descendant(self, id: StepId) -> StepId {
+  var branch = Set.of([id]), newest = id
+  for other, step in @steps {
+    if step.parent is some(parent) and branch.has(parent) {
+      branch.add(other)
+      newest = other
+    }
   }
 
+  newest
+}
+
+// Lists the unprotected steps in the order that NOTES.md says they go.
+fn Model.drop_order(self) -> List<StepId> {
+  abandoned = @abandoned()
+  protected = @protected()
+  keyed = abandoned.keys().map(id => (Int(@newest_descendant(id)), -Int(id)))
+  keyed.sorted().map(key => StepId(-key.1))
+    + @steps.keys().filter(id => not abandoned.has(id) and not protected.has(id))
+}
+
+// Returns the model with only these steps, or none if pruning may not leave just those.
+fn Model.pruned_to(self, ids: [StepId]) -> Model? {
+  if ids == @steps.keys() { return self }
+  pruned = @without(@drop_order().first_items(max(@steps.size - ids.size, 0)))
+  if pruned.steps.keys() == ids { pruned } else { none }
+}
+
+fn Model.without(self, dropped: [StepId]) -> Model {
+  ids = @steps.keys().filter(id => not dropped.has(id))
+  kept = Set.of(ids)
   steps = Map.of(ids, id => {
     var parent = @steps[id].parent
     while parent is some(above) and not kept.has(above) { parent = @steps[above].parent }
@@ -73,6 +96,61 @@ fn Model.pruned_to(self, ids: [StepId]) -> Model? {
 
   Model { ..self, steps, undone: @undone.filter(id => kept.has(id)) }
 }
+
+fn number_size(number: Int) -> Int { max(u64(number).bit_width(), 1).ceil_div(7) }
+
+// A patch has a run for each group of changed bytes that are no more than three places apart.
+fn patch_size(before: [u8], after: [u8]) -> Int {
+  changed = List.filled_by(after.size, at => at).filter(at => before[at] != after[at])
+  var size = 0, written = 0, start = 0
+  for i, at in changed {
+    if i == 0 or at - changed[i - 1] > 3 { start = at }
+    if changed.get(i + 1) is some(next) and next - at <= 3 { continue }
+    size += number_size(start - written) + number_size(at + 1 - start) + at + 1 - start
+    written = at + 1
+  }
+
+  size
+}
+
+// The size of a file with just this in it, worked out from how the format is described.
+fn Model.file_size(self) -> Int {
+  drag = patch_size(@steps[@current].bytes, @sound)
+  bookmarks = @bookmarks.keys().sorted()
+  var numbers: List<Int> = [
+    @sound.size,
+    Int(@next_id),
+    Int(@current),
+    Int((@undone.first() else @current) - @current),
+    bookmarks.size + Int(bookmarks.size > 0),
+    drag,
+  ]
+
+  for i, id in bookmarks { numbers.push(Int(id - (bookmarks.get(i - 1) else 0))) }
+
+  ids = @steps.keys()
+  var bodies = 0, replays = List<Int>()
+  for i, id in ids {
+    parent = @steps[id].parent.map(above => ids.find(above) else panic("a parent is a step"))
+    var body = @sound.size, replay = 0
+    if i > 0 {
+      base = parent else (i - 1)
+      change = patch_size(@steps[ids[base]].bytes, @steps[id].bytes)
+      if replays[base] + change < @sound.size {
+        (body, replay) = (change, replays[base] + change + 1)
+      }
+    }
+
+    numbers.extend([Int(id - (ids.get(i - 1) else 0)), i - (parent else i), body])
+    bodies += body
+    replays.push(replay)
+  }
+
+  24 + numbers.sum(number_size) + drag + bodies
+}
+
+// The size of a file with just the current and bookmarked steps.
+fn Model.least_file_size(self) -> Int { @without(@drop_order()).file_size() }
 
 fn Model.matches(self, history: History) -> Bool {
   history.current == @current
@@ -191,10 +269,9 @@ fn World.save(edit self, can_fail: Bool) {
         expect can_fail
         @attempts.push(@model)
       }
-      Full(_) => {
-        // If a whole snapshot of each protected step and of any drag fits, it mustn't be refused.
-        copies = @model.protected().size + Int(@model.sound != @model.steps[@model.current].bytes)
-        expect 32 + copies * (@defaults.size + 8) > @limit and @disk.bytes_written == written
+      Full(full) => {
+        expect full.needed == @model.least_file_size() and full.needed > @limit
+        expect @disk.bytes_written == written
         @refusals += 1
       }
     }
@@ -205,8 +282,9 @@ fn World.save(edit self, can_fail: Bool) {
 
   expect count == @model.steps.size - @history.steps().size
   @pruned += count
-  @model = @model.pruned_to(@history.steps()) else panic("pruning took a step that it mustn't")
+  @model = @model.pruned_to(@history.steps()) else panic("pruning took the wrong steps")
   expect @model.matches(@history)
+  if count > 0 { expect @disk.contents().size == @model.file_size() }
   @saved = @model
   @attempts.clear()
 }

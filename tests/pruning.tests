@@ -138,6 +138,23 @@ test "a save isn't refused if the bookmarks fit when they keep their common ance
   expect open().steps() == ids(1, 21)
 }
 
+test "many bookmarks that differ by a knob are only refused once they fill the file" {
+  limit = each(u16(266), 267)
+  var history = open(limit)
+  load_preset(edit history, 9)
+  for knob in 0..20 {
+    for value in 1..=3 { history.set(knob * 5, [u8(value)]) }
+    history.bookmark(history.current)
+  }
+
+  // That's 30 bytes of header, 20 of bookmarks, one snapshot of 103, and 19 patches of 6.
+  if limit == 266 {
+    expect history.save() fails Full { needed: 267, max_file_size: 266 }
+  } else {
+    expect history.save() == 42 and open().steps() == history.bookmarks
+  }
+}
+
 test "a pruned step's id is never given to another" {
   var history = open(200)
   load_preset(edit history, 1)
