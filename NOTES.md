@@ -5,6 +5,10 @@
   file and renames it over the first, so for a moment the disk holds up to twice the limit.
 - **What if dropping abandoned branches isn't enough?** The spec only protects the current step and
   bookmarks, so the oldest of the other steps go next.
+- **Must a long history stop pruning at the very first step that frees enough?** Dropping a step can
+  make the file larger, since snapshots move, so only trying every count is sure to find the first.
+  That's done while it takes a few milliseconds: up to about 1,000 steps, or 240 with 4 KiB of
+  parameters. A longer history stops where one step fewer wouldn't do, which may not be the first.
 - **What are "parameter bytes"?** They're taken to be one block of a fixed size, which the plugin
   lays out as it likes.
 - **Should the package open real files?** The spec speaks of a simulated disk, so it only has a

@@ -1,7 +1,12 @@
 // Decides which steps to give up when the file is full.
 
 import ./saves { Marks, Stored }
+import ./sizer { Sizer }
 import ./tree { Index, StepId, Tree }
+
+// Trying a count of steps to drop reads each step, and about a snapshot's worth of bytes. If trying
+// every count would read more than this, which takes a few milliseconds, it searches instead.
+const max_trial_work = 1 << 20
 
 // The current and bookmarked steps alone need a payload of this size.
 pub data TooLarge { needed: Size }
@@ -27,30 +32,81 @@ pub fn to_fit(tree: Tree, marks: Marks, undone: [StepId], room: Int) -> Stored f
   target = if needed > room { room } else { room - (room - needed) / 4 }
 
   order = drop_order(tree, is_protected, marks.last_undone)
-  var is_kept = List.filled(tree.steps.size, true), dropped = 0
-  var excess = saves.whole_size(tree, marks) - target, batch = 0
-  while dropped < order.size {
-    invariant every index in 0..is_kept.size {
-      if is_protected[index] { is_kept[index] }
-    }
-
-    // A step's record is only an estimate of what dropping it frees, since a step that stays may
-    // grow. So measure, and go round again. The batches grow to keep the rounds few.
-    at_least = dropped + batch
-    while dropped < order.size and (excess > 0 or dropped < at_least) {
-      is_kept[order[dropped]] = false
-      excess -= tree.record_size(order[dropped])
-      dropped += 1
-    }
-
-    pruned = keeping(tree, marks, undone, is_kept)
-    excess = saves.whole_size(pruned.tree, pruned.marks) - target
-    if excess <= 0 { return pruned }
-    batch = 2 * batch + 1
+  var trial = Trial { tree, marks, undone, order, target }
+  is_cheap = order.size <= max_trial_work / (tree.steps.size + tree.parameter_size)
+  found = if is_cheap { trial.try_each() } else { trial.search() }
+  if found is some(count) {
+    pruned = keeping(tree, marks, undone, all_but(order[..count], tree.steps.size))
+    if saves.whole_size(pruned.tree, pruned.marks) > target { panic("it was measured to fit") }
+    return pruned
   }
 
   if needed > room { fail TooLarge { needed } }
   least
+}
+
+// Finds out how many steps from the start of `order` have to go to bring the payload down to
+// `target`. Dropping one more can make the payload larger, since the steps that stay may grow.
+type Trial {
+  tree: read Tree,
+  marks: read Marks,
+  undone: [StepId],
+  order: [Index],
+  target: Int,
+  sizer: Sizer = Sizer.new(),
+}
+
+// Returns the least count that's enough, or none if none is.
+fn Trial.try_each(edit self) -> Size? {
+  for count in 0..=@order.size {
+    if @excess(count) <= 0 { return count }
+  }
+
+  none
+}
+
+// Returns a count that's enough where one fewer isn't, in a few rounds. It may pass over an earlier
+// one.
+fn Trial.search(edit self) -> Size? {
+  var excess = saves.whole_size(@tree, @marks) - @target, too_few = 0, enough = 0, batch = 0
+  while excess > 0 {
+    if enough == @order.size { return none }
+
+    // A step's record is only an estimate of what dropping it frees. So measure, and go round
+    // again. The batches grow to keep the rounds few.
+    too_few = enough
+    while enough < @order.size and (excess > 0 or enough < too_few + batch) {
+      excess -= @tree.record_size(@order[enough])
+      enough += 1
+    }
+
+    excess = @excess(enough)
+    batch = 2 * batch + 1
+  }
+
+  // The estimate may have gone too far, though seldom by much.
+  var reach = 8
+  while too_few + 1 < enough {
+    count = max(enough - reach, (too_few + enough) / 2)
+    if @excess(count) <= 0 { enough = count } else { too_few = count }
+    reach = min(8 * reach, enough)
+  }
+
+  enough
+}
+
+// How far the payload is over the target without the first `count` steps.
+fn Trial.excess(edit self, count: Size) -> Int {
+  is_kept = all_but(@order[..count], @tree.steps.size)
+  last_undone = @undone.first_where(id => @tree.find(id) is some(index) and is_kept[index])
+  marks = Marks { ..@marks, last_undone: last_undone else @marks.current }
+  saves.head_size(@tree.parameter_size, marks) + @sizer.records_size(@tree, is_kept) - @target
+}
+
+fn all_but(dropped: [Index], count: Size) -> List<Bool> {
+  var is_kept = List.filled(count, true)
+  for index in dropped { is_kept[index] = false }
+  is_kept
 }
 
 // Lists the steps that may go. First come the abandoned branches, starting with the one that was

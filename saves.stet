@@ -35,7 +35,12 @@ pub fn whole(tree: Tree, marks: Marks) -> List<u8> {
 }
 
 pub fn whole_size(tree: Tree, marks: Marks) -> Size {
-  whole(Tree.new(tree.parameter_size), marks).size + tree.records.size
+  head_size(tree.parameter_size, marks) + tree.records.size
+}
+
+// How much of the first payload comes before the steps.
+pub fn head_size(parameter_size: Size, marks: Marks) -> Size {
+  whole(Tree.new(parameter_size), marks).size
 }
 
 // Returns a payload that follows one whose marks were `earlier`.

@@ -109,7 +109,7 @@ pub fn Tree.restore(self, index: Index, edit parameters: [u8]) {
 
 // The step that a patch applies to. That's the parent, but a step that has none makes do with the
 // one before it, so that it needn't take up a whole snapshot.
-fn base_of(index: Index, parent: Index?) -> Index? { parent else Size.of(index - 1) }
+pub fn base_of(index: Index, parent: Index?) -> Index? { parent else Size.of(index - 1) }
 
 // Returns the next step's replay cost if it's stored as a patch, or none if it has to be a
 // snapshot. A patch costs one more than its size, so that even empty ones can't pile up for ever.

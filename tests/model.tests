@@ -152,6 +152,12 @@ fn Model.file_size(self) -> Int {
 // The size of a file with just the current and bookmarked steps.
 fn Model.least_file_size(self) -> Int { @without(@drop_order()).file_size() }
 
+// Whether a quarter of the room that protected steps don't need is free after `count` steps go.
+fn Model.is_roomy_without(self, count: Int, limit: Int) -> Bool {
+  size = @without(@drop_order()[..count]).file_size()
+  limit - size >= max(limit - @least_file_size(), 0) / 4
+}
+
 fn Model.matches(self, history: History) -> Bool {
   history.current == @current
     and history.parameters == @sound
@@ -281,6 +287,11 @@ fn World.save(edit self, can_fail: Bool) {
   }
 
   expect count == @model.steps.size - @history.steps().size
+  if count > 0 {
+    expect @model.is_roomy_without(count, @limit)
+    for fewer in 0..count { expect not @model.is_roomy_without(fewer, @limit) }
+  }
+
   @pruned += count
   @model = @model.pruned_to(@history.steps()) else panic("pruning took the wrong steps")
   expect @model.matches(@history)

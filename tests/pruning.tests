@@ -92,6 +92,15 @@ test "pruning leaves room, so that most saves only append" {
   expect copies <= 100 and Storage.largest_file <= 1000 and history.steps().size >= 50
 }
 
+test "pruning stops as soon as the quarter is free, though the next step has to grow" {
+  var history = open(350)
+  tweak(edit history, 2)
+  load_preset(edit history, 3)
+  load_preset(edit history, 4)
+  expect history.save() == 3 and history.steps() == [4, 5]
+  expect history.undo() and history.parameters == [3; size]
+}
+
 test "a save is refused if bookmarks fill the file, and nothing is lost" {
   var history = open(500)
   for preset in 1..=4 {

@@ -1,0 +1,81 @@
+import random
+import ./patch
+import ./sizer { Sizer }
+
+// Returns a tree that mostly grows in a line, from small edits and a few large ones. Some of its
+// ids and parents are far enough apart to take two bytes.
+fn random_tree(size: Size, count: Size, edit rng: random.Rng) -> Tree {
+  var tree = Tree.new(size), before = List.filled(size, u8(0))
+  _ = tree.add(1, none, [], before)
+  for index in 1..count {
+    parent = if rng.chance(0.1) { rng.below(index) } else { index - 1 }
+    tree.restore(parent, edit before)
+    var after = copy before
+    for _ in 0..if rng.chance(0.05) { size } else { 1 } { after[rng.below(size)] +%= 1 }
+    change = patch.between(before, after, patch.Span { from: 0, to: size })
+    _ = tree.add(tree.last_id() + StepId(1 + rng.below(50)), parent, change, after)
+  }
+
+  tree
+}
+
+// Marks a few steps, with some undos behind the current one.
+fn random_marks(tree: Tree, edit rng: random.Rng) -> (Marks, List<StepId>) {
+  var at: Index = tree.steps.size - 1, undone = List<StepId>()
+  for _ in 0..rng.below(20) {
+    undone.push(tree.steps[at].id)
+    at = tree.steps[at].parent else panic("it's a long way to the first step")
+    if tree.steps[at].parent is none { break }
+  }
+
+  current = tree.steps[at].id
+  marks = Marks {
+    next_id: tree.last_id() + 1,
+    current,
+    last_undone: undone.first() else current,
+    bookmarks: tree.steps.filter(_ => rng.chance(0.02)).map(step => step.id),
+    drag: [],
+  }
+
+  (marks, undone)
+}
+
+test "a copy is as large as it was measured to be" (seed: u64) {
+  var rng = random.new(seed), sizer = Sizer.new()
+  tree = random_tree(each(1, 24, 200), 300, edit rng)
+  for share in [1.0, 0.95, 0.5, 0.05, 0.0] {
+    is_kept = tree.steps.map(_ => rng.chance(share))
+    expect sizer.records_size(tree, is_kept) == tree.keeping(is_kept).records.size
+  }
+}
+
+// tests/model.tests checks short histories, which don't need a search.
+test "a long history is pruned until the quarter is free, and not a step further" (seed: u64) {
+  var rng = random.new(seed)
+  tree = random_tree(40, 1200, edit rng)
+  (marks, undone) = random_marks(tree, edit rng)
+  is_protected = tree.steps.map(step => step.id == marks.current or marks.bookmarks.has(step.id))
+  order = drop_order(tree, is_protected, marks.last_undone)
+  expect order.size * tree.steps.size > max_trial_work
+
+  least = keeping(tree, marks, undone, is_protected)
+  needed = saves.whole_size(least.tree, least.marks)
+  room = rng.between(needed, saves.whole_size(tree, marks))
+  pruned = to_fit(tree, marks, undone, room)
+  count = tree.steps.size - pruned.tree.steps.size
+  expect room - saves.whole_size(pruned.tree, pruned.marks) >= (room - needed) / 4
+
+  planned = keeping(tree, marks, undone, all_but(order[..count], tree.steps.size))
+  expect pruned.tree.records == planned.tree.records
+  fewer = keeping(tree, marks, undone, all_but(order[..count - 1], tree.steps.size))
+  expect room - saves.whole_size(fewer.tree, fewer.marks) < (room - needed) / 4
+}
+
+test "a long history is refused if its protected steps don't fit" {
+  var rng = random.new(1)
+  tree = random_tree(40, 1200, edit rng)
+  id = tree.last_id()
+  marks = Marks { next_id: id + 1, current: id, last_undone: id, bookmarks: [], drag: [] }
+  expect to_fit(tree, marks, [], 54) fails TooLarge { needed: 55 }
+  expect to_fit(tree, marks, [], 55).tree.steps.size == 1
+}
