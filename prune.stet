@@ -104,6 +104,9 @@ fn Trial.excess(edit self, count: Size) -> Int {
 }
 
 fn all_but(dropped: [Index], count: Size) -> List<Bool> {
+  claim result.size == count
+  claim every index in 0..count { result[index] == not dropped.has(index) }
+
   var is_kept = List.filled(count, true)
   for index in dropped { is_kept[index] = false }
   is_kept
@@ -154,6 +157,11 @@ fn live_steps(tree: Tree, is_protected: [Bool], last_undone: StepId) -> List<Boo
 }
 
 fn keeping(tree: Tree, marks: Marks, undone: [StepId], is_kept: [Bool]) -> Stored {
+  require is_kept.size == tree.steps.size
+  claim every index, step in tree.steps {
+    if is_kept[index] { result.tree.has(step.id) }
+  }
+
   kept = tree.keeping(is_kept)
   still_undone = undone.filter(id => kept.find(id) is not none)
   last_undone = still_undone.first() else marks.current
