@@ -20,6 +20,7 @@ pub fn to_fit(tree: Tree, marks: Marks, undone: [StepId], room: Int) -> Stored f
     }
   }
 
+  claim if succeeds { result.tree.is_part_of(tree) }
   claim if succeeds { saves.whole_size(result.tree, result.marks) <= room }
 
   bookmarks = Set.of(marks.bookmarks)
@@ -158,6 +159,7 @@ fn live_steps(tree: Tree, is_protected: [Bool], last_undone: StepId) -> List<Boo
 
 fn keeping(tree: Tree, marks: Marks, undone: [StepId], is_kept: [Bool]) -> Stored {
   require is_kept.size == tree.steps.size
+  claim result.tree.is_part_of(tree)
   claim every index, step in tree.steps {
     if is_kept[index] { result.tree.has(step.id) }
   }

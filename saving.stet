@@ -70,6 +70,9 @@ pub fn History.save(edit self) -> ignorable Int fails Full | DiskFailed uses Sto
       and Storage.install_copy never called
   }
 
+  // Each step that's left has the bytes that it had.
+  claim @tree.is_part_of(old @tree)
+
   // Pruning never removes the current step or a bookmarked one.
   claim if (old @tree).has(@current) { @tree.has(@current) }
   claim every id in @bookmarks {
@@ -93,6 +96,8 @@ pub fn History.save(edit self) -> ignorable Int fails Full | DiskFailed uses Sto
 }
 
 fn History.save_pruned(edit self, marks: Marks) -> Int {
+  proved require marks.current == @current and marks.bookmarks == @bookmarks
+
   pruned = prune.to_fit(@tree, marks, @undone, @journal.room()) catch too_large {
     fail Full { needed: journal.overhead + too_large.needed, max_file_size: @journal.max_size }
   }
@@ -130,21 +135,24 @@ fn read_history(defaults: [u8], max_file_size: FileSize, accepts_damage: Bool) -
 fn resume(take stored: Stored, take file: Journal) -> History {
   Stored { tree: steps, marks, undone } = take stored
   size = steps.parameter_size
+  var settled = List.filled(size, u8(0))
+  steps.restore(steps.find(marks.current) else panic("the current step is kept"), edit settled)
+  var parameters = copy settled
+  patch.apply(marks.drag, edit parameters)
+
   var history = History {
-    parameters: List.filled(size, u8(0)),
+    parameters,
     current: marks.current,
     bookmarks: marks.bookmarks,
     tree: steps,
     next_id: marks.next_id,
     undone,
-    settled: List.filled(size, u8(0)),
-    dragged: none,
+    settled,
+    dragged: Span { from: 0, to: size },
     journal: file,
     saved: none,
   }
 
-  history.go_to(history.index())
-  patch.apply(marks.drag, edit history.parameters)
-  history.settle(Span { from: 0, to: size })
+  history.end_drag()
   history
 }

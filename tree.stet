@@ -28,19 +28,60 @@ pub type Tree {
   pub readonly parameter_size: Size,
   pub readonly steps: List<Step>,
   pub readonly records: List<u8>,
+  pub readonly sounds: ProofOnly<List<List<u8>>>,  // the bytes that each step was added with
 }
+  claim @sounds.size == @steps.size and every sound in @sounds { sound.size == @parameter_size }
+  claim every step in @steps { step.id > 0 and step.body.to <= @records.size }
+  claim every later, step in @steps {
+    every earlier in 0..later { @steps[earlier].id < step.id }
+  }
+  claim every index, step in @steps {
+    (if step.parent is some(parent) { parent < index })
+      and if step.newest_child is some(child) {
+        child < @steps.size and @steps[child].parent == index
+      }
+  }
+  // Each step's body gives the bytes that it was added with.
+  claim every index in 0..@steps.size { is_stored(@steps, @records, @sounds, index) }
   // Replaying never costs more than reading one more snapshot would.
   claim every step in @steps { step.replay <= @parameter_size }
 
-pub fn Tree.new(parameter_size: Size) -> Tree { Tree { parameter_size, steps: [], records: [] } }
+// Whether a step is a snapshot of its bytes, or else a patch that makes them from its base's.
+spec fn is_stored(steps: [Step], records: [u8], sounds: [List<u8>], index: Int) -> Bool {
+  step = steps.get(index) else return false
+  if step.body.to > records.size or sounds.size != steps.size { return false }
+  body = records[step.body.from..step.body.to]
+  if step.replay == 0 { return body == sounds[index] }
+
+  base = step.parent else (index - 1)
+  0 <= base < index
+    and step.replay == steps[base].replay + body.size + 1
+    and patch.fits(body, sounds[base].size)
+    and patch.applied(body, sounds[base]) == sounds[index]
+}
+
+pub fn Tree.new(parameter_size: Size) -> Tree {
+  Tree { parameter_size, steps: [], records: [], sounds: proof_only([]) }
+}
 
 pub spec fn Tree.has(self, id: StepId) -> Bool {
   any step in @steps { step.id == id }
 }
 
-// Whether all of an earlier tree's steps are still here, with the same parents and bodies.
+// The bytes that a step was added with, or none if it isn't here.
+pub spec fn Tree.bytes_of(self, id: StepId) -> [u8]? {
+  @sounds[try @steps.find_where(step => step.id == id)]
+}
+
+pub spec fn Tree.parent_of(self, id: StepId) -> StepId? {
+  @steps[try @steps[try @steps.find_where(step => step.id == id)].parent].id
+}
+
+// Whether all of an earlier tree's steps are still here, with the same parents and bytes.
 pub spec fn Tree.extends(self, earlier: Tree) -> Bool {
   earlier.records.is_prefix_of(@records)
+    and earlier.parameter_size == @parameter_size
+    and earlier.sounds.is_prefix_of(@sounds)
     and earlier.steps.size <= @steps.size
     and every index, was in earlier.steps {
       @steps[index].id == was.id
@@ -50,8 +91,16 @@ pub spec fn Tree.extends(self, earlier: Tree) -> Bool {
     }
 }
 
+// Whether each step is one of another tree's, and has the bytes that it has there.
+pub spec fn Tree.is_part_of(self, whole: Tree) -> Bool {
+  @parameter_size == whole.parameter_size and every step in @steps {
+    whole.has(step.id) and @bytes_of(step.id) == whole.bytes_of(step.id)
+  }
+}
+
 pub fn Tree.find(self, id: StepId) -> Index? {
   claim if result is some(index) { index < @steps.size and @steps[index].id == id }
+  claim result == @steps.find_where(step => step.id == id)
 
   index = @steps.partition_point(step => step.id < id)
   if @steps.get(index)?.id == id { index } else { none }
@@ -60,7 +109,15 @@ pub fn Tree.find(self, id: StepId) -> Index? {
 // Adds a step that has `parameters`, where `change` is the patch that makes those from its base.
 pub fn Tree.add(edit self, id: StepId, parent: Index?, change: [u8], parameters: [u8]) -> Index {
   require parameters.size == @parameter_size
+  proved require if @sounds.get(parent else (@steps.size - 1)) is some(base) {
+    patch.fits(change, base.size) and patch.applied(change, base) == parameters
+  }
+
   claim @has(id) and every step in old @steps { @has(step.id) }
+  claim @extends(old self) and @steps.size == old @steps.size + 1 and result == old @steps.size
+  claim @steps[result].id == id
+    and @steps[result].parent == parent
+    and @sounds[result] == parameters
 
   match @replay_with(parent, change.size) {
     some(replay) => @push(id, parent, change, replay)
@@ -96,15 +153,27 @@ fn Tree.load_step(edit self, records: [u8], edit at: Int) -> Index? {
 // Overwrites `parameters` with the bytes that a step had.
 pub fn Tree.restore(self, index: Index, edit parameters: [u8]) {
   require index < @steps.size, parameters.size == @parameter_size
+  claim parameters == @sounds[index]
 
   var patched = List<Index>(), at = index
   while @steps[at].replay > 0 {
+    invariant at < @steps.size and (patched.first() else at) == index
+    invariant every i, each in patched {
+      each < @steps.size
+        and @steps[each].replay > 0
+        and (@steps[each].parent else (each - 1)) == (patched.get(i + 1) else at)
+    }
+
     patched.push(at)
     at = base_of(at, @steps[at].parent) else panic("the first step is a snapshot")
   }
 
   parameters.copy_from(@body(at))
-  for each in reverse patched { patch.apply(@body(each), edit parameters) }
+  for i, each in reverse patched {
+    invariant parameters == @sounds[patched.get(i) else at]
+
+    patch.apply(@body(each), edit parameters)
+  }
 }
 
 // The step that a patch applies to. That's the parent, but a step that has none makes do with the
@@ -121,9 +190,21 @@ fn Tree.replay_with(self, parent: Index?, patch_size: Size) -> Size? {
 }
 
 fn Tree.push(edit self, id: StepId, parent: Index?, body: [u8], replay: Size) -> Index {
+  spec base = parent else (old @steps.size - 1)
   require replay <= @parameter_size, id > @last_id()
+  proved require if replay == 0 {
+    body.size == @parameter_size
+  } else {
+    0 <= base < @steps.size
+      and replay == @steps[base].replay + body.size + 1
+      and patch.fits(body, @parameter_size)
+  }
+
+  claim result == old @steps.size
   claim @extends(old self) and @steps.size == old @steps.size + 1
   claim @has(id) and every step in old @steps { @has(step.id) }
+  claim @steps[result].id == id and @steps[result].parent == parent
+  claim @sounds[result] == if replay == 0 { body } else { patch.applied(body, (old @sounds)[base]) }
 
   index = @steps.size
   leb128.put(edit @records, u64(id - @last_id()))
@@ -135,6 +216,8 @@ fn Tree.push(edit self, id: StepId, parent: Index?, body: [u8], replay: Size) ->
   if parent is some(above) { @steps[above].newest_child = index }
   span = patch.Span { from, to: @records.size }
   @steps.push(Step { id, parent, newest_child: none, body: span, replay })
+  @sounds =
+    proof_only(@sounds + [if replay == 0 { body } else { patch.applied(body, @sounds[base]) }])
   index
 }
 
@@ -142,6 +225,7 @@ fn Tree.push(edit self, id: StepId, parent: Index?, body: [u8], replay: Size) ->
 // had, and its parent is its nearest ancestor that's left. Snapshots are placed afresh.
 pub fn Tree.keeping(self, is_kept: [Bool]) -> Tree {
   require is_kept.size == @steps.size
+  claim result.is_part_of(self)
   claim every index, step in @steps {
     if is_kept[index] { result.has(step.id) }
   }
@@ -150,6 +234,18 @@ pub fn Tree.keeping(self, is_kept: [Bool]) -> Tree {
   var nearest = List<Index?>()  // for each step, where it or else its nearest ancestor is in `kept`
   var before = List.filled(@parameter_size, u8(0)), after = List.filled(@parameter_size, u8(0))
   for index, step in @steps {
+    invariant kept.parameter_size == @parameter_size and nearest.size == index
+    invariant every i in 0..index {
+      if is_kept[i] {
+        nearest[i] is some(at)
+          and at < kept.steps.size
+          and kept.steps[at].id == @steps[i].id
+          and kept.sounds[at] == @sounds[i]
+      }
+    }
+
+    invariant every at, other in kept.steps { @bytes_of(other.id) == kept.sounds[at] }
+
     parent: Index? = if step.parent is some(above) { nearest[above] } else { none }
     if not is_kept[index] {
       nearest.push(parent)

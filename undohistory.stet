@@ -39,16 +39,23 @@ pub unique type History {
   journal: Journal,
   saved: Saved?,
 }
+  // The sound is exactly what the current step had, apart from what a drag has written since.
+  claim @tree.bytes_of(@current) == @settled and @settled.size == @tree.parameter_size
+  claim if @dragged is some(span) {
+    span.to <= @settled.size and patch.differ_only_in(@settled, @parameters, span)
+  } else {
+    @parameters == @settled
+  }
 
 // Overwrites the bytes at `at` as one step, which becomes the current one. An edit that changes
 // nothing makes no step.
 pub fn History.set(edit self, at: Int, bytes: [u8]) fails OutOfRange {
   claim @tree.extends(old @tree)
 
-  span = @span_of(at, bytes)
+  _ = @span_of(at, bytes)  // A refused edit mustn't end the drag.
   @end_drag()
-  @parameters[span.from..span.to].copy_from(bytes)
-  @settle(span)
+  @drag(at, bytes)
+  @end_drag()
 }
 
 // Overwrites the bytes at `at` as one move of a drag. All of the moves become one step when the
@@ -67,7 +74,17 @@ pub fn History.drag(edit self, at: Int, bytes: [u8]) fails OutOfRange {
 pub fn History.end_drag(edit self) {
   claim @tree.extends(old @tree) and @tree.steps.size <= old @tree.steps.size + 1
 
-  if @dragged.take() is some(span) { @settle(span) }
+  span = @dragged else return
+  change = patch.between(@settled, @parameters, span)
+  if not change.is_empty() {
+    _ = @tree.add(@next_id, @index(), change, @parameters)
+    @current = @next_id
+    @next_id += 1
+    @undone.clear()
+    @settled[span.from..span.to].copy_from(@parameters[span.from..span.to])
+  }
+
+  @dragged = none
 }
 
 // Goes to the current step's parent. Returns false if it has none.
@@ -95,6 +112,9 @@ pub fn History.redo(edit self) -> ignorable Bool {
 
 // Goes to any step, on any branch.
 pub fn History.jump(edit self, id: StepId) fails NoSuchStep {
+  claim fails == not (old @tree).has(id)
+  claim if succeeds { @current == id and @parameters == (old @tree).bytes_of(id) }
+
   index = @index_of(id)
   @end_drag()
   @undone.clear()
@@ -120,6 +140,8 @@ pub fn History.parent(self, id: StepId) -> StepId? fails NoSuchStep {
 
 // Returns a step's bytes without going to it, as for a preview.
 pub fn History.parameters_at(self, id: StepId) -> List<u8> fails NoSuchStep {
+  claim if @tree.has(id) { succeeds and result == @tree.bytes_of(id) } else { fails }
+
   var parameters = List.filled(@parameters.size, u8(0))
   @tree.restore(@index_of(id), edit parameters)
   parameters
@@ -130,19 +152,9 @@ fn History.span_of(self, at: Int, bytes: [u8]) -> Span fails OutOfRange {
   Span { from: at, to: at + bytes.size }
 }
 
-// Makes a step of whatever has changed in `span`.
-fn History.settle(edit self, span: Span) {
-  change = patch.between(@settled, @parameters, span)
-  if change.is_empty() { return }
-
-  _ = @tree.add(@next_id, @index(), change, @parameters)
-  @current = @next_id
-  @next_id += 1
-  @undone.clear()
-  @settled[span.from..span.to].copy_from(@parameters[span.from..span.to])
-}
-
 fn History.go_to(edit self, index: Index) {
+  proved require @dragged is none
+
   @tree.restore(index, edit @settled)
   @parameters.copy_from(@settled)
   @current = @tree.steps[index].id
