@@ -104,13 +104,15 @@ fn end_of_run(before: [u8], after: [u8], start: Size) -> Size {
   end
 }
 
-// The patch has to be one that `is_valid` accepts.
 pub fn apply(patch: [u8], edit parameters: [u8]) {
+  proved require fits(patch, parameters.size)
+  claim never panics
   claim parameters == applied(patch, old parameters)
 
   var read_to = 0, written = 0
   while read_to < patch.size {
     invariant 0 <= read_to <= patch.size and 0 <= written <= parameters.size
+    invariant fits(patch[read_to..], parameters.size - written)
     invariant applied(patch, old parameters)
       == parameters[..written] + applied(patch[read_to..], parameters[written..])
 

@@ -1,5 +1,7 @@
 // Decides which steps to give up when the file is full.
 
+part proofs/prune
+
 import ./saves { Marks, Stored }
 import ./sizer { Sizer }
 import ./tree { Index, StepId, Tree }
@@ -14,6 +16,12 @@ pub data TooLarge { needed: Size }
 // Returns a history whose payload fits in `room`. Of the room that the protected steps don't need,
 // it leaves a quarter free, so that the next save doesn't have to copy the file again.
 pub fn to_fit(tree: Tree, marks: Marks, undone: [StepId], room: Int) -> Stored fails TooLarge {
+  proved require marks.suit(tree, undone)
+  claim if succeeds { result.marks.suit(result.tree, result.undone) }
+  claim if succeeds {
+    result.marks == Marks { ..marks, last_undone: result.marks.last_undone }
+  }
+
   claim if succeeds {
     every step in tree.steps {
       if step.id == marks.current or marks.bookmarks.has(step.id) { result.tree.has(step.id) }
@@ -159,6 +167,13 @@ fn live_steps(tree: Tree, is_protected: [Bool], last_undone: StepId) -> List<Boo
 
 fn keeping(tree: Tree, marks: Marks, undone: [StepId], is_kept: [Bool]) -> Stored {
   require is_kept.size == tree.steps.size
+  proved require marks.suit(tree, undone)
+  proved require every index, step in tree.steps {
+    if step.id == marks.current or marks.bookmarks.has(step.id) { is_kept[index] }
+  }
+
+  claim result.marks.suit(result.tree, result.undone)
+  claim result.marks == Marks { ..marks, last_undone: result.marks.last_undone }
   claim result.tree.is_part_of(tree)
   claim every index, step in tree.steps {
     if is_kept[index] { result.tree.has(step.id) }
@@ -166,6 +181,7 @@ fn keeping(tree: Tree, marks: Marks, undone: [StepId], is_kept: [Bool]) -> Store
 
   kept = tree.keeping(is_kept)
   still_undone = undone.filter(id => kept.find(id) is not none)
+  proof still_leads_up(tree, kept, is_kept, undone, marks.current)
   last_undone = still_undone.first() else marks.current
   Stored { tree: kept, marks: Marks { ..marks, last_undone }, undone: still_undone }
 }

@@ -25,6 +25,23 @@ pub data Marks {
 // A history as a file has it. Each of its marks names a step in its tree.
 pub data Stored { tree: Tree, marks: Marks, undone: List<StepId> }
 
+// Whether these marks make sense with this tree.
+pub spec fn Marks.suit(self, tree: Tree, undone: [StepId]) -> Bool {
+  @next_id > tree.last_id()
+    and tree.has(@current)
+    and tree.leads_up(undone, @current)
+    and @last_undone == (undone.first() else @current)
+    and patch.fits(@drag, tree.parameter_size)
+    and is_ascending(@bookmarks)
+    and every id in @bookmarks { tree.has(id) }
+}
+
+pub spec fn is_ascending(ids: [StepId]) -> Bool {
+  every later, id in ids {
+    every earlier in 0..later { ids[earlier] < id }
+  }
+}
+
 // Returns the payload that starts a file.
 pub fn whole(tree: Tree, marks: Marks) -> List<u8> {
   var out = List<u8>()
@@ -71,10 +88,14 @@ fn put_marks(edit out: List<u8>, marks: Marks, earlier_bookmarks: [StepId]) {
 
 // Returns the history as of the last payload, or none if the payloads make no sense.
 pub fn load(payloads: [[u8]]) -> Stored? {
+  claim if result is some(stored) { stored.marks.suit(stored.tree, stored.undone) }
+
   var first = cursor.new(try payloads.first())
   var tree = Tree.new(first.varint_size() catch _ { return none })
   var marks = Marks { next_id: 0, current: 0, last_undone: 0, bookmarks: [], drag: [] }
   for index, payload in payloads {
+    invariant is_ascending(marks.bookmarks)
+
     var input = cursor.new(if index == 0 { first.rest } else { payload })
     read_marks(edit input, edit marks) catch _ { return none }
     if not tree.load(input.rest) { return none }
@@ -92,6 +113,8 @@ pub fn load(payloads: [[u8]]) -> Stored? {
 data BadBookmark {}
 
 fn read_marks(edit input: cursor.Cursor, edit marks: Marks) {
+  claim if succeeds and is_ascending(old marks.bookmarks) { is_ascending(marks.bookmarks) }
+
   marks.next_id = StepId(input.varint_size())
   marks.current = StepId(input.varint_size())
   marks.last_undone = marks.current + StepId(input.varint_size())
@@ -100,6 +123,12 @@ fn read_marks(edit input: cursor.Cursor, edit marks: Marks) {
 
   var id: Size = 0
   for _ in 1..count {
+    invariant if count > 0 {
+      is_ascending(marks.bookmarks) and every other in marks.bookmarks { other <= StepId(id) }
+    } else {
+      marks.bookmarks == old marks.bookmarks
+    }
+
     gap = input.varint_size()
     if gap == 0 { fail BadBookmark {} }
     id = Size.of(id + gap) else fail BadBookmark {}

@@ -96,7 +96,7 @@ pub fn History.save(edit self) -> ignorable Int fails Full | DiskFailed uses Sto
 }
 
 fn History.save_pruned(edit self, marks: Marks) -> Int {
-  proved require marks.current == @current and marks.bookmarks == @bookmarks
+  proved require @has_marks(marks)
 
   pruned = prune.to_fit(@tree, marks, @undone, @journal.room()) catch too_large {
     fail Full { needed: journal.overhead + too_large.needed, max_file_size: @journal.max_size }
@@ -110,7 +110,18 @@ fn History.save_pruned(edit self, marks: Marks) -> Int {
   count
 }
 
+// Whether these marks say where the history stands, and what it sounds like.
+spec fn History.has_marks(self, marks: Marks) -> Bool {
+  marks.next_id == @next_id
+    and marks.current == @current
+    and marks.bookmarks == @bookmarks
+    and marks.suit(@tree, @undone)
+    and patch.applied(marks.drag, @settled) == @parameters
+}
+
 fn History.marks(self) -> Marks {
+  claim @has_marks(result)
+
   Marks {
     next_id: @next_id,
     current: @current,
@@ -133,6 +144,8 @@ fn read_history(defaults: [u8], max_file_size: FileSize, accepts_damage: Bool) -
 }
 
 fn resume(take stored: Stored, take file: Journal) -> History {
+  proved require stored.marks.suit(stored.tree, stored.undone)
+
   Stored { tree: steps, marks, undone } = take stored
   size = steps.parameter_size
   var settled = List.filled(size, u8(0))

@@ -41,6 +41,11 @@ pub type Tree {
         child < @steps.size and @steps[child].parent == index
       }
   }
+  claim every index, step in @steps {
+    if step.parent is some(parent) {
+      @steps.get(parent) is some(above) and above.newest_child is some(newest) and newest >= index
+    }
+  }
   // Each step's body gives the bytes that it was added with.
   claim every index in 0..@steps.size { is_stored(@steps, @records, @sounds, index) }
   // Replaying never costs more than reading one more snapshot would.
@@ -77,6 +82,23 @@ pub spec fn Tree.parent_of(self, id: StepId) -> StepId? {
   @steps[try @steps[try @steps.find_where(step => step.id == id)].parent].id
 }
 
+// Whether each of these steps is a child of the next, and the last is a child of `top`.
+pub spec fn Tree.leads_up(self, ids: [StepId], top: StepId) -> Bool {
+  every i, id in ids { @parent_of(id) == (ids.get(i + 1) else top) }
+}
+
+// The first step that `is_kept` marks, going up from `start`.
+pub spec fn Tree.nearest_kept(self, start: Index?, is_kept: [Bool]) -> Index? {
+  decreases if start is some(index) { index + 1 } else { 0 }
+  claim if result is some(found) {
+    start is some(index) and found <= index < @steps.size and is_kept.get(found) == true
+  }
+
+  index = try start
+  step = try @steps.get(index)
+  if is_kept.get(index) == true { index } else { @nearest_kept(step.parent, is_kept) }
+}
+
 // Whether all of an earlier tree's steps are still here, with the same parents and bytes.
 pub spec fn Tree.extends(self, earlier: Tree) -> Bool {
   earlier.records.is_prefix_of(@records)
@@ -88,6 +110,13 @@ pub spec fn Tree.extends(self, earlier: Tree) -> Bool {
         and @steps[index].parent == was.parent
         and @steps[index].body == was.body
         and @steps[index].replay == was.replay
+    }
+    and every id: StepId {
+      if earlier.has(id) {
+        @has(id)
+          and @bytes_of(id) == earlier.bytes_of(id)
+          and @parent_of(id) == earlier.parent_of(id)
+      }
     }
 }
 
@@ -226,8 +255,13 @@ fn Tree.push(edit self, id: StepId, parent: Index?, body: [u8], replay: Size) ->
 pub fn Tree.keeping(self, is_kept: [Bool]) -> Tree {
   require is_kept.size == @steps.size
   claim result.is_part_of(self)
+  claim every index, step in @steps { result.has(step.id) == is_kept[index] }
+
   claim every index, step in @steps {
-    if is_kept[index] { result.has(step.id) }
+    if is_kept[index] {
+      result.parent_of(step.id)
+        == @nearest_kept(step.parent, is_kept).map(above => @steps[above].id)
+    }
   }
 
   var kept = Tree.new(@parameter_size)
@@ -241,10 +275,25 @@ pub fn Tree.keeping(self, is_kept: [Bool]) -> Tree {
           and at < kept.steps.size
           and kept.steps[at].id == @steps[i].id
           and kept.sounds[at] == @sounds[i]
+          and kept.steps[at].parent
+            == if @steps[i].parent is some(above) { nearest[above] } else { none }
       }
     }
 
-    invariant every at, other in kept.steps { @bytes_of(other.id) == kept.sounds[at] }
+    invariant every i in 0..index {
+      nearest[i]
+        == if @nearest_kept(i, is_kept) is some(above) {
+          nearest.get(above) else none
+        } else {
+          none
+        }
+    }
+
+    invariant every at, other in kept.steps {
+      @steps.find_where(mine => mine.id == other.id) is some(i)
+        and is_kept[i]
+        and @sounds[i] == kept.sounds[at]
+    }
 
     parent: Index? = if step.parent is some(above) { nearest[above] } else { none }
     if not is_kept[index] {
@@ -272,8 +321,16 @@ pub fn Tree.keeping(self, is_kept: [Bool]) -> Tree {
 
 // Lists the steps that lead up from `bottom` to just below `top`. Returns none if they miss it.
 pub fn Tree.path(self, bottom: Index, top: Index) -> List<StepId>? {
+  require bottom < @steps.size, top < @steps.size
+  claim if result is some(ids) {
+    @leads_up(ids, @steps[top].id) and (ids.first() else @steps[top].id) == @steps[bottom].id
+  }
+
   var ids = List<StepId>(), at = bottom
   while at != top {
+    invariant at < @steps.size and @leads_up(ids, @steps[at].id)
+    invariant (ids.first() else @steps[at].id) == @steps[bottom].id
+
     ids.push(@steps[at].id)
     at = try @steps[at].parent
   }

@@ -46,11 +46,60 @@ pub unique type History {
   } else {
     @parameters == @settled
   }
+  // A new step never gets the id of one that's here.
+  claim @next_id > @tree.last_id()
+  claim saves.is_ascending(@bookmarks) and every id in @bookmarks { @tree.has(id) }
+  claim @tree.leads_up(@undone, @current)
+  // Only a save removes a step or changes its parent.
+  claim every pub method except [save] { @tree.extends(old @tree) }
+
+// Whether ending the drag now would make a step.
+spec fn History.has_moved(self) -> Bool { @parameters != @settled }
+
+// The step that has the sound once the drag has ended.
+spec fn History.landing(self) -> StepId {
+  if @has_moved() { @next_id } else { @current }
+}
+
+// Whether an earlier drag, if it had moved, is now a step that hangs from the one it began from.
+spec fn History.has_ended_drag_of(self, earlier: History) -> Bool {
+  @dragged is none
+    and @tree.bytes_of(earlier.landing()) == earlier.parameters
+    and if earlier.has_moved() { @tree.parent_of(earlier.next_id) == earlier.current }
+}
+
+// How many steps there are once the drag has ended.
+spec fn History.step_count(self) -> Int { @tree.steps.size + Int(@has_moved()) }
+
+spec fn overwritten(block: [u8], at: Int, bytes: [u8]) -> [u8]? {
+  if 0 <= at <= block.size - bytes.size {
+    block[..at] + bytes + block[at + bytes.size..]
+  } else {
+    none
+  }
+}
 
 // Overwrites the bytes at `at` as one step, which becomes the current one. An edit that changes
 // nothing makes no step.
 pub fn History.set(edit self, at: Int, bytes: [u8]) fails OutOfRange {
-  claim @tree.extends(old @tree)
+  spec edited = overwritten(old @parameters, at, bytes)
+
+  claim if edited is none {
+    fails and identical(self, old self)
+  } else {
+    succeeds and @parameters == edited
+  }
+
+  claim if succeeds { @has_ended_drag_of(old self) }
+  claim if succeeds {
+    if @parameters == old @parameters {
+      @current == (old self).landing() and @tree.steps.size == (old self).step_count()
+    } else {
+      not (old @tree).has(@current)
+        and @tree.parent_of(@current) == (old self).landing()
+        and @tree.steps.size == (old self).step_count() + 1
+    }
+  }
 
   _ = @span_of(at, bytes)  // A refused edit mustn't end the drag.
   @end_drag()
@@ -61,8 +110,15 @@ pub fn History.set(edit self, at: Int, bytes: [u8]) fails OutOfRange {
 // Overwrites the bytes at `at` as one move of a drag. All of the moves become one step when the
 // drag ends, even if they write to several parameters, as an XY pad or a macro knob does.
 pub fn History.drag(edit self, at: Int, bytes: [u8]) fails OutOfRange {
+  spec edited = overwritten(old @parameters, at, bytes)
+
   claim never allocates
   claim identical(@tree, old @tree) and @current == old @current
+  claim if edited is none {
+    fails and identical(self, old self)
+  } else {
+    succeeds and @parameters == edited
+  }
 
   span = @span_of(at, bytes)
   @parameters[span.from..span.to].copy_from(bytes)
@@ -72,7 +128,13 @@ pub fn History.drag(edit self, at: Int, bytes: [u8]) fails OutOfRange {
 
 // Call this when the user lets go of the knob. `set`, `undo`, `redo` and `jump` end a drag too.
 pub fn History.end_drag(edit self) {
-  claim @tree.extends(old @tree) and @tree.steps.size <= old @tree.steps.size + 1
+  claim @has_ended_drag_of(old self) and @tree.steps.size == (old self).step_count()
+  claim @current == (old self).landing() and @parameters == old @parameters
+  claim if (old self).has_moved() {
+    @undone.is_empty()
+  } else {
+    @undone == old @undone and identical(@tree, old @tree)
+  }
 
   span = @dragged else return
   change = patch.between(@settled, @parameters, span)
@@ -89,16 +151,36 @@ pub fn History.end_drag(edit self) {
 
 // Goes to the current step's parent. Returns false if it has none.
 pub fn History.undo(edit self) -> ignorable Bool {
+  spec from = (old self).landing()
+
+  claim @has_ended_drag_of(old self) and @tree.steps.size == (old self).step_count()
+  claim result == (@tree.parent_of(from) is not none)
+    and @current == (@tree.parent_of(from) else from)
+  claim if result { @undone.last() == from }
+
   @end_drag()
   parent = @tree.steps[@index()].parent else return false
   @undone.push(@current)
-  @go_to(parent)
+  @current = recall(@tree, parent, edit @settled, edit @parameters)
   true
 }
 
 // Goes back to the step that was last undone, or else to the current step's newest child. Returns
 // false if it has none.
 pub fn History.redo(edit self) -> ignorable Bool {
+  spec from = (old self).landing()
+
+  claim @has_ended_drag_of(old self) and @tree.steps.size == (old self).step_count()
+  claim result == any step in @tree.steps { @tree.parent_of(step.id) == from }
+  claim if result { @tree.parent_of(@current) == from } else { @current == from }
+  claim if result {
+    if (old @undone).last() is some(id) {
+      @current == id
+    } else {
+      every step in @tree.steps { @tree.parent_of(step.id) != from or step.id <= @current }
+    }
+  }
+
   @end_drag()
   child = if @undone.pop() is some(id) {
     @tree.find(id)
@@ -106,35 +188,52 @@ pub fn History.redo(edit self) -> ignorable Bool {
     @tree.steps[@index()].newest_child
   }
 
-  @go_to(child else return false)
+  @current = recall(@tree, child else return false, edit @settled, edit @parameters)
   true
 }
 
 // Goes to any step, on any branch.
 pub fn History.jump(edit self, id: StepId) fails NoSuchStep {
-  claim fails == not (old @tree).has(id)
+  claim if (old @tree).has(id) { succeeds } else { fails and identical(self, old self) }
+  claim if succeeds {
+    @has_ended_drag_of(old self) and @tree.steps.size == (old self).step_count()
+  }
+
   claim if succeeds { @current == id and @parameters == (old @tree).bytes_of(id) }
 
   index = @index_of(id)
   @end_drag()
   @undone.clear()
-  @go_to(index)
+  @current = recall(@tree, index, edit @settled, edit @parameters)
 }
 
 // Protects a step from pruning.
 pub fn History.bookmark(edit self, id: StepId) fails NoSuchStep {
+  claim succeeds == @tree.has(id)
+  claim every other: StepId {
+    @bookmarks.has(other) == ((old @bookmarks).has(other) or (succeeds and other == id))
+  }
+
   _ = @index_of(id)
   at = @bookmarks.partition_point(other => other < id)
   if @bookmarks.get(at) != id { @bookmarks.insert(at, id) }
 }
 
-pub fn History.remove_bookmark(edit self, id: StepId) { @bookmarks.retain(other => other != id) }
+pub fn History.remove_bookmark(edit self, id: StepId) {
+  claim every other: StepId {
+    @bookmarks.has(other) == ((old @bookmarks).has(other) and other != id)
+  }
+
+  @bookmarks.retain(other => other != id)
+}
 
 // Lists the steps, oldest first.
 pub fn History.steps(self) -> List<StepId> { @tree.steps.map(step => step.id) }
 
 // Returns the step that an undo from this one leads to.
 pub fn History.parent(self, id: StepId) -> StepId? fails NoSuchStep {
+  claim if @tree.has(id) { succeeds and result == @tree.parent_of(id) } else { fails }
+
   @tree.steps[try @tree.steps[@index_of(id)].parent].id
 }
 
@@ -152,12 +251,11 @@ fn History.span_of(self, at: Int, bytes: [u8]) -> Span fails OutOfRange {
   Span { from: at, to: at + bytes.size }
 }
 
-fn History.go_to(edit self, index: Index) {
-  proved require @dragged is none
-
-  @tree.restore(index, edit @settled)
-  @parameters.copy_from(@settled)
-  @current = @tree.steps[index].id
+// Gives both blocks a step's bytes, and returns its id.
+fn recall(steps: Tree, index: Index, edit settled: [u8], edit parameters: [u8]) -> StepId {
+  steps.restore(index, edit settled)
+  parameters.copy_from(settled)
+  steps.steps[index].id
 }
 
 fn History.index_of(self, id: StepId) -> Index fails NoSuchStep {
