@@ -7,6 +7,7 @@
 // - how many steps back its parent is, or 0 if it has none
 // - the size of the body, which is a snapshot if that's the size of the parameters
 
+import cost
 import leb128
 import ./patch
 
@@ -184,9 +185,18 @@ pub fn Tree.restore(self, index: Index, edit parameters: [u8]) {
   require index < @steps.size, parameters.size == @parameter_size
   claim parameters == @sounds[index]
 
+  // The work doesn't grow with the history. Most of the 24 is the worst that a number takes to
+  // read.
+  claim cost.steps() <= 24 * @parameter_size + 4
+
   var patched = List<Index>(), at = index
   while @steps[at].replay > 0 {
     invariant at < @steps.size and (patched.first() else at) == index
+    invariant patched.size + @steps[at].replay <= @steps[index].replay
+    invariant patched.sum(each => @steps[each].body.to - @steps[each].body.from + 1)
+        + @steps[at].replay
+      == @steps[index].replay
+    invariant cost.steps() <= 2 * patched.size + 1
     invariant every i, each in patched {
       each < @steps.size
         and @steps[each].replay > 0
@@ -197,9 +207,12 @@ pub fn Tree.restore(self, index: Index, edit parameters: [u8]) {
     at = base_of(at, @steps[at].parent) else panic("the first step is a snapshot")
   }
 
+  // It reads one snapshot, and patches that are together no larger than another.
+  prove patched.sum(each => @steps[each].body.to - @steps[each].body.from + 1) <= @parameter_size
   parameters.copy_from(@body(at))
   for i, each in reverse patched {
     invariant parameters == @sounds[patched.get(i) else at]
+    invariant cost.steps() <= 3 * @parameter_size + 4 + 21 * @steps[patched.get(i) else at].replay
 
     patch.apply(@body(each), edit parameters)
   }
