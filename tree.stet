@@ -7,6 +7,8 @@
 // - how many steps back its parent is, or 0 if it has none
 // - the size of the body, which is a snapshot if that's the size of the parameters
 
+part proofs/tree
+
 import cost
 import leb128
 import ./patch
@@ -49,8 +51,37 @@ pub type Tree {
   }
   // Each step's body gives the bytes that it was added with.
   claim every index in 0..@steps.size { is_stored(@steps, @records, @sounds, index) }
+  // The records are those of the steps, one after another.
+  claim @records.size == start_of(@steps, @steps.size)
+  claim every index, step in @steps {
+    spec start = start_of(@steps, index)
+    start < step.body.to
+      and @records[start..step.body.to] == record_of(@steps, @records, index).bytes()
+  }
   // Replaying never costs more than reading one more snapshot would.
   claim every step in @steps { step.replay <= @parameter_size }
+
+spec data Record { id_gap: Int, distance: Int, body: List<u8> }
+
+spec fn Record.bytes(self) -> [u8] {
+  leb128.encoding(max(@id_gap, 0))
+    + leb128.encoding(max(@distance, 0))
+    + leb128.encoding(@body.size)
+    + @body
+}
+
+spec fn start_of(steps: [Step], index: Int) -> Int { steps.get(index - 1)?.body.to else 0 }
+
+spec fn record_of(steps: [Step], records: [u8], index: Int) -> Record {
+  require 0 <= index < steps.size and steps[index].body.to <= records.size
+
+  step = steps[index]
+  Record {
+    id_gap: Int(step.id) - Int(steps.get(index - 1)?.id else 0),
+    distance: index - (step.parent else index),
+    body: records[step.body.from..step.body.to],
+  }
+}
 
 // Whether a step is a snapshot of its bytes, or else a patch that makes them from its base's.
 spec fn is_stored(steps: [Step], records: [u8], sounds: [List<u8>], index: Int) -> Bool {
@@ -121,6 +152,13 @@ pub spec fn Tree.extends(self, earlier: Tree) -> Bool {
     }
 }
 
+// Whether loading more records could turn this into the other tree. No id may be above 2^56.
+pub spec fn Tree.is_start_of(self, other: Tree) -> Bool {
+  @parameter_size == other.parameter_size
+    and @records.is_prefix_of(other.records)
+    and Int(other.last_id()) <= Size.largest()
+}
+
 // Whether each step is one of another tree's, and has the bytes that it has there.
 pub spec fn Tree.is_part_of(self, whole: Tree) -> Bool {
   @parameter_size == whole.parameter_size and every step in @steps {
@@ -157,8 +195,34 @@ pub fn Tree.add(edit self, id: StepId, parent: Index?, change: [u8], parameters:
 
 // Adds the steps in part of another tree's `records`. Returns false at one that's malformed.
 pub fn Tree.load(edit self, records: [u8]) -> Bool {
+  claim @parameter_size == old @parameter_size
+  claim every source: Tree {
+    if (old self).is_start_of(source) and source.records == old @records + records {
+      result and @records == source.records
+    }
+  }
+
   var at = 0
   while at < records.size {
+    invariant 0 <= at <= records.size and @parameter_size == old @parameter_size
+    invariant every source: Tree {
+      if (old self).is_start_of(source) and source.records == old @records + records {
+        @records == old @records + records[..at]
+      }
+    }
+
+    prove every source: Tree {
+      if (old self).is_start_of(source) and source.records == old @records + records {
+        @steps.size < source.steps.size
+          and @allows(record_of(source.steps, source.records, @steps.size))
+          and records[at..].starts_with(
+            record_of(source.steps, source.records, @steps.size).bytes()
+          )
+      }
+    } by {
+      next_record(self, source)
+    }
+
     if @load_step(records, edit at) is none { return false }
   }
 
@@ -166,6 +230,24 @@ pub fn Tree.load(edit self, records: [u8]) -> Bool {
 }
 
 fn Tree.load_step(edit self, records: [u8], edit at: Int) -> Index? {
+  require 0 <= at <= records.size
+  claim @parameter_size == old @parameter_size and 0 <= at <= records.size
+  claim every record: Record {
+    if (old self).allows(record) and records[old at..].starts_with(record.bytes()) {
+      result is not none
+        and at == old at + record.bytes().size
+        and @records == old @records + record.bytes()
+    }
+  }
+
+  prove every record: Record {
+    if @allows(record) and records[at..].starts_with(record.bytes()) {
+      is_read_as(records[at..], record)
+    }
+  } by {
+    record_reads_back(records[at..], record)
+  }
+
   id_gap = try Size.of(try leb128.read(records, edit at))
   distance = try Size.of(try leb128.read(records, edit at))
   body_size = try Size.of(try leb128.read(records, edit at))
@@ -243,6 +325,14 @@ fn Tree.push(edit self, id: StepId, parent: Index?, body: [u8], replay: Size) ->
   }
 
   claim result == old @steps.size
+  claim @records
+    == old @records
+      + Record {
+        id_gap: Int(id) - Int(old @last_id()),
+        distance: result - (parent else result),
+        body,
+      }.bytes()
+
   claim @extends(old self) and @steps.size == old @steps.size + 1
   claim @has(id) and every step in old @steps { @has(step.id) }
   claim @steps[result].id == id and @steps[result].parent == parent
