@@ -8,10 +8,13 @@
 //
 // The numbers are LEB128.
 
+part proofs/saves
+
 import cursor
 import leb128
+import ./numbers
 import ./patch
-import ./tree { StepId, Tree }
+import ./tree { StepId, Tree, descendants_are_newer, records_settle_steps }
 
 // All that's saved besides the steps.
 pub data Marks {
@@ -20,7 +23,7 @@ pub data Marks {
   last_undone: StepId,  // where retracing every undo would lead, which may be the current step
   bookmarks: List<StepId>,  // in ascending order
   drag: List<u8>,  // the patch from the current step to the sound, which is empty outside a drag
-}
+} where Int(next_id) <= Size.largest()  // A larger number wouldn't load.
 
 // A history as a file has it. Each of its marks names a step in its tree.
 pub data Stored { tree: Tree, marks: Marks, undone: List<StepId> }
@@ -42,8 +45,60 @@ pub spec fn is_ascending(ids: [StepId]) -> Bool {
   }
 }
 
+pub spec fn whole_bytes(tree: Tree, marks: Marks) -> [u8] {
+  leb128.encoding(tree.parameter_size) + marks_bytes(marks, []) + tree.records
+}
+
+pub spec fn marks_bytes(marks: Marks, earlier_bookmarks: [StepId]) -> [u8] {
+  number(Int(marks.next_id))
+    + number(Int(marks.current))
+    + number(Int(marks.last_undone) - Int(marks.current))
+    + bookmarks_bytes(marks.bookmarks, earlier_bookmarks)
+    + number(marks.drag.size)
+    + marks.drag
+}
+
+spec fn bookmarks_bytes(ids: [StepId], earlier: [StepId]) -> [u8] {
+  if ids == earlier { number(0) } else { number(ids.size + 1) + gaps(ids, 0) }
+}
+
+// The gaps before the ids, starting with the one at `from`.
+spec fn gaps(ids: [StepId], from: Int) -> [u8] {
+  decreases ids.size - from
+
+  id = ids.get(from) else return []
+  number(Int(id) - Int(ids.get(from - 1) else 0)) + gaps(ids, from + 1)
+}
+
+spec fn number(value: Int) -> [u8] { leb128.encoding(max(value, 0)) }
+
+// Whether these are the payloads of these saves, where each adds to the steps of the one before.
+pub spec fn spell(payloads: [[u8]], saves: [Stored]) -> Bool {
+  payloads.size == saves.size > 0 and every index, save in saves {
+    save.marks.suit(save.tree, save.undone)
+      and if saves.get(index - 1) is some(earlier) {
+        earlier.tree.is_start_of(save.tree)
+          and payloads[index]
+            == marks_bytes(save.marks, earlier.marks.bookmarks)
+              + save.tree.records[earlier.tree.records.size..]
+      } else {
+        payloads[index] == whole_bytes(save.tree, save.marks)
+      }
+  }
+}
+
+// Whether both have the same steps, with the same parents and bytes, and the same marks.
+pub spec fn Stored.is_same_as(self, other: Stored) -> Bool {
+  @tree.extends(other.tree)
+    and other.tree.extends(@tree)
+    and @marks == other.marks
+    and @undone == other.undone
+}
+
 // Returns the payload that starts a file.
 pub fn whole(tree: Tree, marks: Marks) -> List<u8> {
+  claim result == whole_bytes(tree, marks)
+
   var out = List<u8>()
   leb128.put(edit out, u64(tree.parameter_size))
   put_marks(edit out, marks, [])
@@ -52,6 +107,8 @@ pub fn whole(tree: Tree, marks: Marks) -> List<u8> {
 }
 
 pub fn whole_size(tree: Tree, marks: Marks) -> Size {
+  claim result == whole_bytes(tree, marks).size
+
   head_size(tree.parameter_size, marks) + tree.records.size
 }
 
@@ -62,6 +119,8 @@ pub fn head_size(parameter_size: Size, marks: Marks) -> Size {
 
 // Returns a payload that follows one whose marks were `earlier`.
 pub fn update(earlier: Marks, marks: Marks, new_records: [u8]) -> List<u8> {
+  claim result == marks_bytes(marks, earlier.bookmarks) + new_records
+
   var out = List<u8>()
   put_marks(edit out, marks, earlier.bookmarks)
   out.extend(new_records)
@@ -69,36 +128,101 @@ pub fn update(earlier: Marks, marks: Marks, new_records: [u8]) -> List<u8> {
 }
 
 fn put_marks(edit out: List<u8>, marks: Marks, earlier_bookmarks: [StepId]) {
+  claim out == old out + marks_bytes(marks, earlier_bookmarks)
+
   leb128.put(edit out, u64(marks.next_id))
   leb128.put(edit out, u64(marks.current))
   leb128.put(edit out, u64(marks.last_undone - marks.current))
-  if marks.bookmarks == earlier_bookmarks {
+  put_bookmarks(edit out, marks.bookmarks, earlier_bookmarks)
+  cursor.put_length_prefixed(edit out, marks.drag)
+}
+
+fn put_bookmarks(edit out: List<u8>, ids: [StepId], earlier: [StepId]) {
+  claim out == old out + bookmarks_bytes(ids, earlier)
+
+  if ids == earlier {
     leb128.put(edit out, 0)
-  } else {
-    leb128.put(edit out, u64(marks.bookmarks.size + 1))
-    var previous: StepId = 0
-    for id in marks.bookmarks {
-      leb128.put(edit out, u64(id - previous))
-      previous = id
-    }
+    return
   }
 
-  cursor.put_length_prefixed(edit out, marks.drag)
+  leb128.put(edit out, u64(ids.size + 1))
+  var previous: StepId = 0
+  for index, id in ids {
+    invariant previous == (ids.get(index - 1) else 0)
+    invariant out + gaps(ids, index) == old out + number(ids.size + 1) + gaps(ids, 0)
+
+    leb128.put(edit out, u64(id - previous))
+    previous = id
+  }
 }
 
 // Returns the history as of the last payload, or none if the payloads make no sense.
 pub fn load(payloads: [[u8]]) -> Stored? {
   claim if result is some(stored) { stored.marks.suit(stored.tree, stored.undone) }
+  claim every saves: List<Stored> {
+    if spell(payloads, saves) {
+      result is some(stored) and stored.is_same_as(saves[saves.size - 1])
+    }
+  }
+
+  prove every saves: List<Stored> {
+    if spell(payloads, saves) {
+      leb128.end(payloads[0], 0) == leb128.encoding(saves[0].tree.parameter_size).size
+        and leb128.first(payloads[0]) == saves[0].tree.parameter_size
+    }
+  } by {
+    numbers.reads_back(
+      saves[0].tree.parameter_size,
+      marks_bytes(saves[0].marks, []) + saves[0].tree.records,
+    )
+  }
 
   var first = cursor.new(try payloads.first())
   var tree = Tree.new(first.varint_size() catch _ { return none })
   var marks = Marks { next_id: 0, current: 0, last_undone: 0, bookmarks: [], drag: [] }
   for index, payload in payloads {
     invariant is_ascending(marks.bookmarks)
+    invariant every saves: List<Stored> {
+      if spell(payloads, saves) {
+        tree.parameter_size == saves[max(index - 1, 0)].tree.parameter_size
+          and if saves.get(index - 1) is some(earlier) {
+            tree.records == earlier.tree.records and marks == earlier.marks
+          } else {
+            tree.records == [] and marks.bookmarks == []
+          }
+      }
+    }
 
     var input = cursor.new(if index == 0 { first.rest } else { payload })
+    prove every saves: List<Stored> {
+      if spell(payloads, saves) {
+        saves[index].marks.is_writable()
+          and tree.is_start_of(saves[index].tree)
+          and input.rest
+            == marks_bytes(saves[index].marks, marks.bookmarks)
+              + saves[index].tree.records[tree.records.size..]
+      }
+    } by {
+      suited_marks_are_writable(saves[index])
+    }
+
     read_marks(edit input, edit marks) catch _ { return none }
     if not tree.load(input.rest) { return none }
+  }
+
+  prove every saves: List<Stored> {
+    if spell(payloads, saves) {
+      tree.extends(saves[saves.size - 1].tree) and saves[saves.size - 1].tree.extends(tree)
+    }
+  } by {
+    records_settle_steps(tree, saves[saves.size - 1].tree)
+    records_settle_steps(saves[saves.size - 1].tree, tree)
+  }
+
+  prove every saves: List<Stored> {
+    if spell(payloads, saves) {
+      marks == saves[saves.size - 1].marks and marks.suit(tree, saves[saves.size - 1].undone)
+    }
   }
 
   if marks.next_id <= tree.last_id() or not patch.is_valid(marks.drag, tree.parameter_size) {
@@ -107,6 +231,10 @@ pub fn load(payloads: [[u8]]) -> Stored? {
 
   if marks.bookmarks.any(id => tree.find(id) is none) { return none }
   undone = try tree.path(try tree.find(marks.last_undone), try tree.find(marks.current))
+  prove every saves: List<Stored> {
+    if spell(payloads, saves) { undone == saves[saves.size - 1].undone }
+  }
+
   Stored { tree, marks, undone }
 }
 
@@ -114,26 +242,58 @@ data BadBookmark {}
 
 fn read_marks(edit input: cursor.Cursor, edit marks: Marks) {
   claim if succeeds and is_ascending(old marks.bookmarks) { is_ascending(marks.bookmarks) }
-
-  marks.next_id = StepId(input.varint_size())
-  marks.current = StepId(input.varint_size())
-  marks.last_undone = marks.current + StepId(input.varint_size())
-  count = input.varint_size()
-  if count > 0 { marks.bookmarks.clear() }
-
-  var id: Size = 0
-  for _ in 1..count {
-    invariant if count > 0 {
-      is_ascending(marks.bookmarks) and every other in marks.bookmarks { other <= StepId(id) }
-    } else {
-      marks.bookmarks == old marks.bookmarks
+  claim every written: Marks {
+    spec bytes = marks_bytes(written, old marks.bookmarks)
+    if written.is_writable() and (old input.rest).starts_with(bytes) {
+      succeeds and marks == written and old input.rest == bytes + input.rest
     }
-
-    gap = input.varint_size()
-    if gap == 0 { fail BadBookmark {} }
-    id = Size.of(id + gap) else fail BadBookmark {}
-    marks.bookmarks.push(StepId(id))
   }
 
+  marks.next_id = StepId(read_number(edit input))
+  marks.current = StepId(read_number(edit input))
+  marks.last_undone = marks.current + StepId(read_number(edit input))
+  read_bookmarks(edit input, edit marks.bookmarks)
   marks.drag = input.length_prefixed()
+}
+
+fn read_bookmarks(edit input: cursor.Cursor, edit ids: List<StepId>) {
+  claim if succeeds and is_ascending(old ids) { is_ascending(ids) }
+  claim every written: List<StepId> {
+    spec bytes = bookmarks_bytes(written, old ids)
+    if are_writable(written) and (old input.rest).starts_with(bytes) {
+      succeeds and ids == written and old input.rest == bytes + input.rest
+    }
+  }
+
+  count = read_number(edit input)
+  if count == 0 { return }
+
+  ids.clear()
+  var id: Size = 0
+  for index in 0..count - 1 {
+    invariant ids.size == index and is_ascending(ids) and StepId(id) == (ids.last() else 0)
+    invariant every written: List<StepId> {
+      spec bytes = bookmarks_bytes(written, old ids)
+      if are_writable(written) and (old input.rest).starts_with(bytes) {
+        count == written.size + 1
+          and ids == written[..index]
+          and input.rest == gaps(written, index) + (old input.rest)[bytes.size..]
+      }
+    }
+
+    gap = read_number(edit input)
+    if gap == 0 { fail BadBookmark {} }
+    id = Size.of(id + gap) else fail BadBookmark {}
+    ids.push(StepId(id))
+  }
+}
+
+fn read_number(edit input: cursor.Cursor) -> Size {
+  claim every value: Size {
+    if (old input.rest).starts_with(number(value)) {
+      succeeds and result == value and old input.rest == number(value) + input.rest
+    }
+  }
+
+  input.varint_size()
 }

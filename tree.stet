@@ -429,10 +429,31 @@ pub fn Tree.path(self, bottom: Index, top: Index) -> List<StepId>? {
     @leads_up(ids, @steps[top].id) and (ids.first() else @steps[top].id) == @steps[bottom].id
   }
 
+  claim every chain: List<StepId> {
+    if @leads_up(chain, @steps[top].id)
+        and (chain.first() else @steps[top].id) == @steps[bottom].id {
+      result == chain
+    }
+  }
+
+  prove every chain: List<StepId> {
+    if @leads_up(chain, @steps[top].id) {
+      every id in chain { id > @steps[top].id }
+    }
+  } by {
+    descendants_are_newer(self, chain, @steps[top].id)
+  }
+
   var ids = List<StepId>(), at = bottom
   while at != top {
     invariant at < @steps.size and @leads_up(ids, @steps[at].id)
     invariant (ids.first() else @steps[at].id) == @steps[bottom].id
+    invariant every chain: List<StepId> {
+      if @leads_up(chain, @steps[top].id)
+          and (chain.first() else @steps[top].id) == @steps[bottom].id {
+        ids.is_prefix_of(chain) and (chain.get(ids.size) else @steps[top].id) == @steps[at].id
+      }
+    }
 
     ids.push(@steps[at].id)
     at = try @steps[at].parent

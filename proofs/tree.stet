@@ -97,3 +97,11 @@ proof fn next_record(start: Tree, whole: Tree) {
   prove next < whole.steps.size
   prove is_stored(whole.steps, whole.records, whole.sounds, next)
 }
+
+pub proof fn descendants_are_newer(tree: Tree, ids: [StepId], top: StepId) {
+  require tree.leads_up(ids, top)
+  decreases ids.size
+  claim every id in ids { id > top }
+
+  if ids.size > 0 { descendants_are_newer(tree, ids[1..], top) }
+}
