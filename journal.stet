@@ -6,6 +6,8 @@
 // The check covers the stamp, the frame's position, the size and the CRC. Each copy of the file
 // gets a new stamp, so a frame that a power cut brings back from an older one doesn't pass.
 
+part proofs/journal
+
 import crc
 import ./storage { Storage, Target }
 
@@ -31,6 +33,31 @@ pub type Journal {
   // The file's size, if we wrote and synced all of it. Otherwise it may end in a torn frame, or in
   // bytes that a failed sync has lost for good, so it has to be replaced and not added to.
   pub readonly size: Size?,
+  // While there's a size, these are the bytes that were written, and the payloads in them.
+  pub readonly file: ProofOnly<List<u8>>,
+  pub readonly payloads: ProofOnly<List<List<u8>>>,
+}
+  claim if @size is some(size) {
+    size == @file.size <= @max_size and holds(@file, @payloads) and @file.le32(magic.size) == @stamp
+  }
+
+// Whether a file is a journal of just these payloads.
+pub spec fn holds(file: [u8], payloads: [[u8]]) -> Bool {
+  file.size == frame_start(payloads, payloads.size) < 1 << 32
+    and payloads.size > 0
+    and file.starts_with(magic)
+    and file.le32(magic.size) is some(stamp)
+    and every index, payload in payloads {
+      spec at = frame_start(payloads, index)
+      at < file.size and payload_at(file, stamp, at) == payload
+    }
+}
+
+spec fn frame_start(payloads: [[u8]], index: Int) -> Int {
+  require 0 <= index <= payloads.size
+  claim result >= header_size
+
+  header_size + payloads[..index].sum(payload => frame_header_size + payload.size)
 }
 
 pub data Contents {
@@ -41,7 +68,7 @@ pub data Contents {
 
 // `stamp` is that of the file that's there now, if any.
 pub fn Journal.new(max_size: FileSize, stamp: u32 = 0) -> Journal {
-  Journal { max_size, stamp, size: none }
+  Journal { max_size, stamp, size: none, file: proof_only([]), payloads: proof_only([]) }
 }
 
 // The size of the largest payload that `replace` accepts.
@@ -69,6 +96,12 @@ pub fn Journal.append(edit self, payload: [u8]) fails DiskFailed {
     after Storage.append(_) returned _ { Storage.sync(:file) returned :done }
   }
 
+  claim if succeeds {
+    last Storage.append(bytes) returned :done
+      and @file == old @file + bytes
+      and @payloads == old @payloads + [payload]
+  }
+
   claim if fails { @size is none }
 
   size = @size.take() else panic("can_append checks this")
@@ -82,6 +115,8 @@ pub fn Journal.append(edit self, payload: [u8]) fails DiskFailed {
 
   sync(:file)
   @size = size + frame.size
+  proof one_more_frame(@file, @payloads, frame, payload)
+  (@file, @payloads) = (proof_only(@file + frame), proof_only(@payloads + [payload]))
 }
 
 // Durably replaces all of the payloads with one. The old file stands until the new one is whole.
@@ -99,7 +134,10 @@ pub fn Journal.replace(edit self, payload: [u8]) fails DiskFailed {
   }
 
   claim if succeeds {
-    last Storage.write_copy(bytes) returned :done and @size == bytes.size
+    last Storage.write_copy(bytes) returned :done
+      and @size == bytes.size
+      and @file == bytes
+      and @payloads == [payload]
   } else {
     @size is none
   }
@@ -108,6 +146,7 @@ pub fn Journal.replace(edit self, payload: [u8]) fails DiskFailed {
   @stamp = crc.crc32c(@stamp, payload)
   var file = copy magic.bytes
   file.put_le32(@stamp)
+  proof frame_reads_back(file, @stamp, payload)
   put_frame(edit file, @stamp, header_size, payload)
   match Storage.write_copy(file) {
     :done => {}
@@ -124,6 +163,7 @@ pub fn Journal.replace(edit self, payload: [u8]) fails DiskFailed {
 
   sync(:folder)
   @size = file.size
+  (@file, @payloads) = (proof_only(file), proof_only([payload]))
 }
 
 pub fn read_file() -> List<u8> fails DiskFailed {
@@ -136,12 +176,25 @@ pub fn read_file() -> List<u8> fails DiskFailed {
 
 // Finds the payloads up to the first frame that isn't whole. Returns none if it isn't a journal.
 pub fn parse(file: [u8]) -> Contents? {
+  claim every written: List<List<u8>> {
+    if holds(file, written) {
+      result is some(found) and found.payloads == written and not found.is_damaged
+    }
+  }
+
   if not file.starts_with(magic) { return none }
   stamp = try file.le32(magic.size)
 
   var payloads = List<[u8]>(), at: Size = header_size
   while payload_at(file, stamp, at) is some(payload) {
     decreases file.size - at
+    invariant every written: List<List<u8>> {
+      if holds(file, written) {
+        payloads.size <= written.size
+          and payloads == written[..payloads.size]
+          and at == frame_start(written, payloads.size)
+      }
+    }
 
     payloads.push(payload)
     at += frame_header_size + payload.size
@@ -176,6 +229,7 @@ fn header_at(file: [u8], stamp: u32, at: Size) -> FrameHeader? {
 
 fn put_frame(edit out: List<u8>, stamp: u32, at: Size, payload: [u8]) {
   require payload.size < 1 << 32
+  claim out == old out + frame_bytes(stamp, at, payload)
 
   header = FrameHeader { size: u32(payload.size), checksum: crc.crc32c(0, payload) }
   out.put_le32(header.size)
