@@ -35,16 +35,84 @@ Full is Shown {
 // What the last successful save wrote.
 type Saved { marks: Marks, records_size: Size }
 
+// Whether this describes a save, to whose steps the tree has only added since.
+spec fn Saved.describes(self, save: Stored, now: Tree, next_id: StepId) -> Bool {
+  @marks == save.marks
+    and @records_size == save.tree.records.size
+    and save.tree.parameter_size == now.parameter_size
+    and save.tree.records.is_prefix_of(now.records)
+    and (@marks.next_id < next_id
+      or (@marks.next_id == next_id and @records_size == now.records.size))
+}
+
+// Whether these bytes are a file whose last save is this history, as it stands.
+spec fn History.is_saved_in(self, file: [u8]) -> Bool {
+  journal.holds(file, @journal.payloads)
+    and saves.spell(@journal.payloads, @saves)
+    and @saves.last() is some(last)
+    and last.tree.parameter_size == @tree.parameter_size
+    and last.tree.records == @tree.records
+    and last.undone == @undone
+    and @has_marks(last.marks)
+}
+
+// Whether this is an earlier history over again, except that any drag has ended.
+spec fn History.resumes(self, earlier: History) -> Bool {
+  @parameters == earlier.parameters
+    and @current == earlier.landing()
+    and @bookmarks == earlier.bookmarks
+    and @tree.extends(earlier.tree)
+    and @tree.steps.size == earlier.step_count()
+    and @has_ended_drag_of(earlier)
+    and @next_id == earlier.next_id + StepId(Int(earlier.has_moved()))
+    and @undone == if earlier.has_moved() { [] } else { earlier.undone }
+}
+
+// Whether the file that was read is one that a history with parameters of this size had saved.
+spec fn has_read_save_of(earlier: History, parameter_size: Int) -> Bool {
+  last Storage.read returned :found(file)
+    and earlier.is_saved_in(file)
+    and earlier.parameters.size == parameter_size
+}
+
+// Whether the calls so far have durably replaced the file with these bytes.
+spec fn has_installed(file: [u8]) -> Bool {
+  last Storage.write_copy(bytes) returned :done
+    and bytes == file
+    and (after Storage.write_copy(_) returned _ { Storage.install_copy returned :done })
+    and after Storage.install_copy() returned _ { Storage.sync(:folder) returned :done }
+}
+
+// Whether the calls so far have durably added what the file lacked, if anything.
+spec fn has_appended(was: [u8], file: [u8]) -> Bool {
+  not Storage.install_copy called
+    and (after Storage.append(_) returned _ { Storage.sync(:file) returned :done })
+    and ((not Storage.append called and file == was)
+      or (last Storage.append(bytes) returned :done and file == was + bytes))
+}
+
 // Opens the history as it was last saved. If there's no file, it starts with `defaults` as its only
 // step. A drag that was under way is ended. Nothing is written until the first save.
 pub fn History.open(defaults: [u8], max_file_size: FileSize) -> History fails BadFile | DiskFailed
     uses Storage {
+  claim never uses Storage except [Storage.read]
+  claim Storage.read.calls.size == 1
+  claim every earlier: History {
+    if has_read_save_of(earlier, defaults.size) { succeeds and result.resumes(earlier) }
+  }
+
   read_history(defaults, max_file_size, accepts_damage: false)
 }
 
 // Like `open`, but goes back to the last save before any damage. The next save discards the rest.
 pub fn History.salvage(defaults: [u8], max_file_size: FileSize) -> History
     fails BadFile | DiskFailed uses Storage {
+  claim never uses Storage except [Storage.read]
+  claim Storage.read.calls.size == 1
+  claim every earlier: History {
+    if has_read_save_of(earlier, defaults.size) { succeeds and result.resumes(earlier) }
+  }
+
   read_history(defaults, max_file_size, accepts_damage: true)
 }
 
@@ -70,6 +138,15 @@ pub fn History.save(edit self) -> ignorable Int fails Full | DiskFailed uses Sto
       and Storage.install_copy never called
   }
 
+  // After a save that succeeds, the file has this history, and has been synced. That file is the
+  // copy that it installed, or else the one from before with whatever it appended.
+  claim if succeeds { @is_saved_in(@journal.file) and @journal.size is not none }
+  claim if succeeds {
+    Storage.write_copy.calls.size + Storage.append.calls.size <= 1
+      and (has_installed(@journal.file)
+        or (old @journal.size is not none and has_appended(old @journal.file, @journal.file)))
+  }
+
   // Each step that's left has the bytes that it had.
   claim @tree.is_part_of(old @tree)
 
@@ -81,14 +158,19 @@ pub fn History.save(edit self) -> ignorable Int fails Full | DiskFailed uses Sto
 
   marks = @marks()
   if @saved is some(saved) and @journal.size is not none {
-    if saved.marks == marks { return 0 }  // A new step would have changed `next_id`.
+    if saved.marks == marks {  // A new step would have changed `next_id`.
+      proof saves.same_undos(@saves[@saves.size - 1], @tree, @undone)
+      return 0
+    }
 
     payload = saves.update(saved.marks, marks, @tree.records[saved.records_size..])
     if not @journal.can_append(payload.size) { return @save_pruned(marks) }
     @journal.append(payload)
+    @saves = proof_only(@saves + [Stored { tree: @tree, marks, undone: @undone }])
   } else {
     if saves.whole_size(@tree, marks) > @journal.room() { return @save_pruned(marks) }
     @journal.replace(saves.whole(@tree, marks))
+    @saves = proof_only([Stored { tree: @tree, marks, undone: @undone }])
   }
 
   @saved = Saved { marks, records_size: @tree.records.size }
@@ -103,6 +185,7 @@ fn History.save_pruned(edit self, marks: Marks) -> Int {
   }
 
   @journal.replace(saves.whole(pruned.tree, pruned.marks))
+  @saves = proof_only([pruned])
   count = @tree.steps.size - pruned.tree.steps.size
   @saved = Saved { marks: pruned.marks, records_size: pruned.tree.records.size }
   @undone = take pruned.undone
@@ -132,12 +215,29 @@ fn History.marks(self) -> Marks {
 }
 
 fn read_history(defaults: [u8], max_file_size: FileSize, accepts_damage: Bool) -> History {
+  claim every earlier: History {
+    if has_read_save_of(earlier, defaults.size) { succeeds and result.resumes(earlier) }
+  }
+
   file = journal.read_file()
   if file.is_empty() { return History.start_over(defaults, max_file_size) }
 
   contents = journal.parse(file) else fail BadFile.foreign
   if contents.is_damaged and not accepts_damage { fail BadFile.damaged }
   stored = saves.load(contents.payloads) else fail BadFile.damaged
+  prove every earlier: History {
+    if earlier.is_saved_in(file) {
+      stored.is_same_as(earlier.saves[earlier.saves.size - 1])
+        and stored.tree.extends(earlier.tree)
+        and earlier.tree.extends(stored.tree)
+    }
+  } by {
+    prove contents.payloads == earlier.journal.payloads
+    prove stored.is_same_as(earlier.saves[earlier.saves.size - 1])
+    tree.records_settle_steps(stored.tree, earlier.tree)
+    tree.records_settle_steps(earlier.tree, stored.tree)
+  }
+
   size = stored.tree.parameter_size
   if size != defaults.size { fail BadFile.other_size(size) }
   resume(stored, Journal.new(max_file_size, contents.stamp))
@@ -145,6 +245,14 @@ fn read_history(defaults: [u8], max_file_size: FileSize, accepts_damage: Bool) -
 
 fn resume(take stored: Stored, take file: Journal) -> History {
   proved require stored.marks.suit(stored.tree, stored.undone)
+  claim every earlier: History {
+    if stored.tree.extends(earlier.tree)
+        and earlier.tree.extends(stored.tree)
+        and stored.undone == earlier.undone
+        and earlier.has_marks(stored.marks) {
+      result.resumes(earlier)
+    }
+  }
 
   Stored { tree: steps, marks, undone } = take stored
   size = steps.parameter_size
@@ -164,6 +272,7 @@ fn resume(take stored: Stored, take file: Journal) -> History {
     dragged: Span { from: 0, to: size },
     journal: file,
     saved: none,
+    saves: proof_only([]),
   }
 
   history.end_drag()
