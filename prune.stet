@@ -13,6 +13,16 @@ const max_trial_work = 1 << 20
 // The current and bookmarked steps alone need a payload of this size.
 pub data TooLarge { needed: Size }
 
+// Whether `least` has the protected steps of a tree, and no others.
+pub spec fn is_least(least: Stored, tree: Tree, current: StepId, bookmarks: [StepId]) -> Bool {
+  least.tree.is_part_of(tree)
+    and least.marks.current == current
+    and least.marks.bookmarks == bookmarks
+    and every step in tree.steps {
+      least.tree.has(step.id) == (step.id == current or bookmarks.has(step.id))
+    }
+}
+
 // Returns a history whose payload fits in `room`. Of the room that the protected steps don't need,
 // it leaves a quarter free, so that the next save doesn't have to copy the file again.
 pub fn to_fit(tree: Tree, marks: Marks, undone: [StepId], room: Int) -> Stored fails TooLarge {
@@ -29,7 +39,13 @@ pub fn to_fit(tree: Tree, marks: Marks, undone: [StepId], room: Int) -> Stored f
   }
 
   claim if succeeds { result.tree.is_part_of(tree) }
-  claim if succeeds { saves.whole_size(result.tree, result.marks) <= room }
+  claim if succeeds { saves.whole_bytes(result.tree, result.marks).size <= room }
+  claim if fails too_large {
+    too_large.needed > room and any least: Stored {
+      is_least(least, tree, marks.current, marks.bookmarks)
+        and too_large.needed == saves.whole_bytes(least.tree, least.marks).size
+    }
+  }
 
   bookmarks = Set.of(marks.bookmarks)
   is_protected = tree.steps.map(step => step.id == marks.current or bookmarks.has(step.id))
@@ -175,9 +191,7 @@ fn keeping(tree: Tree, marks: Marks, undone: [StepId], is_kept: [Bool]) -> Store
   claim result.marks.suit(result.tree, result.undone)
   claim result.marks == Marks { ..marks, last_undone: result.marks.last_undone }
   claim result.tree.is_part_of(tree)
-  claim every index, step in tree.steps {
-    if is_kept[index] { result.tree.has(step.id) }
-  }
+  claim every index, step in tree.steps { result.tree.has(step.id) == is_kept[index] }
 
   kept = tree.keeping(is_kept)
   still_undone = undone.filter(id => kept.find(id) is not none)

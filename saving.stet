@@ -56,6 +56,11 @@ spec fn History.is_saved_in(self, file: [u8]) -> Bool {
     and @has_marks(last.marks)
 }
 
+// Whether it has this limit, and its next save will replace the file, whatever that has in it.
+spec fn History.is_unwritten(self, max_file_size: FileSize) -> Bool {
+  @journal.size is none and @journal.max_size == max_file_size
+}
+
 // Whether this is an earlier history over again, except that any drag has ended.
 spec fn History.resumes(self, earlier: History) -> Bool {
   @parameters == earlier.parameters
@@ -97,6 +102,7 @@ pub fn History.open(defaults: [u8], max_file_size: FileSize) -> History fails Ba
     uses Storage {
   claim never uses Storage except [Storage.read]
   claim Storage.read.calls.size == 1
+  claim if succeeds { result.is_unwritten(max_file_size) }
   claim every earlier: History {
     if has_read_save_of(earlier, defaults.size) { succeeds and result.resumes(earlier) }
   }
@@ -109,6 +115,7 @@ pub fn History.salvage(defaults: [u8], max_file_size: FileSize) -> History
     fails BadFile | DiskFailed uses Storage {
   claim never uses Storage except [Storage.read]
   claim Storage.read.calls.size == 1
+  claim if succeeds { result.is_unwritten(max_file_size) }
   claim every earlier: History {
     if has_read_save_of(earlier, defaults.size) { succeeds and result.resumes(earlier) }
   }
@@ -118,6 +125,9 @@ pub fn History.salvage(defaults: [u8], max_file_size: FileSize) -> History
 
 // Starts a history without reading the file. Its first save replaces whatever is there.
 pub fn History.start_over(parameters: [u8], max_file_size: FileSize) -> History {
+  claim result.is_unwritten(max_file_size) and result.parameters == parameters
+  claim result.tree.steps.size == 1 and result.dragged is none
+
   var steps = Tree.new(parameters.size)
   _ = steps.add(1, none, [], parameters)
   marks = Marks { next_id: 2, current: 1, last_undone: 1, bookmarks: [], drag: [] }
@@ -130,8 +140,11 @@ pub fn History.start_over(parameters: [u8], max_file_size: FileSize) -> History 
 pub fn History.save(edit self) -> ignorable Int fails Full | DiskFailed uses Storage {
   claim @parameters == old @parameters and @current == old @current and @bookmarks == old @bookmarks
   claim @dragged == old @dragged
+  claim if succeeds { result == old @tree.steps.size - @tree.steps.size }
   claim never uses Storage except [Journal.append, Journal.replace]
   claim if fails { identical(@tree, old @tree) and @undone == old @undone }
+  claim if fails DiskFailed(_) { @journal.size is none }
+  claim if fails Full(_) { identical(self, old self) }
   claim if fails Full {
     Storage.append never called
       and Storage.write_copy never called
@@ -145,6 +158,14 @@ pub fn History.save(edit self) -> ignorable Int fails Full | DiskFailed uses Sto
     Storage.write_copy.calls.size + Storage.append.calls.size <= 1
       and (has_installed(@journal.file)
         or (old @journal.size is not none and has_appended(old @journal.file, @journal.file)))
+  }
+
+  // It's only refused if a file of just the current and bookmarked steps would be too large.
+  claim if fails Full(full) {
+    full.needed > full.max_file_size == @journal.max_size and any least: Stored {
+      prune.is_least(least, @tree, @current, @bookmarks)
+        and full.needed == journal.overhead + saves.whole_bytes(least.tree, least.marks).size
+    }
   }
 
   // Each step that's left has the bytes that it had.

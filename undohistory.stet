@@ -59,6 +59,11 @@ pub unique type History {
   }
   // Only a save removes a step or changes its parent.
   claim every pub method except [save] { @tree.extends(old @tree) }
+  claim every pub method except [save] { identical(@journal, old @journal) }
+  claim every pub method except [bookmark, remove_bookmark] { @bookmarks == old @bookmarks }
+  claim every pub method {
+    @journal.max_size == old @journal.max_size and @next_id >= old @next_id
+  }
 
 // Whether ending the drag now would make a step.
 spec fn History.has_moved(self) -> Bool { @parameters != @settled }
