@@ -175,6 +175,18 @@ test "a pruned step's id is never given to another" {
   expect reopened.steps() == [1, 3]
 }
 
+test "nothing is pruned until the file is full, even by the first save after opening" {
+  var history = open(442)
+  for preset in 1..=3 { load_preset(edit history, u8(preset)) }
+  expect history.save() == 0 and Storage.contents().size == 442
+
+  var reopened = open(442)
+  expect reopened.save() == 0 and reopened.steps() == ids(1, 4)
+
+  var smaller = open(441)
+  expect smaller.save() == 1 and smaller.steps() == ids(2, 4)
+}
+
 test "a file opens under a lower limit, and the next save shrinks it" {
   var large = open()
   tweak(edit large, 80)
