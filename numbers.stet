@@ -2,16 +2,6 @@
 
 import leb128
 
-// A number that's followed by anything reads back.
-pub proof fn reads_back(number: Int, rest: [u8]) {
-  require 0 <= number < 1 << 64
-
-  spec bytes = leb128.encoding(number) + rest
-  claim leb128.end(bytes, 0) == leb128.encoding(number).size and leb128.first(bytes) == number
-
-  leb128.reads_back(bytes, u64(number))
-}
-
 // What follows a whole number doesn't change how it's read.
 pub proof fn ignores_rest(bytes: [u8], rest: [u8]) {
   require leb128.end(bytes, 0) > 0

@@ -73,8 +73,6 @@ pub fn between(before: [u8], after: [u8], span: Span) -> List<u8> {
         and every i in written..at { before[i] == after[i] }
     }
 
-    invariant patch.is_empty() or before != after
-
     start = at + before[at..span.to].common_prefix(after[at..span.to]).size
     if start == span.to {
       proof reach_fits(patch, after.size)
@@ -86,7 +84,6 @@ pub fn between(before: [u8], after: [u8], span: Span) -> List<u8> {
     leb128.put(edit patch, u64(start - written))
     leb128.put(edit patch, u64(at - start))
     patch.extend(after[start..at])
-    prove patch == earlier + run_bytes(start - written, after[start..at])
     proof one_more_run(earlier, start - written, after[start..at], before)
     written = at
   }
@@ -130,7 +127,6 @@ pub fn is_valid(patch: [u8], parameter_size: Size) -> Bool {
 
   var read_to = 0, written = 0
   while read_to < patch.size {
-    invariant 0 <= read_to <= patch.size and 0 <= written <= parameter_size
     invariant fits(patch, parameter_size) == fits(patch[read_to..], parameter_size - written)
 
     run = next_run(patch, edit read_to, written, parameter_size) else return false

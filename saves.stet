@@ -12,7 +12,6 @@ part proofs/saves
 
 import cursor
 import leb128
-import ./numbers
 import ./patch
 import ./tree { StepId, Tree, descendants_are_newer, records_settle_steps }
 
@@ -170,11 +169,6 @@ pub fn load(payloads: [[u8]]) -> Stored? {
       leb128.end(payloads[0], 0) == leb128.encoding(saves[0].tree.parameter_size).size
         and leb128.first(payloads[0]) == saves[0].tree.parameter_size
     }
-  } by {
-    numbers.reads_back(
-      saves[0].tree.parameter_size,
-      marks_bytes(saves[0].marks, []) + saves[0].tree.records,
-    )
   }
 
   var first = cursor.new(try payloads.first())
@@ -216,7 +210,6 @@ pub fn load(payloads: [[u8]]) -> Stored? {
     }
   } by {
     records_settle_steps(tree, saves[saves.size - 1].tree)
-    records_settle_steps(saves[saves.size - 1].tree, tree)
   }
 
   prove every saves: List<Stored> {
@@ -231,10 +224,6 @@ pub fn load(payloads: [[u8]]) -> Stored? {
 
   if marks.bookmarks.any(id => tree.find(id) is none) { return none }
   undone = try tree.path(try tree.find(marks.last_undone), try tree.find(marks.current))
-  prove every saves: List<Stored> {
-    if spell(payloads, saves) { undone == saves[saves.size - 1].undone }
-  }
-
   Stored { tree, marks, undone }
 }
 

@@ -48,8 +48,8 @@ spec fn Saved.describes(self, save: Stored, now: Tree, next_id: StepId) -> Bool 
 // Whether these bytes are a file whose last save is this history, as it stands.
 spec fn History.is_saved_in(self, file: [u8]) -> Bool {
   journal.holds(file, @journal.payloads)
-    and saves.spell(@journal.payloads, @saves)
-    and @saves.last() is some(last)
+    and saves.spell(@journal.payloads, @logged)
+    and @logged.last() is some(last)
     and last.tree.parameter_size == @tree.parameter_size
     and last.tree.records == @tree.records
     and last.undone == @undone
@@ -180,18 +180,18 @@ pub fn History.save(edit self) -> ignorable Int fails Full | DiskFailed uses Sto
   marks = @marks()
   if @saved is some(saved) and @journal.size is not none {
     if saved.marks == marks {  // A new step would have changed `next_id`.
-      proof saves.same_undos(@saves[@saves.size - 1], @tree, @undone)
+      proof saves.same_undos(@logged[@logged.size - 1], @tree, @undone)
       return 0
     }
 
     payload = saves.update(saved.marks, marks, @tree.records[saved.records_size..])
     if not @journal.can_append(payload.size) { return @save_pruned(marks) }
     @journal.append(payload)
-    @saves = proof_only(@saves + [Stored { tree: @tree, marks, undone: @undone }])
+    @logged = proof_only(@logged + [Stored { tree: @tree, marks, undone: @undone }])
   } else {
     if saves.whole_size(@tree, marks) > @journal.room() { return @save_pruned(marks) }
     @journal.replace(saves.whole(@tree, marks))
-    @saves = proof_only([Stored { tree: @tree, marks, undone: @undone }])
+    @logged = proof_only([Stored { tree: @tree, marks, undone: @undone }])
   }
 
   @saved = Saved { marks, records_size: @tree.records.size }
@@ -206,7 +206,7 @@ fn History.save_pruned(edit self, marks: Marks) -> Int {
   }
 
   @journal.replace(saves.whole(pruned.tree, pruned.marks))
-  @saves = proof_only([pruned])
+  @logged = proof_only([pruned])
   count = @tree.steps.size - pruned.tree.steps.size
   @saved = Saved { marks: pruned.marks, records_size: pruned.tree.records.size }
   @undone = take pruned.undone
@@ -248,13 +248,13 @@ fn read_history(defaults: [u8], max_file_size: FileSize, accepts_damage: Bool) -
   stored = saves.load(contents.payloads) else fail BadFile.damaged
   prove every earlier: History {
     if earlier.is_saved_in(file) {
-      stored.is_same_as(earlier.saves[earlier.saves.size - 1])
+      stored.is_same_as(earlier.logged[earlier.logged.size - 1])
         and stored.tree.extends(earlier.tree)
         and earlier.tree.extends(stored.tree)
     }
   } by {
     prove contents.payloads == earlier.journal.payloads
-    prove stored.is_same_as(earlier.saves[earlier.saves.size - 1])
+    prove stored.is_same_as(earlier.logged[earlier.logged.size - 1])
     tree.records_settle_steps(stored.tree, earlier.tree)
     tree.records_settle_steps(earlier.tree, stored.tree)
   }
@@ -293,7 +293,7 @@ fn resume(take stored: Stored, take file: Journal) -> History {
     dragged: Span { from: 0, to: size },
     journal: file,
     saved: none,
-    saves: proof_only([]),
+    logged: proof_only([]),
   }
 
   history.end_drag()

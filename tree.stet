@@ -35,6 +35,7 @@ pub type Tree {
 }
   claim @sounds.size == @steps.size and every sound in @sounds { sound.size == @parameter_size }
   claim every step in @steps { step.id > 0 and step.body.to <= @records.size }
+  // Ids ascend, a parent comes before its children, and `newest_child` is the last of them.
   claim every later, step in @steps {
     every earlier in 0..later { @steps[earlier].id < step.id }
   }
@@ -60,42 +61,6 @@ pub type Tree {
   }
   // Replaying never costs more than reading one more snapshot would.
   claim every step in @steps { step.replay <= @parameter_size }
-
-spec data Record { id_gap: Int, distance: Int, body: List<u8> }
-
-spec fn Record.bytes(self) -> [u8] {
-  leb128.encoding(max(@id_gap, 0))
-    + leb128.encoding(max(@distance, 0))
-    + leb128.encoding(@body.size)
-    + @body
-}
-
-spec fn start_of(steps: [Step], index: Int) -> Int { steps.get(index - 1)?.body.to else 0 }
-
-spec fn record_of(steps: [Step], records: [u8], index: Int) -> Record {
-  require 0 <= index < steps.size and steps[index].body.to <= records.size
-
-  step = steps[index]
-  Record {
-    id_gap: Int(step.id) - Int(steps.get(index - 1)?.id else 0),
-    distance: index - (step.parent else index),
-    body: records[step.body.from..step.body.to],
-  }
-}
-
-// Whether a step is a snapshot of its bytes, or else a patch that makes them from its base's.
-spec fn is_stored(steps: [Step], records: [u8], sounds: [List<u8>], index: Int) -> Bool {
-  step = steps.get(index) else return false
-  if step.body.to > records.size or sounds.size != steps.size { return false }
-  body = records[step.body.from..step.body.to]
-  if step.replay == 0 { return body == sounds[index] }
-
-  base = step.parent else (index - 1)
-  0 <= base < index
-    and step.replay == steps[base].replay + body.size + 1
-    and patch.fits(body, sounds[base].size)
-    and patch.applied(body, sounds[base]) == sounds[index]
-}
 
 pub fn Tree.new(parameter_size: Size) -> Tree {
   Tree { parameter_size, steps: [], records: [], sounds: proof_only([]) }
@@ -204,7 +169,6 @@ pub fn Tree.load(edit self, records: [u8]) -> Bool {
 
   var at = 0
   while at < records.size {
-    invariant 0 <= at <= records.size and @parameter_size == old @parameter_size
     invariant every source: Tree {
       if (old self).is_start_of(source) and source.records == old @records + records {
         @records == old @records + records[..at]
@@ -244,8 +208,6 @@ fn Tree.load_step(edit self, records: [u8], edit at: Int) -> Index? {
     if @allows(record) and records[at..].starts_with(record.bytes()) {
       is_read_as(records[at..], record)
     }
-  } by {
-    record_reads_back(records[at..], record)
   }
 
   id_gap = try Size.of(try leb128.read(records, edit at))

@@ -39,7 +39,7 @@ pub unique type History {
   dragged: Span?,        // covers every byte that the drag under way has written
   journal: Journal,
   saved: Saved?,
-  saves: ProofOnly<List<Stored>>,  // what each of the journal's payloads holds
+  logged: ProofOnly<List<Stored>>,  // what each of the journal's payloads holds
 }
   // The sound is exactly what the current step had, apart from what a drag has written since.
   claim @tree.bytes_of(@current) == @settled and @settled.size == @tree.parameter_size
@@ -54,8 +54,8 @@ pub unique type History {
   claim @tree.leads_up(@undone, @current)
   // What a save takes to be in the file is there.
   claim if @saved is some(saved) and @journal.size is not none {
-    saves.spell(@journal.payloads, @saves)
-      and saved.describes(@saves[@saves.size - 1], @tree, @next_id)
+    saves.spell(@journal.payloads, @logged)
+      and saved.describes(@logged[@logged.size - 1], @tree, @next_id)
   }
   // Only a save removes a step or changes its parent.
   claim every pub method except [save] { @tree.extends(old @tree) }

@@ -40,8 +40,4 @@ proof fn one_more_frame(file: [u8], payloads: [[u8]], frame: [u8], payload: [u8]
   } by {
     frame_stays(file, stamp, frame_start(payloads, index), frame)
   }
-
-  prove every index in 0..=payloads.size {
-    frame_start(payloads + [payload], index) == frame_start(payloads, index)
-  }
 }

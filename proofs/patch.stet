@@ -30,21 +30,10 @@ proof fn reach_fits(patch: [u8], size: Int) {
   }
 }
 
-proof fn run_reads_back(skip: Int, bytes: [u8]) {
-  require 0 <= skip < 1 << 64, bytes.size < 1 << 64
-
-  spec patch = run_bytes(skip, bytes)
-  claim first_run(patch) == FirstRun { skip, start: patch.size - bytes.size, end: patch.size }
-
-  numbers.reads_back(skip, leb128.encoding(bytes.size) + bytes)
-  numbers.reads_back(bytes.size, bytes)
-}
-
 proof fn first_run_ignores_rest(patch: [u8], rest: [u8]) {
   require first_run(patch) is not none
   claim first_run(patch + rest) == first_run(patch)
 
-  numbers.ignores_rest(patch, rest)
   numbers.ignores_rest(patch[leb128.end(patch, 0)..], rest)
 }
 
@@ -64,10 +53,6 @@ proof fn one_more_run(patch: [u8], skip: Int, bytes: [u8], block: [u8]) {
 
   if first_run(patch) is some(run) {
     first_run_ignores_rest(patch, run_bytes(skip, bytes))
-    prove longer[run.end..] == patch[run.end..] + run_bytes(skip, bytes)
     one_more_run(patch[run.end..], skip, bytes, block[run.skip + run.end - run.start..])
-  } else {
-    run_reads_back(skip, bytes)
-    prove longer == run_bytes(skip, bytes)
   }
 }

@@ -1,8 +1,42 @@
-// Why a tree's records are enough to make it again.
+// What a tree's records hold, and why they're enough to make it again.
 
 part of tree
 
-import ../numbers
+spec data Record { id_gap: Int, distance: Int, body: List<u8> }
+
+spec fn Record.bytes(self) -> [u8] {
+  leb128.encoding(max(@id_gap, 0))
+    + leb128.encoding(max(@distance, 0))
+    + leb128.encoding(@body.size)
+    + @body
+}
+
+spec fn start_of(steps: [Step], index: Int) -> Int { steps.get(index - 1)?.body.to else 0 }
+
+spec fn record_of(steps: [Step], records: [u8], index: Int) -> Record {
+  require 0 <= index < steps.size and steps[index].body.to <= records.size
+
+  step = steps[index]
+  Record {
+    id_gap: Int(step.id) - Int(steps.get(index - 1)?.id else 0),
+    distance: index - (step.parent else index),
+    body: records[step.body.from..step.body.to],
+  }
+}
+
+// Whether a step is a snapshot of its bytes, or else a patch that makes them from its base's.
+spec fn is_stored(steps: [Step], records: [u8], sounds: [List<u8>], index: Int) -> Bool {
+  step = steps.get(index) else return false
+  if step.body.to > records.size or sounds.size != steps.size { return false }
+  body = records[step.body.from..step.body.to]
+  if step.replay == 0 { return body == sounds[index] }
+
+  base = step.parent else (index - 1)
+  0 <= base < index
+    and step.replay == steps[base].replay + body.size + 1
+    and patch.fits(body, sounds[base].size)
+    and patch.applied(body, sounds[base]) == sounds[index]
+}
 
 // Whether a record may come next.
 spec fn Tree.allows(self, record: Record) -> Bool {
@@ -33,14 +67,6 @@ proof fn record_reads_back(bytes: [u8], record: Record) {
   require 0 <= record.id_gap < 1 << 64, 0 <= record.distance < 1 << 64, record.body.size < 1 << 64
   require bytes.starts_with(record.bytes())
   claim is_read_as(bytes, record)
-
-  body = record.body + bytes[record.bytes().size..]
-  third = leb128.encoding(record.body.size) + body
-  second = leb128.encoding(record.distance) + third
-  prove bytes == leb128.encoding(record.id_gap) + second
-  numbers.reads_back(record.id_gap, second)
-  numbers.reads_back(record.distance, third)
-  numbers.reads_back(record.body.size, body)
 }
 
 // Two trees whose records start alike have the same steps that far.
@@ -61,15 +87,11 @@ proof fn same_first_steps(start: Tree, whole: Tree, count: Int) {
     last = count - 1
     same_first_steps(start, whole, last)
     prove start_of(start.steps, last) == start_of(whole.steps, last)
-    prove last < whole.steps.size
     rest = whole.records[start_of(whole.steps, last)..]
     mine = record_of(start.steps, start.records, last)
     theirs = record_of(whole.steps, whole.records, last)
     record_reads_back(rest, mine)
     record_reads_back(rest, theirs)
-    prove mine == theirs
-    prove start.steps[last].body == whole.steps[last].body
-    prove is_stored(start.steps, start.records, start.sounds, last)
     prove is_stored(whole.steps, whole.records, whole.sounds, last)
   }
 }
@@ -94,8 +116,6 @@ proof fn next_record(start: Tree, whole: Tree) {
   )
 
   same_first_steps(start, whole, next)
-  prove next < whole.steps.size
-  prove is_stored(whole.steps, whole.records, whole.sounds, next)
 }
 
 pub proof fn descendants_are_newer(tree: Tree, ids: [StepId], top: StepId) {
