@@ -176,6 +176,7 @@ pub fn read_file() -> List<u8> fails DiskFailed {
 
 // Finds the payloads up to the first frame that isn't whole. Returns none if it isn't a journal.
 pub fn parse(file: [u8]) -> Contents? {
+  claim never panics
   claim every written: List<List<u8>> {
     if holds(file, written) {
       result is some(found) and found.payloads == written and not found.is_damaged

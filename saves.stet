@@ -157,6 +157,7 @@ fn put_bookmarks(edit out: List<u8>, ids: [StepId], earlier: [StepId]) {
 
 // Returns the history as of the last payload, or none if the payloads make no sense.
 pub fn load(payloads: [[u8]]) -> Stored? {
+  claim never panics
   claim if result is some(stored) { stored.marks.suit(stored.tree, stored.undone) }
   claim every saves: List<Stored> {
     if spell(payloads, saves) {

@@ -266,6 +266,7 @@ fn read_history(defaults: [u8], max_file_size: FileSize, accepts_damage: Bool) -
 
 fn resume(take stored: Stored, take file: Journal) -> History {
   proved require stored.marks.suit(stored.tree, stored.undone)
+  claim never panics
   claim every earlier: History {
     if stored.tree.extends(earlier.tree)
         and earlier.tree.extends(stored.tree)

@@ -228,6 +228,7 @@ pub fn History.jump(edit self, id: StepId) fails NoSuchStep {
 // Protects a step from pruning.
 pub fn History.bookmark(edit self, id: StepId) fails NoSuchStep {
   claim succeeds == @tree.has(id)
+  claim @parameters == old @parameters and @current == old @current
   claim every other: StepId {
     @bookmarks.has(other) == ((old @bookmarks).has(other) or (succeeds and other == id))
   }
@@ -238,6 +239,7 @@ pub fn History.bookmark(edit self, id: StepId) fails NoSuchStep {
 }
 
 pub fn History.remove_bookmark(edit self, id: StepId) {
+  claim @parameters == old @parameters and @current == old @current
   claim every other: StepId {
     @bookmarks.has(other) == ((old @bookmarks).has(other) and other != id)
   }
@@ -259,6 +261,7 @@ pub fn History.parent(self, id: StepId) -> StepId? fails NoSuchStep {
 pub fn History.parameters_at(self, id: StepId) -> List<u8> fails NoSuchStep {
   claim if @tree.has(id) { succeeds and result == @tree.bytes_of(id) } else { fails }
   claim cost.steps() <= max_jump_work(@parameters.size)
+  claim never panics
 
   var parameters = List.filled(@parameters.size, u8(0))
   @tree.restore(@index_of(id), edit parameters)
