@@ -23,9 +23,9 @@ fn random_tree(size: Size, count: Size, edit rng: random.Rng) -> Tree {
 fn random_marks(tree: Tree, edit rng: random.Rng) -> (Marks, List<StepId>) {
   var at: Index = tree.steps.size - 1, undone = List<StepId>()
   for _ in 0..rng.below(20) {
+    parent = tree.steps[at].parent else break
     undone.push(tree.steps[at].id)
-    at = tree.steps[at].parent else panic("it's a long way to the first step")
-    if tree.steps[at].parent is none { break }
+    at = parent
   }
 
   current = tree.steps[at].id
@@ -46,6 +46,19 @@ test "a copy is as large as it was measured to be" (seed: u64) {
   for share in [1.0, 0.95, 0.5, 0.05, 0.0] {
     is_kept = tree.steps.map(_ => rng.chance(share))
     expect sizer.records_size(tree, is_kept) == tree.keeping(is_kept).records.size
+  }
+}
+
+test "a trial gives the size of the payload, as undone steps go too" (seed: u64) {
+  var rng = random.new(seed)
+  tree = random_tree(24, 40, edit rng)
+  (marks, undone) = random_marks(tree, edit rng)
+  is_protected = tree.steps.map(step => step.id == marks.current or marks.bookmarks.has(step.id))
+  order = drop_order(tree, is_protected, marks.last_undone)
+  var trial = Trial { tree, marks, undone, order, target: 0 }
+  for count in 0..=order.size {
+    pruned = keeping(tree, marks, undone, all_but(order[..count], tree.steps.size))
+    expect trial.excess(count) == saves.whole(pruned.tree, pruned.marks).size
   }
 }
 
