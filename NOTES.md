@@ -9,6 +9,10 @@
   make the file larger, since snapshots move, so only trying every count is sure to find the first.
   That's done while it takes a few milliseconds: up to about 1,000 steps, or 240 with 4 KiB of
   parameters. A longer history stops where one step fewer wouldn't do, which may not be the first.
+- **Can a power cut expose a deleted file's sectors?** Each copy of the file has a new stamp, which
+  guards against that. But `start_over`, or an `open` with no file, has no stamp to follow. If its
+  first save is byte for byte the deleted file's first, that file's later saves would pass as its
+  own. Ruling that out needs random numbers, which the package doesn't ask its users to grant.
 - **What are "parameter bytes"?** They're taken to be one block of a fixed size, which the plugin
   lays out as it likes.
 - **Should the package open real files?** The spec speaks of a simulated disk, so it only has a
@@ -33,7 +37,7 @@
 - Abandoned branches are pruned from their tips, starting with the one that was extended least
   recently. Pruning stops once a quarter of the room that protected steps don't need is free.
 - If a step's parent is pruned, undo goes to its nearest ancestor that's left.
-- A saved step's id is never reused. Ids of steps that a crash lost may be.
+- A saved step's id is never reused. Ids of steps that a crash lost may be. Ids stop at 2^56.
 - Only a save prunes, so unsaved steps take up memory without a limit.
 - A save with nothing new writes nothing, unless it's the first or follows a disk error.
 - The limit is under 4 GiB, and isn't stored. A larger file opens, and the next save shrinks it.

@@ -66,7 +66,8 @@ a snapshot, it's stored whole, so a jump reads at most two snapshots' worth of p
 A save appends one checksummed frame and syncs it. When the file is full, the save drops abandoned
 branches and then, if it must, the oldest other steps. It writes the rest to a copy, syncs that,
 and renames it over the file. The first save after opening or after a disk error makes a copy too,
-so nothing is ever appended to a torn frame.
+so nothing is ever appended to a torn frame. Pruning a short history takes up to a few
+milliseconds, since it measures each place where it could stop.
 
 These times are from bench/main.stet, with 4 KiB of parameters and a simulated disk, so add your
 disk's syncs. `set` includes an undo before every tenth edit.
@@ -78,23 +79,55 @@ disk's syncs. `set` includes an undo before every tenth edit.
 
 ## What's proved
 
-- A save never removes the current step or a bookmarked one from the history, and never changes
-  the sound. That those steps keep their bytes, and read back from the file, is only tested.
-- A save that fails removes no step, and one that's refused writes nothing. That it's refused only
-  when it has to be is only tested.
+These hold for calls that return. Indexes and sums that aren't proved safe are checked at run time.
+
+**Steps**
+- `jump`, `undo`, `redo` and `parameters_at` give exactly the bytes that the step was made with,
+  whatever has been edited, pruned or saved since.
+- `set` and `drag` write just the bytes that you give, and refuse only an edit that's out of range.
+  A move of a drag makes no step and allocates nothing. Ending a drag makes one step if the sound
+  has changed, and otherwise none.
+- A new step hangs from the step that was current, even if `undo`, `redo` or `jump` made it by
+  ending a drag. No call but `save` removes a step, or changes its parent.
+- `undo` goes to the parent and `redo` to a child, and each returns false only if there's none.
+  Straight after an undo, `redo` goes back to the step that was left.
+- A jump, undo or redo reads one snapshot, and patches that are together no larger than another.
+  Outside a drag, its work has a bound that depends only on the parameters' size. That counts loop
+  passes and bytes copied, in Stet's model of cost, and not time.
+
+**Saving**
+- After a save that succeeds, the bytes that have been written and synced are a file that holds the
+  history. If `open` or `salvage` reads those bytes, with defaults of the same size, it succeeds.
+  It has the same sound, steps, parents, bytes, bookmarks and redo, except that a drag has ended.
+  That a disk gives back what was synced is up to the `Storage` provider.
+- A save never removes the current step or a bookmarked one, never changes the bytes of a step that
+  stays, and never changes the sound. One that fails removes no step.
+- A save is refused only if a file that it has built from just the current and bookmarked steps is
+  over the limit. A refusal writes nothing and changes nothing.
 - No write takes the file or its copy past the limit, going by the bytes that have been written.
 - A copy is written and synced before it's renamed, and a write only counts as done once it has
-  been synced. After one that fails, nothing is appended until the file has been replaced.
-- Setting a parameter or ending a drag never removes or alters an earlier step, on any branch.
-- A move of a drag makes no step and allocates nothing, and ending a drag makes at most one step.
+  been synced. After opening, or a write that fails, nothing is appended until the file has been
+  replaced. Opening writes nothing.
+- No file, however damaged, makes the code that parses it and restores its current step panic.
+
+## What's checked at run time
+
+- That a pruned history is as small as it was measured to be, before it's written.
+- That a history which is saved has made fewer than 2^56 steps, which is all that a file can number.
 
 ## What's only tested
 
-- That a step restores exactly its bytes, what undo and redo reach, and that abandoned branches go
-  first. Random sessions are compared with a model that keeps a whole copy of each step.
-- That a crash leaves the last save or the one under way. Those sessions include disk errors,
-  crashes and power cuts, and the real-file provider is tried on a separate model of Linux's disk.
-- How far a jump replays, that damage before the last save is reported, and that a bad file causes
-  no panic. Damage to the last save looks like a crash, and gives you the save before it.
+Random sessions are compared with a model that keeps a whole copy of each step, and works out for
+itself how large a file is.
 
-Indexes and sums that aren't proved safe are checked at run time.
+- That a crash leaves the last save or the one under way, since the proofs don't cover a file whose
+  end is torn. The sessions include disk errors, crashes and power cuts, and the real-file provider
+  is tried on a separate model of Linux's disk.
+- Which steps are pruned, that pruning stops as soon as it may, and where undo and redo lead after
+  it. A long history is only tested to stop where one step fewer wouldn't do.
+- That a step is stored as a patch wherever it may be, so that bookmarks which differ by a knob or
+  two aren't refused for want of a snapshot each.
+- That redo retraces a whole series of undos, and that an edit or a jump makes it forget them.
+- That damage before the last save is reported, that `salvage` finds the saves before it, and that
+  frames from an older copy of the file are ignored. Damage to the last save looks like a crash,
+  and gives you the save before it.

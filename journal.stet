@@ -5,6 +5,7 @@
 //
 // The check covers the stamp, the frame's position, the size and the CRC. Each copy of the file
 // gets a new stamp, so a frame that a power cut brings back from an older one doesn't pass.
+// NOTES.md has the one exception.
 
 part proofs/journal
 
