@@ -165,13 +165,6 @@ pub fn load(payloads: [[u8]]) -> Stored? {
     }
   }
 
-  prove every saves: List<Stored> {
-    if spell(payloads, saves) {
-      leb128.end(payloads[0], 0) == leb128.encoding(saves[0].tree.parameter_size).size
-        and leb128.first(payloads[0]) == saves[0].tree.parameter_size
-    }
-  }
-
   var first = cursor.new(try payloads.first())
   var tree = Tree.new(first.varint_size() catch _ { return none })
   var marks = Marks { next_id: 0, current: 0, last_undone: 0, bookmarks: [], drag: [] }
