@@ -102,8 +102,8 @@ These hold for calls that return. Indexes and sums that aren't proved safe are c
   That a disk gives back what was synced is up to the `Storage` provider.
 - A save never removes the current step or a bookmarked one, never changes the bytes of a step that
   stays, and never changes the sound. One that fails removes no step.
-- A save is refused only if a file that it has built from just the current and bookmarked steps is
-  over the limit. A refusal writes nothing and changes nothing.
+- A save is refused only if a file of just the current and bookmarked steps would be over the limit.
+  That this file has no needless bytes is only tested. A refusal writes nothing and changes nothing.
 - No write takes the file or its copy past the limit, going by the bytes that have been written.
 - A copy is written and synced before it's renamed, and a write only counts as done once it has
   been synced. After opening, or a write that fails, nothing is appended until the file has been
