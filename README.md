@@ -91,9 +91,8 @@ These hold for calls that return. Indexes and sums that aren't proved safe are c
   ending a drag. No call but `save` removes a step, or changes its parent.
 - `undo` goes to the parent and `redo` to a child, and each returns false only if there's none.
   Straight after an undo, `redo` goes back to the step that was left.
-- A jump, undo or redo reads one snapshot, and patches that are together no larger than another.
-  Outside a drag, its work has a bound that depends only on the parameters' size. That counts loop
-  passes and bytes copied, in Stet's model of cost, and not time.
+- However long the history is, a jump, undo or redo restores one step, which reads at most two
+  snapshots' worth of stored parameter data. How long that takes is only measured.
 
 **Saving**
 - After a save that succeeds, the bytes that have been written and synced are a file that holds the

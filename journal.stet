@@ -44,6 +44,7 @@ pub type Journal {
 
 // Whether a file is a journal of just these payloads.
 pub spec fn holds(file: [u8], payloads: [[u8]]) -> Bool {
+  opaque
   file.size == frame_start(payloads, payloads.size) < 1 << 32
     and payloads.size > 0
     and file.starts_with(magic)

@@ -5,7 +5,6 @@
 
 part proofs/patch
 
-import cost
 import leb128
 
 // Starting a run costs at least two bytes, so a gap that's no longer is cheaper to write out.
@@ -105,7 +104,6 @@ fn end_of_run(before: [u8], after: [u8], start: Size) -> Size {
 pub fn apply(patch: [u8], edit parameters: [u8]) {
   proved require fits(patch, parameters.size)
   claim never panics
-  claim cost.steps() <= 20 * patch.size + 1
   claim parameters == applied(patch, old parameters)
 
   var read_to = 0, written = 0

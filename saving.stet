@@ -188,6 +188,7 @@ pub fn History.save(edit self) -> ignorable Int fails Full | DiskFailed uses Sto
     if not @journal.can_append(payload.size) { return @save_pruned(marks) }
     @journal.append(payload)
     @logged = proof_only(@logged + [Stored { tree: @tree, marks, undone: @undone }])
+    prove saves.spell(@journal.payloads, @logged)  // Without this, the search is slow.
   } else {
     if saves.whole_size(@tree, marks) > @journal.room() { return @save_pruned(marks) }
     @journal.replace(saves.whole(@tree, marks))

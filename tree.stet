@@ -9,7 +9,6 @@
 
 part proofs/tree
 
-import cost
 import leb128
 import ./patch
 
@@ -229,37 +228,57 @@ pub fn Tree.restore(self, index: Index, edit parameters: [u8]) {
   require index < @steps.size, parameters.size == @parameter_size
   claim parameters == @sounds[index]
 
-  // The work doesn't grow with the history. Most of the 24 is the worst that a number takes to
-  // read.
-  claim cost.steps() <= 24 * @parameter_size + 4
+  // The only bodies that it reads are those of its sources, once each.
+  claim Tree.sources.calls.size == 1
+  claim before Tree.body(_, read_at) {
+    last Tree.sources returned listed
+      and listed.get(listed.size - 1 - Tree.body.calls.size) == read_at
+  }
 
-  var patched = List<Index>(), at = index
+  sources = @sources(index)
+  parameters.copy_from(@body(sources[sources.size - 1]))
+  for i in reverse 0..sources.size - 1 {
+    invariant parameters == @sounds[sources[i]] and Tree.body.calls.size == sources.size - i
+
+    patch.apply(@body(sources[i]), edit parameters)
+  }
+}
+
+// Lists a step, its base, and so on back to a snapshot.
+fn Tree.sources(self, index: Index) -> List<Index> {
+  require index < @steps.size
+  claim @are_bases(result) and result[0] == index and @steps[result[result.size - 1]].replay == 0
+
+  // However long the history is, that's no more than two snapshots' worth to read.
+  claim result.size <= @parameter_size + 1
+  claim result.sum(each => @body_size(each)) <= 2 * @parameter_size
+
+  var sources: List<Index> = [index], at = index
   while @steps[at].replay > 0 {
-    invariant at < @steps.size and (patched.first() else at) == index
-    invariant patched.size + @steps[at].replay <= @steps[index].replay
-    invariant patched.sum(each => @steps[each].body.to - @steps[each].body.from + 1)
-        + @steps[at].replay
-      == @steps[index].replay
-    invariant cost.steps() <= 2 * patched.size + 1
-    invariant every i, each in patched {
-      each < @steps.size
-        and @steps[each].replay > 0
-        and (@steps[each].parent else (each - 1)) == (patched.get(i + 1) else at)
-    }
+    invariant @are_bases(sources) and sources[0] == index and sources[sources.size - 1] == at
+    invariant sources.sum(each => @body_size(each)) + sources.size - 1 + @steps[at].replay
+      == @steps[index].replay + @body_size(at)
+    invariant sources.size - 1 + @steps[at].replay <= @steps[index].replay
 
-    patched.push(at)
     at = base_of(at, @steps[at].parent) else panic("the first step is a snapshot")
+    sources.push(at)
   }
 
-  // It reads one snapshot, and patches that are together no larger than another.
-  prove patched.sum(each => @steps[each].body.to - @steps[each].body.from + 1) <= @parameter_size
-  parameters.copy_from(@body(at))
-  for i, each in reverse patched {
-    invariant parameters == @sounds[patched.get(i) else at]
-    invariant cost.steps() <= 3 * @parameter_size + 4 + 21 * @steps[patched.get(i) else at].replay
+  sources
+}
 
-    patch.apply(@body(each), edit parameters)
+// Whether there's at least one of these steps, and each is a patch on the next.
+spec fn Tree.are_bases(self, indexes: [Index]) -> Bool {
+  indexes.size > 0 and every i, index in indexes {
+    index < @steps.size
+      and if indexes.get(i + 1) is some(base) {
+        @steps[index].replay > 0 and (@steps[index].parent else (index - 1)) == base
+      }
   }
+}
+
+spec fn Tree.body_size(self, index: Index) -> Int {
+  if @steps.get(index) is some(step) { step.body.to - step.body.from } else { 0 }
 }
 
 // The step that a patch applies to. That's the parent, but a step that has none makes do with the

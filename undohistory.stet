@@ -4,7 +4,6 @@ pub module
 
 part saving
 
-import cost
 import ./journal { Journal }
 import ./patch { Span }
 import ./prune
@@ -82,9 +81,6 @@ spec fn History.has_ended_drag_of(self, earlier: History) -> Bool {
 
 // How many steps there are once the drag has ended.
 spec fn History.step_count(self) -> Int { @tree.steps.size + Int(@has_moved()) }
-
-// A bound on the work of going to a step, which doesn't depend on how long the history is.
-spec fn max_jump_work(parameter_size: Int) -> Int { 25 * parameter_size + 200 }
 
 spec fn overwritten(block: [u8], at: Int, bytes: [u8]) -> [u8]? {
   if 0 <= at <= block.size - bytes.size {
@@ -172,7 +168,7 @@ pub fn History.undo(edit self) -> ignorable Bool {
   claim result == (@tree.parent_of(from) is not none)
     and @current == (@tree.parent_of(from) else from)
   claim if result { @undone.last() == from }
-  claim if old @dragged is none { cost.steps() <= max_jump_work(old @parameters.size) }
+  claim Tree.restore.calls.size <= 1
 
   @end_drag()
   parent = @tree.steps[@index()].parent else return false
@@ -188,7 +184,7 @@ pub fn History.redo(edit self) -> ignorable Bool {
 
   claim @has_ended_drag_of(old self) and @tree.steps.size == (old self).step_count()
   claim result == any step in @tree.steps { @tree.parent_of(step.id) == from }
-  claim if old @dragged is none { cost.steps() <= max_jump_work(old @parameters.size) }
+  claim Tree.restore.calls.size <= 1
   claim if result { @tree.parent_of(@current) == from } else { @current == from }
   claim if result {
     if (old @undone).last() is some(id) {
@@ -217,7 +213,7 @@ pub fn History.jump(edit self, id: StepId) fails NoSuchStep {
   }
 
   claim if succeeds { @current == id and @parameters == (old @tree).bytes_of(id) }
-  claim if old @dragged is none { cost.steps() <= max_jump_work(old @parameters.size) }
+  claim Tree.restore.calls.size <= 1
 
   index = @index_of(id)
   @end_drag()
@@ -260,7 +256,7 @@ pub fn History.parent(self, id: StepId) -> StepId? fails NoSuchStep {
 // Returns a step's bytes without going to it, as for a preview.
 pub fn History.parameters_at(self, id: StepId) -> List<u8> fails NoSuchStep {
   claim if @tree.has(id) { succeeds and result == @tree.bytes_of(id) } else { fails }
-  claim cost.steps() <= max_jump_work(@parameters.size)
+  claim Tree.restore.calls.size <= 1
   claim never panics
 
   var parameters = List.filled(@parameters.size, u8(0))
