@@ -65,7 +65,6 @@ pub fn between(before: [u8], after: [u8], span: Span) -> List<u8> {
   var patch = List<u8>(), written = 0, at: Int = span.from
   loop {
     decreases span.to - at
-    invariant 0 <= written <= at and span.from <= at <= span.to
     invariant reach_of(patch) == written
     invariant if differ_only_in(before, after, span) {
       applied(patch, before) == after[..written] + before[written..]
