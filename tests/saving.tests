@@ -133,6 +133,27 @@ test "saves from before a reopening don't come back, even behind an identical fi
   }
 }
 
+// Returns the file of a new history that's saved at once, and then after each of these edits.
+fn file_of(edits: Str) -> List<u8> {
+  with Storage = SimulatedDisk.new() {
+    var history = History.open(['.'; 20], 1000)
+    history.save()
+    for at, value in edits.bytes {
+      history.set(at, [value])
+      history.save()
+    }
+
+    copy Storage.contents()
+  }
+}
+
+test "saves from another instance's old file aren't mixed in, though both began at the defaults" {
+  mine = file_of("XY")
+  with Storage = SimulatedDisk.new(mine + file_of("abc")[mine.size..]) {
+    expect History.open(['.'; 20], 1000).parameters[..3] == "XY."
+  }
+}
+
 // Users have files like this one, so a change to the format has to go on reading it.
 const version1: [u8] = embed "version1.undo"
 
