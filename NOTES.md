@@ -9,10 +9,9 @@
   make the file larger, since snapshots move, so only trying every count is sure to find the first.
   That's done while it takes a few milliseconds: up to about 1,000 steps, or 240 with 4 KiB of
   parameters. A longer history stops where one step fewer wouldn't do, which may not be the first.
-- **Can a power cut expose a deleted file's sectors?** Each copy of the file has a new stamp, which
-  guards against that. But `start_over`, or an `open` with no file, has no stamp to follow. If its
-  first save is byte for byte the deleted file's first, that file's later saves would pass as its
-  own. Ruling that out needs random numbers, which the package doesn't ask its users to grant.
+- **May the package ask its users to grant `Random`?** It does. A power cut can expose a deleted
+  file's sectors, and only a random stamp tells them apart if both files began alike. The
+  alternative is for each `Storage` provider to supply the number.
 - **What are "parameter bytes"?** They're taken to be one block of a fixed size, which the plugin
   lays out as it likes.
 - **Should the package open real files?** The spec speaks of a simulated disk, so it only has a

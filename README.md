@@ -4,7 +4,8 @@ A branching undo history for audio plugins. It lives in one file of bounded size
 drag into one step, and reopens at the last saved step after a crash or a power cut.
 
 Your parameters are one block of bytes, laid out as you like. Add the package with
-`stet add DIR audio/undohistory`, where DIR is this folder.
+`stet add DIR audio/undohistory`, where DIR is this folder. Then put `may use Random`, indented, below
+its entry in your package.stet. Each file gets a random stamp, to tell its saves from any other's.
 
 ```stet
 import audio/undohistory { History }
@@ -128,5 +129,5 @@ itself how large a file is.
   two aren't refused for want of a snapshot each.
 - That redo retraces a whole series of undos, and that an edit or a jump makes it forget them.
 - That damage before the last save is reported, that `salvage` finds the saves before it, and that
-  frames from an older copy of the file are ignored. Damage to the last save looks like a crash,
+  a deleted file's saves are ignored. Damage to the last save looks like a crash,
   and gives you the save before it.

@@ -4,8 +4,8 @@
 // the payload's CRC-32C, a check, and then the payload. Each number has 32 bits, low byte first.
 //
 // The check covers the stamp, the frame's position, the size and the CRC. Each copy of the file
-// gets a new stamp, so a frame that a power cut brings back from an older one doesn't pass.
-// NOTES.md has the one exception.
+// gets a random stamp, so a frame that a power cut brings back from a deleted file doesn't pass,
+// even if the two began with the same payloads.
 
 part proofs/journal
 
@@ -63,14 +63,12 @@ spec fn frame_start(payloads: [[u8]], index: Int) -> Int {
 }
 
 pub data Contents {
-  stamp: u32,
   payloads: List<[u8]>,
   is_damaged: Bool,  // payloads that had been synced are missing after these
 }
 
-// `stamp` is that of the file that's there now, if any.
-pub fn Journal.new(max_size: FileSize, stamp: u32 = 0) -> Journal {
-  Journal { max_size, stamp, size: none, file: proof_only([]), payloads: proof_only([]) }
+pub fn Journal.new(max_size: FileSize) -> Journal {
+  Journal { max_size, stamp: 0, size: none, file: proof_only([]), payloads: proof_only([]) }
 }
 
 // The size of the largest payload that `replace` accepts.
@@ -145,7 +143,7 @@ pub fn Journal.replace(edit self, payload: [u8]) fails DiskFailed {
   }
 
   @size = none
-  @stamp = crc.crc32c(@stamp, payload)
+  @stamp = Random.bytes(4).load_le32(0)
   var file = copy magic.bytes
   file.put_le32(@stamp)
   proof frame_reads_back(file, @stamp, payload)
@@ -205,7 +203,7 @@ pub fn parse(file: [u8]) -> Contents? {
 
   // A crash can only tear the last frame, since each is synced before the next is begun. Nor can
   // it tear the first, which is synced before the file gets its name.
-  Contents { stamp, payloads, is_damaged: payloads.is_empty() or has_frame_after(file, stamp, at) }
+  Contents { payloads, is_damaged: payloads.is_empty() or has_frame_after(file, stamp, at) }
 }
 
 fn has_frame_after(file: [u8], stamp: u32, broken_at: Size) -> Bool {

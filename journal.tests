@@ -1,8 +1,8 @@
 import ./simulated { Fault, SimulatedDisk }
 
 // Returns a file with the payloads "one", "two" and "three".
-fn sample(stamp: u32 = 0) -> List<u8> {
-  var disk = SimulatedDisk.new(), journal = Journal.new(100, stamp)
+fn sample() -> List<u8> {
+  var disk = SimulatedDisk.new(), journal = Journal.new(100)
   with Storage = edit disk {
     journal.replace("one")
     journal.append("two")
@@ -46,7 +46,7 @@ test "a bad bit is reported as damage, unless a crash could have caused it" {
 
 test "frames from an older copy, or from another position, are ignored" {
   older = sample()
-  newer = sample(older.load_le32(8))
+  newer = sample()
   expect found(newer[..27] + older[27..]) == "one"
   expect found(older + older[27..]) == "one two three"
 }

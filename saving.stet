@@ -137,7 +137,7 @@ pub fn History.start_over(parameters: [u8], max_file_size: FileSize) -> History 
 // Makes the history durable, along with any drag that's under way, which carries on afterward.
 // Returns how many steps it pruned to make room. If it fails, the history in memory is as it was,
 // and the save can be tried again.
-pub fn History.save(edit self) -> ignorable Int fails Full | DiskFailed uses Storage {
+pub fn History.save(edit self) -> ignorable Int fails Full | DiskFailed uses Storage, Random {
   claim @parameters == old @parameters and @current == old @current and @bookmarks == old @bookmarks
   claim @dragged == old @dragged
   claim if succeeds { result == old @tree.steps.size - @tree.steps.size }
@@ -262,7 +262,7 @@ fn read_history(defaults: [u8], max_file_size: FileSize, accepts_damage: Bool) -
 
   size = stored.tree.parameter_size
   if size != defaults.size { fail BadFile.other_size(size) }
-  resume(stored, Journal.new(max_file_size, contents.stamp))
+  resume(stored, Journal.new(max_file_size))
 }
 
 fn resume(take stored: Stored, take file: Journal) -> History {
