@@ -51,6 +51,17 @@ test "frames from an older copy, or from another position, are ignored" {
   expect found(older + older[27..]) == "one two three"
 }
 
+// For each stamp, there's one position where twelve zeros pass as a frame's header.
+test "zeros that a power cut leaves aren't taken for a later frame" {
+  stamp: u32 = 0x111c206a
+  var file = copy magic.bytes
+  file.put_le32(stamp)
+  put_frame(edit file, stamp, header_size, "one")
+  file.grow_to(1024, 0)
+  expect header_at(file, stamp, 600) is not none
+  expect found(file) == "one"
+}
+
 test "a payload can be added only while it fits" with Storage = SimulatedDisk.new() {
   var journal = Journal.new(42)
   expect not journal.can_append(0)
