@@ -45,13 +45,28 @@ pub type Journal {
 // Whether a file is a journal of just these payloads.
 pub spec fn holds(file: [u8], payloads: [[u8]]) -> Bool {
   opaque
-  file.size == frame_start(payloads, payloads.size) < 1 << 32
+  file.size == frame_start(payloads, payloads.size) and starts_with_frames(file, payloads)
+}
+
+// Whether a file is a journal of these payloads, followed by anything at all.
+spec fn starts_with_frames(file: [u8], payloads: [[u8]]) -> Bool {
+  frame_start(payloads, payloads.size) <= file.size < 1 << 32
     and payloads.size > 0
     and file.starts_with(magic)
     and file.le32(magic.size) is some(stamp)
     and every index, payload in payloads {
       spec at = frame_start(payloads, index)
       at < file.size and payload_at(file, stamp, at) == payload
+    }
+}
+
+// Whether the rest of a file, from `at`, is some but not all of a frame that `append` would write.
+spec fn is_cut_short(file: [u8], at: Int) -> Bool {
+  0 <= at <= file.size < 1 << 32
+    and file.le32(magic.size) is some(stamp)
+    and any payload: List<u8> {
+      file.size < at + frame_header_size + payload.size < 1 << 32
+        and file[at..].is_prefix_of(frame_bytes(stamp, at, payload))
     }
 }
 
@@ -183,6 +198,14 @@ pub fn parse(file: [u8]) -> Contents? {
     }
   }
 
+  // An append that stopped partway costs nothing but its own payload, whatever was in that.
+  claim every written: List<List<u8>> {
+    if starts_with_frames(file, written)
+        and is_cut_short(file, frame_start(written, written.size)) {
+      result is some(found) and found.payloads == written and not found.is_damaged
+    }
+  }
+
   if not file.starts_with(magic) { return none }
   stamp = try file.le32(magic.size)
 
@@ -190,7 +213,8 @@ pub fn parse(file: [u8]) -> Contents? {
   while payload_at(file, stamp, at) is some(payload) {
     decreases file.size - at
     invariant every written: List<List<u8>> {
-      if holds(file, written) {
+      if starts_with_frames(file, written)
+          and payload_at(file, stamp, frame_start(written, written.size)) is none {
         payloads.size <= written.size
           and payloads == written[..payloads.size]
           and at == frame_start(written, payloads.size)

@@ -62,6 +62,28 @@ test "zeros that a power cut leaves aren't taken for a later frame" {
   expect found(file) == "one"
 }
 
+// The longer a torn frame is, the likelier that some of its bytes pass as a header by chance. So
+// this plants one, whose own payload may be empty, fit in the file or reach past its end.
+test "a torn frame is never damage, whatever it holds" (noise: List<u8>, place: u8, cut: u8) {
+  var file = sample(), payload = noise + [0; 40]
+  (stamp, synced) = (file.load_le32(magic.size), file.size)
+  offset = Int(place) % (payload.size - frame_header_size)
+  size = each(u32(0), 1, 1 << 31)
+  header = FrameHeader { size, checksum: if size == 0 { 0 } else { 1 } }
+  payload.store_le32(offset, header.size)
+  payload.store_le32(offset + 4, header.checksum)
+  payload.store_le32(offset + 8, header.check(stamp, synced + frame_header_size + offset))
+  put_frame(edit file, stamp, synced, payload)
+
+  match each(0..3) {
+    0 => file.truncate(file.size - 1 - Int(cut) % (file.size - synced))
+    1 => file[synced..synced + frame_header_size].fill(0)
+    else => file[file.size - 1] ^= 1
+  }
+
+  expect found(file) == "one two three"
+}
+
 test "a payload can be added only while it fits" with Storage = SimulatedDisk.new() {
   var journal = Journal.new(42)
   expect not journal.can_append(0)
