@@ -230,9 +230,25 @@ pub fn parse(file: [u8]) -> Contents? {
   Contents { payloads, is_damaged: payloads.is_empty() or has_frame_after(file, stamp, at) }
 }
 
+// Whether another frame was begun after the one at `broken_at`.
 fn has_frame_after(file: [u8], stamp: u32, broken_at: Size) -> Bool {
-  for at in broken_at + frame_header_size..file.size {
-    if header_at(file, stamp, at) is not none { return true }
+  claim if is_cut_short(file, broken_at) and file.le32(magic.size) == stamp { not result }
+  claim if broken_at == file.size { not result }
+
+  var at = broken_at + frame_header_size
+  if header_at(file, stamp, broken_at) is some(broken) { return at + broken.size < file.size }
+
+  // Among millions of torn bytes, some may pass as a header by chance. So only a whole frame
+  // counts, and not an empty one, which a run of zeros would be.
+  while at < file.size {
+    decreases file.size - at
+
+    if header_at(file, stamp, at) is some(header) {
+      if header.size > 0 and payload_at(file, stamp, at) is not none { return true }
+      at += header.size  // Otherwise a forged file could have us checksum each byte many times.
+    }
+
+    at += 1
   }
 
   false

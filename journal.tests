@@ -44,6 +44,18 @@ test "a bad bit is reported as damage, unless a crash could have caused it" {
   }
 }
 
+test "damage is reported if a later frame is whole, or the broken one's header says it's not last" {
+  var file = sample()
+  file[40..].fill(0)
+  expect found(file) == "one damaged"
+
+  file = sample()
+  file[27] ^= 1
+  file[file.size - 1] ^= 1
+  put_frame(edit file, file.load_le32(magic.size), file.size, "four")
+  expect found(file) == "one damaged"
+}
+
 test "frames from an older copy, or from another position, are ignored" {
   older = sample()
   newer = sample()
