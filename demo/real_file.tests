@@ -60,3 +60,15 @@ test "a second instance can't open the same folder" {
   _first = RealFile.open("synth")
   expect RealFile.open("synth") fails io.Error { reason: :busy, .. }
 }
+
+test "a save isn't lost after the file has been moved aside" {
+  var file = RealFile.open("synth")
+  with Storage = edit file {
+    var history = History.open([0; size], limit)
+    history.save()
+    io.rename("synth/history", "synth/backup")
+    history.set(0, [1; size])
+    _ = history.save() catch DiskFailed(_) { history.save() }
+    expect History.open([0; size], limit).current == 2
+  }
+}
