@@ -72,3 +72,45 @@ test "a save isn't lost after the file has been moved aside" {
     expect History.open([0; size], limit).current == 2
   }
 }
+
+// What another program might do to the file while it's in use.
+type Meddling = remove | move | move_and_copy_back | replace | overwrite | empty
+
+fn meddle(meddling: Meddling, backup: [u8]) {
+  path: Path = "synth/history"
+  match meddling {
+    :remove => io.remove(path)
+    :move => io.rename(path, "synth/moved")
+    :move_and_copy_back => {
+      io.rename(path, "synth/moved")
+      io.copy_file("synth/moved", path)
+    }
+    :replace => io.save(path, backup)
+    :overwrite | :empty => {
+      file = io.open_to_write(path)
+      file.resize(0)
+      if meddling is :overwrite { file.write_at(0, backup) }
+    }
+  }
+}
+
+test "a save that succeeds is what reopens, whatever was done to the file before it" {
+  var file = RealFile.open("synth"), backup = List<u8>(), failures = 0
+  meddles_before = each(3..9)
+  with Storage = edit file {
+    var history = History.open([0; size], limit)
+    for preset in 1..=10 {
+      if preset == 2 { backup = io.read("synth/history") }
+      if preset == meddles_before { meddle(each(Meddling.all), backup) }
+      history.set(0, [u8(preset); size])
+      _ = history.save() catch DiskFailed(_) {
+        failures += 1
+        history.save()
+      }
+
+      expect History.open([0; size], limit).parameters == history.parameters
+    }
+  }
+
+  expect failures <= 1
+}
