@@ -12,6 +12,7 @@ pub port Storage {
   read() within forever -> found(List<u8>) | failed(Text)
 
   // Adds to the end of the file. That's always one which this history has installed.
+  // Fail if it has been moved or changed since, and the next save will write it afresh.
   append(bytes: [u8]) keeps within forever -> done | failed(Text)
 
   // Writes the copy afresh, in place of any that was left over.

@@ -9,6 +9,7 @@ pub type RealFile {
   lock: io.Lock,  // Two histories on one file would overwrite each other's saves.
   file: io.File? = none,
   copy_of_file: io.File? = none,
+  last_synced: io.Stat? = none,  // how we left the file, to notice if another program touches it
 }
 
 // Each instance of the plugin needs its own folder. It fails with :busy if another has this one.
@@ -27,6 +28,11 @@ pub RealFile is Storage {
 
   fn append(self, bytes: [u8]) -> Storage.append {
     file = @file else return :failed("no file has been installed")
+    now = io.stat(@path) catch e { return :failed("{e}") }
+    if now != @last_synced {
+      return :failed("the file was moved or changed by another program")
+    }
+
     file.add(bytes) catch e { return :failed("{e}") }
     :done
   }
@@ -51,13 +57,15 @@ pub RealFile is Storage {
     :done
   }
 
-  fn sync(self, target: Target) -> Storage.sync {
+  fn sync(edit self, target: Target) -> Storage.sync {
     {
       match target {
         :file => (@file else return :failed("no file has been installed")).sync()
         :copy_of_file => (@copy_of_file else return :failed("there's no copy")).sync()
         :folder => io.sync_parent(@path)
       }
+
+      if @file is some(file) { @last_synced = file.stat() }
     } catch e {
       return :failed("{e}")
     }
