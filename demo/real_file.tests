@@ -1,5 +1,6 @@
 // These use the standard library's model of Linux, which owes nothing to our own simulated disk.
 
+import file_details
 import io
 import system { FakeDisk }
 import undohistory { DiskFailed, History }
@@ -113,4 +114,12 @@ test "a save that succeeds is what reopens, whatever was done to the file before
   }
 
   expect failures <= 1
+}
+
+test "a private file stays private when it's copied" {
+  var file = RealFile.open("synth")
+  _ = save_presets(edit file, 1)
+  file_details.chmod("synth/history", 0o600)
+  _ = save_presets(edit file, 2)
+  expect file_details.metadata("synth/history", follow: true)?.mode == 0o600
 }
