@@ -41,7 +41,7 @@ pub RealFile is Storage {
     {
       // Removing it gives the copy new blocks, and not ones that a failed sync has spoiled.
       io.remove(@copy_path, durable: false) catch io.Error { reason: :missing, .. } {}
-      file = io.create_new(@copy_path, none)
+      file = io.create_new(@copy_path, replacing: @path)
       file.add(bytes)
       @copy_of_file = file
     } catch e {

@@ -41,9 +41,13 @@ fn reopened() -> u8 {
   history.parameters[0]
 }
 
+fn is_private() -> Bool {
+  file_details.metadata("synth/history", follow: true)?.mode == 0o600
+}
+
 test "a power cut at any point leaves the last save or the next" {
   var file = RealFile.open("synth")
-  Disk.power_loss_after = each(1..33)
+  Disk.power_loss_after = each(1..37)
   saved = save_presets(edit file, 20)
   Disk.restart(each(0..6))
   expect saved < 20 and saved <= reopened() <= saved + 1
@@ -51,8 +55,11 @@ test "a power cut at any point leaves the last save or the next" {
 
 test "saves that follow a disk error survive a power cut" {
   var file = RealFile.open("synth")
-  Disk.failing_changes = [each(0..32)]
-  expect save_presets(edit file, 20) < 20 and save_presets(edit file, 21) == 21
+  Disk.failing_changes = [each(0..36)]
+
+  // The error fails a save, unless it's in copying the file's mode, which leaves the file private.
+  saved = save_presets(edit file, 20)
+  expect (saved == 20) == is_private() and save_presets(edit file, 21) == 21
   Disk.restart(each(0..3))
   expect reopened() == 21
 }
@@ -121,5 +128,5 @@ test "a private file stays private when it's copied" {
   _ = save_presets(edit file, 1)
   file_details.chmod("synth/history", 0o600)
   _ = save_presets(edit file, 2)
-  expect file_details.metadata("synth/history", follow: true)?.mode == 0o600
+  expect is_private()
 }
