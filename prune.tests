@@ -1,3 +1,4 @@
+import leb128
 import random
 import ./patch
 import ./sizer { Sizer }
@@ -17,6 +18,13 @@ fn random_tree(size: Size, count: Size, edit rng: random.Rng) -> Tree {
   }
 
   tree
+}
+
+// Returns the record of a step with the next id, whose parent is this many steps back.
+fn record(distance: Size, body: [u8]) -> List<u8> {
+  var bytes = List<u8>()
+  for number in [1, distance, body.size] { leb128.put(edit bytes, u64(number)) }
+  bytes + body
 }
 
 // Marks a few steps, with some undos behind the current one.
@@ -91,4 +99,18 @@ test "a long history is refused if its protected steps don't fit" {
   marks = Marks { next_id: id + 1, current: id, last_undone: id, bookmarks: [], drag: [] }
   expect to_fit(tree, marks, [], 54) fails TooLarge { needed: 55 }
   expect to_fit(tree, marks, [], 55).tree.steps.size == 1
+}
+
+// Step 2 is a snapshot that could have been a patch. A copy makes it one, and then each of its
+// children has to be a snapshot.
+test "a history that grows when it's copied is pruned to fit" {
+  var tree = Tree.new(24)
+  expect tree.load([1, 0, 24] + [0; 24] + [1, 1, 24] + [1; 19] + [0; 5])
+  for _ in 0..1200 { expect tree.load(record(tree.steps.size - 1, [0, 1, 2])) }
+
+  id = tree.last_id()
+  marks = Marks { next_id: id + 1, current: id, last_undone: id, bookmarks: [], drag: [] }
+  room = 2 * saves.whole_size(tree, marks)
+  pruned = to_fit(tree, marks, [], room)
+  expect saves.whole_size(pruned.tree, pruned.marks) <= room
 }
