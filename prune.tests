@@ -114,3 +114,41 @@ test "a history that grows when it's copied is pruned to fit" {
   pruned = to_fit(tree, marks, [], room)
   expect saves.whole_size(pruned.tree, pruned.marks) <= room
 }
+
+// Returns a tree as any writer might have stored it, with snapshots that it didn't need and patches
+// that rewrite bytes which don't change.
+fn wasteful_tree(size: Size, count: Size, edit rng: random.Rng) -> Tree {
+  var tree = Tree.new(size)
+  while tree.steps.size < count {
+    distance = if rng.chance(0.5) {
+      min(tree.steps.size, 1)
+    } else {
+      rng.below(tree.steps.size + 1)
+    }
+
+    bytes = List.filled_by(size, _ => u8(Int(rng.chance(0.1))))
+    run = rng.below(size / 2)
+    body = if rng.chance(0.3) { bytes } else { [u8(rng.below(size / 2)), u8(run)] + bytes[..run] }
+    _ = tree.load(record(distance, body))  // It refuses a patch where a snapshot is due.
+  }
+
+  tree
+}
+
+test "any tree that loads is measured as it would be copied" (seed: u64) {
+  var rng = random.new(seed), sizer = Sizer.new()
+  tree = wasteful_tree(24, 30, edit rng)
+  for share in [1.0, 0.9, 0.5] {
+    is_kept = tree.steps.map(_ => rng.chance(share))
+    expect sizer.records_size(tree, is_kept) == tree.keeping(is_kept).records.size
+  }
+
+  (marks, undone) = random_marks(tree, edit rng)
+  is_protected = tree.steps.map(step => step.id == marks.current or marks.bookmarks.has(step.id))
+  order = drop_order(tree, is_protected, marks.last_undone)
+  target = saves.whole_size(tree, marks) - rng.below(2) * rng.below(100)
+  var trial = Trial { tree, marks, undone, order, target }
+  count = trial.search() else panic("the protected steps fit")
+  pruned = keeping(tree, marks, undone, all_but(order[..count], tree.steps.size))
+  expect saves.whole_size(pruned.tree, pruned.marks) <= target
+}
