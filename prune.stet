@@ -94,6 +94,9 @@ fn Trial.try_each(edit self) -> Size? {
 // one.
 fn Trial.search(edit self) -> Size? {
   var excess = saves.whole_size(@tree, @marks) - @target, too_few = 0, enough = 0, batch = 0
+
+  // A copy may be larger, if another program wrote the file.
+  if excess <= 0 { excess = @excess(0) }
   while excess > 0 {
     if enough == @order.size { return none }
 

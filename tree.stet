@@ -386,11 +386,14 @@ pub fn Tree.keeping(self, is_kept: [Bool]) -> Tree {
     }
 
     // Most steps are patches on a parent that stays, and those can be copied without replaying.
-    if step.replay > 0
-        and step.parent is some(above)
-        and is_kept[above]
-        and kept.replay_with(parent, @body(index).size) is some(replay) {
-      nearest.push(kept.push(step.id, parent, @body(index), replay))
+    if step.replay > 0 and step.parent is some(above) and is_kept[above] {
+      if kept.replay_with(parent, @body(index).size) is some(replay) {
+        nearest.push(kept.push(step.id, parent, @body(index), replay))
+      } else {
+        @restore(index, edit after)
+        nearest.push(kept.push(step.id, parent, after, 0))
+      }
+
       continue
     }
 
