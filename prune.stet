@@ -13,13 +13,13 @@ const max_trial_work = 1 << 20
 // The current and bookmarked steps alone need a payload of this size.
 pub data TooLarge { needed: Size }
 
-// Whether `least` has the protected steps of a tree, and no others.
-pub spec fn is_least(least: Stored, tree: Tree, current: StepId, bookmarks: [StepId]) -> Bool {
+// Whether `least` has the protected steps of a tree and no others, and adds nothing to its marks.
+pub spec fn is_least(least: Stored, tree: Tree, marks: Marks) -> Bool {
   least.tree.is_part_of(tree)
-    and least.marks.current == current
-    and least.marks.bookmarks == bookmarks
+    and least.marks == Marks { ..marks, last_undone: least.marks.last_undone }
+    and least.marks.suit(least.tree, least.undone)
     and every step in tree.steps {
-      least.tree.has(step.id) == (step.id == current or bookmarks.has(step.id))
+      least.tree.has(step.id) == (step.id == marks.current or marks.bookmarks.has(step.id))
     }
 }
 
@@ -42,7 +42,7 @@ pub fn to_fit(tree: Tree, marks: Marks, undone: [StepId], room: Int) -> Stored f
   claim if succeeds { saves.whole_bytes(result.tree, result.marks).size <= room }
   claim if fails too_large {
     too_large.needed > room and any least: Stored {
-      is_least(least, tree, marks.current, marks.bookmarks)
+      is_least(least, tree, marks)
         and too_large.needed == saves.whole_bytes(least.tree, least.marks).size
     }
   }

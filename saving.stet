@@ -160,10 +160,11 @@ pub fn History.save(edit self) -> ignorable Int fails Full | DiskFailed uses Sto
         or (old @journal.size is not none and has_appended(old @journal.file, @journal.file)))
   }
 
-  // It's only refused if a file of just the current and bookmarked steps would be too large.
+  // It's only refused if a file of just the current and bookmarked steps, and any drag that's under
+  // way, would be too large.
   claim if fails Full(full) {
     full.needed > full.max_file_size == @journal.max_size and any least: Stored {
-      prune.is_least(least, @tree, @current, @bookmarks)
+      prune.is_least(least, @tree, @marks())
         and full.needed == journal.overhead + saves.whole_bytes(least.tree, least.marks).size
     }
   }
@@ -226,6 +227,7 @@ spec fn History.has_marks(self, marks: Marks) -> Bool {
 
 fn History.marks(self) -> Marks {
   claim @has_marks(result)
+  claim result.drag.is_empty() == not @has_moved()
 
   Marks {
     next_id: @next_id,

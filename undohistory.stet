@@ -244,7 +244,11 @@ pub fn History.remove_bookmark(edit self, id: StepId) {
 }
 
 // Lists the steps, oldest first.
-pub fn History.steps(self) -> List<StepId> { @tree.steps.map(step => step.id) }
+pub fn History.steps(self) -> List<StepId> {
+  claim saves.is_ascending(result) and every id: StepId { result.has(id) == @tree.has(id) }
+
+  @tree.steps.map(step => step.id)
+}
 
 // Returns the step that an undo from this one leads to.
 pub fn History.parent(self, id: StepId) -> StepId? fails NoSuchStep {
