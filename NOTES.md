@@ -9,6 +9,17 @@
   make the file larger, since snapshots move, so only trying every count is sure to find the first.
   That's done while it takes a few milliseconds: up to about 1,000 steps, or 240 with 4 KiB of
   parameters. A longer history stops where one step fewer wouldn't do, which may not be the first.
+  On random histories of 1,500 steps, 2% of prunings went too far, by up to 167 steps.
+- **Should snapshots be placed to make bookmarks fit?** Each goes on the step whose replay would be
+  too long, so all the children of a step that's just short of that get one. With 4 KiB of
+  parameters, 20 bookmarked one-knob variations of such a step need 90 KB, and a save can be refused
+  for it. The alternative is to look ahead and give their parent the snapshot, for under 9 KB.
+- **Should a history notice that it's being saved to the wrong file?** It doesn't. Saving to a second
+  provider, or two histories to one, can succeed and be lost. The alternative is a `save_as`, and
+  a `Storage.append` that's told which file to expect.
+- **How much should survive a faulty disk?** The spec only speaks of crashes. One bad bit in a copy,
+  which is most of the file, loses everything, and losing the file's last sector can take back 20
+  saves with no error. The alternative is to store the sound and the count of saves twice.
 - **May the package ask its users to grant `Random`?** It does. A power cut can expose a deleted
   file's sectors, and only a random stamp tells them apart if both files began alike. The
   alternative is for each `Storage` provider to supply the number.
@@ -22,7 +33,7 @@
 2. After a crash or a power cut, I get my last save, or the one that was under way, and never a mix.
 3. Pruning never takes the step that I'm on, or one that I bookmarked.
 4. The file never outgrows its limit. A save is refused only if my current and bookmarked steps
-   alone don't fit, and a refusal costs me nothing.
+   alone don't fit, along with a drag that's under way, and a refusal costs me nothing.
 5. Editing after an undo keeps the branch that I left.
 6. One drag of a knob is one step.
 
@@ -36,9 +47,12 @@
 - Abandoned branches are pruned from their tips, starting with the one that was extended least
   recently. Pruning stops once a quarter of the room that protected steps don't need is free.
 - If a step's parent is pruned, undo goes to its nearest ancestor that's left.
-- A saved step's id is never reused. Ids of steps that a crash lost may be. Ids stop at 2^56.
+- A saved step's id is never reused. Ids of steps that a crash or damage lost may be. A save panics
+  past 2^56 ids, which only a forged file can reach.
 - Only a save prunes, so unsaved steps take up memory without a limit.
 - A save with nothing new writes nothing, unless it's the first or follows a disk error.
+- If another program moves or changes the real file, the next append fails, and the save after that
+  replaces the file.
 - The limit is under 4 GiB, and isn't stored. A larger file opens, and the next save shrinks it.
-- An empty file counts as missing. Damage to the last save, or a file that's cut short after its
-  first, looks like a crash, so it opens at an earlier save with no error.
+- An empty file counts as missing. One that's cut short after its first save looks like a crash, so
+  it opens at an earlier save with no error.

@@ -4,8 +4,8 @@ A branching undo history for audio plugins. It lives in one file of bounded size
 drag into one step, and reopens at the last saved step after a crash or a power cut.
 
 Your parameters are one block of bytes, laid out as you like. Add the package with
-`stet add DIR audio/undohistory`, where DIR is this folder. Then put `may use Random`, indented, below
-its entry in your package.stet. Each file gets a random stamp, to tell its saves from any other's.
+`stet add DIR audio/undohistory`, where DIR is this folder. Then put `may use Random`, indented,
+below its entry in your package.stet. Each file gets a random stamp, to tell its saves from others'.
 
 ```stet
 import audio/undohistory { History }
@@ -35,7 +35,8 @@ fn main() {
 demo/main.stet is a longer session, with a bookmark and pruning. To use a real file, copy
 demo/real_file.stet into your program, put `audio/` before `undohistory` in its import, and use
 `RealFile.open(folder)` in place of the simulated disk. Your package.stet has to let the program
-edit that folder. Give each history its own file, and always save it to the one that it came from.
+edit that folder. Give each history its own file, and always save it to the one that it came from,
+or else a save may succeed and still be lost.
 
 ## Calls
 
@@ -49,7 +50,7 @@ edit that folder. Give each history its own file, and always save it to the one 
 | `bookmark(id)`, `remove_bookmark(id)` | Protect a step from pruning, or stop protecting it. |
 | `steps()`, `parent(id)`, `parameters_at(id)` | Describe the tree, to draw it or preview a step. |
 | `save()` | Makes it all durable, even during a drag. Returns how many steps it pruned. |
-| `History.salvage(…)` | Opens a damaged file at the last save before the damage. |
+| `History.salvage(…)` | Opens a damaged file at the last save before the damage, if any. |
 | `History.start_over(…)` | Ignores the file, and replaces it at the first save. |
 
 `open` fails with `BadFile` if the file is foreign, damaged or for another size of parameters.
@@ -67,8 +68,10 @@ a snapshot, it's stored whole, so a jump reads at most two snapshots' worth of p
 A save appends one checksummed frame and syncs it. When the file is full, the save drops abandoned
 branches and then, if it must, the oldest other steps. It writes the rest to a copy, syncs that,
 and renames it over the file. The first save after opening or after a disk error makes a copy too,
-so nothing is ever appended to a torn frame. Pruning a short history takes up to a few
-milliseconds, since it measures each place where it could stop.
+so nothing is ever appended to a torn frame. A copy holds the whole history as one save, so damage
+to it leaves nothing to salvage. Pruning a short history takes up to a few milliseconds, since it
+measures each place where it could stop. It takes longer with many bookmarks and large parameters:
+about 5 s for 2,000 bookmarks and 1 MiB.
 
 These times are from bench/main.stet, with 4 KiB of parameters and a simulated disk, so add your
 disk's syncs. `set` includes an undo before every tenth edit.
@@ -102,12 +105,15 @@ These hold for calls that return. Indexes and sums that aren't proved safe are c
   That a disk gives back what was synced is up to the `Storage` provider.
 - A save never removes the current step or a bookmarked one, never changes the bytes of a step that
   stays, and never changes the sound. One that fails removes no step.
-- A save is refused only if a file of just the current and bookmarked steps would be over the limit.
-  That this file has no needless bytes is only tested. A refusal writes nothing and changes nothing.
+- A save is refused only if a file of just the current and bookmarked steps, and any drag that's
+  under way, would be over the limit. How compactly they're stored is only tested. A refusal writes
+  nothing and changes nothing.
 - No write takes the file or its copy past the limit, going by the bytes that have been written.
 - A copy is written and synced before it's renamed, and a write only counts as done once it has
   been synced. After opening, or a write that fails, nothing is appended until the file has been
   replaced. Opening writes nothing.
+- If a file ends partway through a save that was being appended, the parser finds just the saves
+  before it, and reports no damage.
 - No file, however damaged, makes the code that parses it and restores its current step panic.
 
 ## What's checked at run time
@@ -120,14 +126,16 @@ These hold for calls that return. Indexes and sums that aren't proved safe are c
 Random sessions are compared with a model that keeps a whole copy of each step, and works out for
 itself how large a file is.
 
-- That a crash leaves the last save or the one under way, since the proofs don't cover a file whose
-  end is torn. The sessions include disk errors, crashes and power cuts, and the real-file provider
-  is tried on a separate model of Linux's disk.
-- Which steps are pruned, that pruning stops as soon as it may, and where undo and redo lead after
-  it. A long history is only tested to stop where one step fewer wouldn't do.
-- That a step is stored as a patch wherever it may be, so that bookmarks which differ by a knob or
-  two aren't refused for want of a snapshot each.
+- That `open` gives the last save or the one under way after a crash, since the proofs don't cover
+  a file whose end is garbled. The sessions include disk errors, crashes and power cuts. The
+  real-file provider is tried on a separate model of Linux's disk, where its file is also moved
+  and overwritten.
+- That nothing is pruned until the file is full, which steps go then, that pruning stops as soon as
+  it may, and where undo and redo lead after it. A long history is only tested to stop where one
+  step fewer wouldn't do.
+- That a step is stored as a patch unless replay would grow too long. So bookmarks that differ by a
+  knob or two are usually small, but if their parent is due for a snapshot, each of them takes one.
 - That redo retraces a whole series of undos, and that an edit or a jump makes it forget them.
-- That damage before the last save is reported, that `salvage` finds the saves before it, and that
-  a deleted file's saves are ignored. Damage to the last save looks like a crash,
-  and gives you the save before it.
+- That damage is reported if a whole save follows it, that `salvage` finds the saves before it, and
+  that a deleted file's saves are ignored. Damage that runs to the end of the file may look like a
+  crash, and then you get the last save before it, with no error.
