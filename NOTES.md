@@ -14,9 +14,9 @@
   too long, so all the children of a step that's just short of that get one. With 4 KiB of
   parameters, 20 bookmarked one-knob variations of such a step need 90 KB, and a save can be refused
   for it. The alternative is to look ahead and give their parent the snapshot, for under 9 KB.
-- **Should a history notice that it's being saved to the wrong file?** It doesn't. Saving to a second
-  provider, or two histories to one, can succeed and be lost. The alternative is a `save_as`, and
-  a `Storage.append` that's told which file to expect.
+- **Should a history notice that it's being saved to the wrong file?** It doesn't. Saving to
+  a second provider, or two histories to one, can succeed and be lost. The alternative is a
+  `save_as`, and a `Storage.append` that's told which file to expect.
 - **How much should survive a faulty disk?** The spec only speaks of crashes. One bad bit in a copy,
   which is most of the file, loses everything, and losing the file's last sector can take back 20
   saves with no error. The alternative is to store the sound and the count of saves twice.

@@ -21,6 +21,7 @@ proof fn frame_reads_back(file: [u8], stamp: u32, payload: [u8]) {
   claim payload_at(file + frame_bytes(stamp, file.size, payload), stamp, file.size) == payload
 }
 
+// This is why an append keeps the earlier saves, though the prover can do without it.
 proof fn frame_stays(file: [u8], stamp: u32, at: Size, more: [u8]) {
   require file.size + more.size < 1 << 32, payload_at(file, stamp, at) is not none
   claim payload_at(file + more, stamp, at) == payload_at(file, stamp, at)
