@@ -76,13 +76,13 @@ test "a save isn't lost after the file has been moved aside" {
     history.save()
     io.rename("synth/history", "synth/backup")
     history.set(0, [1; size])
-    _ = history.save() catch DiskFailed(_) { history.save() }
+    history.save()
     expect History.open([0; size], limit).current == 2
   }
 }
 
 // What another program might do to the file while it's in use.
-type Meddling = remove | move | move_and_copy_back | replace | overwrite | empty
+type Meddling = remove | move | move_and_copy_back | replace | overwrite | empty | flip_a_bit
 
 fn meddle(meddling: Meddling, backup: [u8]) {
   path: Path = "synth/history"
@@ -99,28 +99,30 @@ fn meddle(meddling: Meddling, backup: [u8]) {
       file.resize(0)
       if meddling is :overwrite { file.write_at(0, backup) }
     }
+    :flip_a_bit => io.open_to_write(path).write_at(100, [io.read(path)[100] ^ 1])
   }
 }
 
-test "a save that succeeds is what reopens, whatever was done to the file before it" {
-  var file = RealFile.open("synth"), backup = List<u8>(), failures = 0
+test "a save succeeds and is what reopens, whatever was done to the file before it" {
+  var file = RealFile.open("synth"), backup = List<u8>()
   meddles_before = each(3..9)
   with Storage = edit file {
     var history = History.open([0; size], limit)
     for preset in 1..=10 {
       if preset == 2 { backup = io.read("synth/history") }
-      if preset == meddles_before { meddle(each(Meddling.all), backup) }
-      history.set(0, [u8(preset); size])
-      _ = history.save() catch DiskFailed(_) {
-        failures += 1
-        history.save()
+      if preset == meddles_before {
+        meddle(each(Meddling.all), backup)
+        if each(false, true) {
+          history.save()
+          expect History.open([0; size], limit).parameters == history.parameters
+        }
       }
 
+      history.set(0, [u8(preset); size])
+      history.save()
       expect History.open([0; size], limit).parameters == history.parameters
     }
   }
-
-  expect failures <= 1
 }
 
 test "a private file stays private when it's copied" {
