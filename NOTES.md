@@ -14,9 +14,6 @@
   too long, so all the children of a step that's just short of that get one. With 4 KiB of
   parameters, 20 bookmarked one-knob variations of such a step need 90 KB, and a save can be refused
   for it. The alternative is to look ahead and give their parent the snapshot, for under 9 KB.
-- **Should a history notice that it's being saved to the wrong file?** It doesn't. Saving to
-  a second provider, or two histories to one, can succeed and be lost. The alternative is a
-  `save_as`, and a `Storage.append` that's told which file to expect.
 - **How much should survive a faulty disk?** The spec only speaks of crashes. One bad bit in a copy,
   which is most of the file, loses everything, and losing the file's last sector can take back 20
   saves with no error. The alternative is to store the sound and the count of saves twice.
@@ -36,6 +33,8 @@
    alone don't fit, along with a drag that's under way, and a refusal costs me nothing.
 5. Editing after an undo keeps the branch that I left.
 6. One drag of a knob is one step.
+7. When a save succeeds, the disk that I saved to reopens at that save, until something else writes
+   there.
 
 ## Other rules
 - An edit or a drag that leaves the bytes as they were makes no step.
@@ -50,9 +49,10 @@
 - A saved step's id is never reused. Ids of steps that a crash or damage lost may be. A save panics
   past 2^56 ids, which only a forged file can reach.
 - Only a save prunes, so unsaved steps take up memory without a limit.
-- A save with nothing new writes nothing, unless it's the first or follows a disk error.
-- If another program moves or changes the real file, the next append fails, and the save after that
-  replaces the file.
+- A save with nothing new writes nothing, unless it's the first, follows a disk error or finds
+  another file. It still looks at the disk, so it can fail.
+- A real folder that's opened again is the same disk. A new mode or link counts as a change to its
+  file. If the folder itself has gone, a save fails and doesn't make it again.
 - The limit is under 4 GiB, and isn't stored. A larger file opens, and the next save shrinks it.
 - An empty file counts as missing. One that's cut short after its first save looks like a crash, so
   it opens at an earlier save with no error.

@@ -35,8 +35,11 @@ fn main() {
 demo/main.stet is a longer session, with a bookmark and pruning. To use a real file, copy
 demo/real_file.stet into your program, put `audio/` before `undohistory` in its import, and use
 `RealFile.open(folder)` in place of the simulated disk. Your package.stet has to let the program
-edit that folder. Give each history its own file, and always save it to the one that it came from,
-or else a save may succeed and still be lost.
+edit that folder.
+
+You can save a history to any disk, as for "Save As". If the file there isn't as this history's last
+save left it, the save replaces it with the whole history, even if nothing is new. So where two
+histories share a disk, the last to save wins. Let one of those saves end before the other begins.
 
 ## Calls
 
@@ -60,6 +63,18 @@ save again. Either may fail with `DiskFailed`. A failed save leaves the history 
 Only `open`, `salvage` and `save` touch the disk. Use a history from one thread, and not the audio
 thread, since most calls allocate and `save` waits for the disk.
 
+## Writing a provider
+
+A provider implements the port in storage.stet, which says what each call has to do. A save calls
+`inspect` after it writes, and the next save calls it first, to see if that file is still there.
+- Look at the file that `read` would find now, and not at one that you hold open. Return its size,
+  its first `count` bytes and a `version`. A missing file is an empty one, and isn't a failure.
+- The version is any text that stays the same until the file is written or replaced, whether by you
+  or by another program. demo/real_file.stet uses the device, the inode and the file's times. The
+  package checks the size and the file's stamp itself, so only the version shows a change that keeps
+  both. A disk with a coarse clock can hide one that comes within a tick of a save.
+- `append` adds to the file that `inspect` described, even if another provider installed it.
+
 ## How it works
 
 A step is stored as a patch on its parent. Where the patches since the last snapshot would outweigh
@@ -67,11 +82,13 @@ a snapshot, it's stored whole, so a jump reads at most two snapshots' worth of p
 
 A save appends one checksummed frame and syncs it. When the file is full, the save drops abandoned
 branches and then, if it must, the oldest other steps. It writes the rest to a copy, syncs that,
-and renames it over the file. The first save after opening or after a disk error makes a copy too,
-so nothing is ever appended to a torn frame. A copy holds the whole history as one save, so damage
-to it leaves nothing to salvage. Pruning a short history takes up to a few milliseconds, since it
-measures each place where it could stop. It takes longer with many bookmarks and large parameters:
-about 5 s for 2,000 bookmarks and 1 MiB.
+and renames it over the file. A save makes a copy too if it's the first after opening or after a
+disk error, or finds the file changed, so nothing is ever appended to a torn frame or another's
+file. A copy holds the whole history as one save, so damage to it leaves nothing to salvage.
+
+Pruning a short history takes up to a few milliseconds, since it measures each place where it could
+stop. It takes longer with many bookmarks and large parameters: about 5 s for 2,000 bookmarks and
+1 MiB.
 
 These times are from bench/main.stet, with 4 KiB of parameters and a simulated disk, so add your
 disk's syncs. `set` includes an undo before every tenth edit.
@@ -103,6 +120,8 @@ These hold for calls that return. Indexes and sums that aren't proved safe are c
   history. If `open` or `salvage` reads those bytes, with defaults of the same size, it succeeds.
   It has the same sound, steps, parents, bytes, bookmarks and redo, except that a drag has ended.
   That a disk gives back what was synced is up to the `Storage` provider.
+- A save that succeeds has written the whole file, unless the provider has just reported the size,
+  the stamp and the version that the last save left. It never appends to any other file.
 - A save never removes the current step or a bookmarked one, never changes the bytes of a step that
   stays, and never changes the sound. One that fails removes no step.
 - A save is refused only if a file of just the current and bookmarked steps, and any drag that's
@@ -128,8 +147,9 @@ itself how large a file is.
 
 - That `open` gives the last save or the one under way after a crash, since the proofs don't cover
   a file whose end is garbled. The sessions include disk errors, crashes and power cuts. The
-  real-file provider is tried on a separate model of Linux's disk, where its file is also moved
-  and overwritten.
+  real-file provider is tried on a separate model of Linux's disk.
+- That both providers notice a file which has been moved, overwritten or saved to by another
+  history, and that a save to a file which hasn't been writes only what's new.
 - That nothing is pruned until the file is full, which steps go then, that pruning stops as soon as
   it may, and where undo and redo lead after it. A long history is only tested to stop where one
   step fewer wouldn't do.

@@ -10,7 +10,7 @@
 part proofs/journal
 
 import crc
-import ./storage { Storage, Target }
+import ./storage { Status, Storage, Target }
 
 const magic = "UNDOLOG1"
 const header_size = 12
@@ -31,6 +31,7 @@ pub DiskFailed is Shown {
 pub type Journal {
   pub readonly max_size: FileSize,
   stamp: u32,
+  version: Text,  // what the provider called the file after our last write
   // The file's size, if we wrote and synced all of it. Otherwise it may end in a torn frame, or in
   // bytes that a failed sync has lost for good, so it has to be replaced and not added to.
   pub readonly size: Size?,
@@ -83,11 +84,40 @@ pub data Contents {
 }
 
 pub fn Journal.new(max_size: FileSize) -> Journal {
-  Journal { max_size, stamp: 0, size: none, file: proof_only([]), payloads: proof_only([]) }
+  Journal {
+    max_size,
+    stamp: 0,
+    version: "",
+    size: none,
+    file: proof_only([]),
+    payloads: proof_only([]),
+  }
 }
 
 // The size of the largest payload that `replace` accepts.
 pub fn Journal.room(self) -> Int { @max_size - overhead }
+
+// Whether a provider's answer has the size, the stamp and the version that our last write left.
+pub spec fn Journal.matches(self, status: Status) -> Bool {
+  @size is not none
+    and status.size == @file.size
+    and status.start.le32(magic.size) == @file.le32(magic.size)
+    and status.version == @version
+}
+
+// Whether the file is as our last write left it. It may be on another disk by now, or another
+// history or program may have had its turn.
+pub fn Journal.is_as_left(edit self) -> Bool fails DiskFailed {
+  claim if succeeds { identical(self, old self) } else { @size is none }
+  claim if succeeds {
+    result == (last Storage.inspect returned :found(status) and @matches(status))
+  }
+
+  size = @size.take() else return false
+  status = inspect()
+  @size = size
+  status.size == size and status.start.le32(magic.size) == @stamp and status.version == @version
+}
 
 pub fn Journal.can_append(self, payload_size: Size) -> Bool {
   @size is some(size) and size + frame_header_size + payload_size <= @max_size
@@ -129,6 +159,7 @@ pub fn Journal.append(edit self, payload: [u8]) fails DiskFailed {
   }
 
   sync(:file)
+  @version = inspect().version
   @size = size + frame.size
   proof one_more_frame(@file, @payloads, frame, payload)
   (@file, @payloads) = (proof_only(@file + frame), proof_only(@payloads + [payload]))
@@ -177,6 +208,7 @@ pub fn Journal.replace(edit self, payload: [u8]) fails DiskFailed {
   }
 
   sync(:folder)
+  @version = inspect().version
   @size = file.size
   (@file, @payloads) = (proof_only(file), proof_only([payload]))
 }
@@ -285,6 +317,14 @@ fn FrameHeader.check(self, stamp: u32, at: Size) -> u32 {
   covered.store_le32(8, @size)
   covered.store_le32(12, @checksum)
   crc.crc32c(stamp, covered)
+}
+
+fn inspect() -> Status fails DiskFailed {
+  match Storage.inspect(header_size) {
+    :found(status) => status
+    :failed(reason) => fail DiskFailed { reason }
+    :timed_out | :canceled | :malformed => fail no_answer()
+  }
 }
 
 fn sync(target: Target) fails DiskFailed {

@@ -105,11 +105,11 @@ test "a payload can be added only while it fits" with Storage = SimulatedDisk.ne
 
 test "a fault at any call leaves the payloads from before or after" {
   fault = each(Fault.all)
-  (is_append, calls_before) =
-    each((true, 0), (true, 1), (false, 0), (false, 1), (false, 2), (false, 3))
+  is_append = each(false, true)
+  calls_before = each(0..if is_append { 3 } else { 5 })
   for seed in 0..40 {
     var disk = SimulatedDisk.new([], u64(seed)), journal = Journal.new(100)
-    disk.schedule(fault, 4 + calls_before)
+    disk.schedule(fault, 5 + calls_before)
     with Storage = edit disk {
       journal.replace("old")
       if is_append {

@@ -88,6 +88,11 @@ spec fn has_installed(file: [u8]) -> Bool {
     and after Storage.install_copy() returned _ { Storage.sync(:folder) returned :done }
 }
 
+// Whether the provider has said that its file is the one which this journal last wrote.
+spec fn has_found(written: Journal) -> Bool {
+  any Storage.inspect(_) returned answer { answer is :found(status) and written.matches(status) }
+}
+
 // Whether the calls so far have durably added what the file lacked, if anything.
 spec fn has_appended(was: [u8], file: [u8]) -> Bool {
   not Storage.install_copy called
@@ -136,12 +141,12 @@ pub fn History.start_over(parameters: [u8], max_file_size: FileSize) -> History 
 
 // Makes the history durable, along with any drag that's under way, which carries on afterward.
 // Returns how many steps it pruned to make room. If it fails, the history in memory is as it was,
-// and the save can be tried again.
+// and the save can be tried again. A file that isn't as the last save left it is replaced.
 pub fn History.save(edit self) -> ignorable Int fails Full | DiskFailed uses Storage, Random {
   claim @parameters == old @parameters and @current == old @current and @bookmarks == old @bookmarks
   claim @dragged == old @dragged
   claim if succeeds { result == old @tree.steps.size - @tree.steps.size }
-  claim never uses Storage except [Journal.append, Journal.replace]
+  claim never uses Storage except [Journal.is_as_left, Journal.append, Journal.replace]
   claim if fails { identical(@tree, old @tree) and @undone == old @undone }
   claim if fails DiskFailed(_) { @journal.size is none }
   claim if fails Full(_) { identical(self, old self) }
@@ -152,13 +157,17 @@ pub fn History.save(edit self) -> ignorable Int fails Full | DiskFailed uses Sto
   }
 
   // After a save that succeeds, the file has this history, and has been synced. That file is the
-  // copy that it installed, or else the one from before with whatever it appended.
+  // copy that it installed, or else the one from before, which it found there, with whatever it
+  // appended.
   claim if succeeds { @is_saved_in(@journal.file) and @journal.size is not none }
   claim if succeeds {
     Storage.write_copy.calls.size + Storage.append.calls.size <= 1
       and (has_installed(@journal.file)
-        or (old @journal.size is not none and has_appended(old @journal.file, @journal.file)))
+        or (has_found(old @journal) and has_appended(old @journal.file, @journal.file)))
   }
+
+  // It never adds to any other file.
+  claim before Storage.append(_) { has_found(old @journal) }
 
   // It's only refused if a file of just the current and bookmarked steps, and any drag that's under
   // way, would be too large.
@@ -179,7 +188,7 @@ pub fn History.save(edit self) -> ignorable Int fails Full | DiskFailed uses Sto
   }
 
   marks = @marks()
-  if @saved is some(saved) and @journal.size is not none {
+  if @journal.is_as_left() and @saved is some(saved) {
     if saved.marks == marks {  // A new step would have changed `next_id`.
       proof saves.same_undos(@logged[@logged.size - 1], @tree, @undone)
       return 0

@@ -3,14 +3,15 @@
 pub module
 
 import random
-import ./storage { Storage, Target }
+import ./storage { Status, Storage, Target }
 
 // A power cut keeps or loses each sector of an unsynced write by itself.
 const sector_size = 512
 
 type File {
   bytes: List<u8>,
-  synced: Size = 0,          // how many of the bytes would survive a power cut
+  version: u64 = 0,  // drawn at each write, and not from the seed, which other disks may share
+  synced: Size = 0,  // how many of the bytes would survive a power cut
   is_spoiled: Bool = false,  // a sync has failed, and as on Linux, no later one makes up for it
 }
 
@@ -116,6 +117,8 @@ fn SimulatedDisk.accept(edit self, size: Size, fate: Fate) -> Size {
   accepted
 }
 
+fn new_version() -> u64 { Random.bytes(8).load_le64(0) }
+
 const fault_message = "a simulated fault"
 
 pub SimulatedDisk is Storage {
@@ -123,18 +126,28 @@ pub SimulatedDisk is Storage {
     if @next_fate() is :works { :found(@file.bytes) } else { :failed(fault_message) }
   }
 
-  fn append(edit self, bytes: [u8]) -> Storage.append {
+  fn inspect(edit self, count: Size) -> Storage.inspect {
+    if @next_fate() is not :works { return :failed(fault_message) }
+    start = @file.bytes.first_items(count)
+    :found(Status { size: @file.bytes.size, start, version: "{@file.version}" })
+  }
+
+  fn append(edit self, bytes: [u8]) -> Storage.append uses Random {
     fate = @next_fate()
     size = @accept(bytes.size, fate)
     @file.bytes.extend(bytes[..size])
+    if size > 0 { @file.version = new_version() }
     @largest_file = max(@largest_file, @file.bytes.size)
     if fate is :works { :done } else { :failed(fault_message) }
   }
 
-  fn write_copy(edit self, bytes: [u8]) -> Storage.write_copy {
+  fn write_copy(edit self, bytes: [u8]) -> Storage.write_copy uses Random {
     fate = @next_fate()
     size = @accept(bytes.size, fate)
-    if fate is not :never_starts { @copy_of_file = File { bytes: bytes[..size] } }
+    if fate is not :never_starts {
+      @copy_of_file = File { bytes: bytes[..size], version: new_version() }
+    }
+
     @largest_file = max(@largest_file, size)
     if fate is :works { :done } else { :failed(fault_message) }
   }

@@ -60,7 +60,7 @@ fn main() {
   var history = with Storage = edit disk { make_sounds() }
 
   turn(edit history, :gain, 1.0)
-  disk.schedule(:crash, 0)
+  disk.schedule(:crash, 1)
   _ = with Storage = edit disk { history.save() } catch DiskFailed(_) {
     Console.print("The power failed in the next save")
     0

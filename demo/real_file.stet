@@ -1,15 +1,15 @@
 // Keeps a history in a real folder. Copy this into your program, since a package can't take a lock.
 
+import file_details
 import io
-import undohistory/storage { Storage, Target }
+import undohistory/storage { Status, Storage, Target }
 
 pub type RealFile {
   path: Path,
   copy_path: Path,
-  lock: io.Lock,  // Two histories on one file would overwrite each other's saves.
+  lock: io.Lock,  // Two saves at the same time would write to the same copy.
   file: io.File? = none,
   copy_of_file: io.File? = none,
-  last_synced: io.Stat? = none,  // how we left the file, to notice if another program touches it
 }
 
 // Each instance of the plugin needs its own folder. It fails with :busy if another has this one.
@@ -26,14 +26,27 @@ pub RealFile is Storage {
     })
   }
 
-  fn append(self, bytes: [u8]) -> Storage.append {
-    file = @file else return :failed("no file has been installed")
-    now = io.stat(@path) catch e { return :failed("{e}") }
-    if now != @last_synced {
-      return :failed("the file was moved or changed by another program")
+  fn inspect(self, count: Size) -> Storage.inspect {
+    :found(status_of(@path, count) catch e {
+      if e.reason is not :missing { return :failed("{e}") }
+      Status { size: 0, start: [], version: "" }
+    })
+  }
+
+  fn append(edit self, bytes: [u8]) -> Storage.append {
+    {
+      // The last save may have come through another provider for this folder.
+      file = match @file.take() {
+        some(held) if held.stat() == io.stat(@path) => held
+        else => io.open_to_write(@path, create: false)
+      }
+
+      file.add(bytes)
+      @file = file
+    } catch e {
+      return :failed("{e}")
     }
 
-    file.add(bytes) catch e { return :failed("{e}") }
     :done
   }
 
@@ -60,16 +73,25 @@ pub RealFile is Storage {
   fn sync(edit self, target: Target) -> Storage.sync {
     {
       match target {
-        :file => (@file else return :failed("no file has been installed")).sync()
+        :file => (@file else return :failed("no file is open")).sync()
         :copy_of_file => (@copy_of_file else return :failed("there's no copy")).sync()
         :folder => io.sync_parent(@path)
       }
-
-      if @file is some(file) { @last_synced = file.stat() }
     } catch e {
       return :failed("{e}")
     }
 
     :done
   }
+}
+
+fn status_of(path: Path, count: Size) -> Status fails io.Error {
+  file = io.open(path)
+  var start = List.filled(count, u8(0))
+  start.truncate(file.read_at(0, edit start))
+
+  // Unlike `modified`, `changed` notices a rename, and can't be put back.
+  details = file_details.metadata_of(file)
+  version = "{details.device} {details.inode} {details.modified} {details.changed}"
+  Status { size: details.size, start, version }
 }

@@ -125,6 +125,35 @@ test "a save succeeds and is what reopens, whatever was done to the file before 
   }
 }
 
+test "a folder that's opened again is the same disk, so a save only adds what's new" {
+  var history = History.start_over([0; size], limit), was = List<u8>()
+  for value in [u8(1), 1, 2] {
+    var file = RealFile.open("synth")
+    is_new = history.parameters[0] != value
+    history.set(0, [value])
+    with Storage = edit file { history.save() }
+    now = io.read("synth/history")
+    expect now.starts_with(was) and (now.size > was.size) == is_new
+    was = now
+  }
+
+  Disk.restart(each(0..3))
+  var file = RealFile.open("synth")
+  with Storage = edit file { expect History.open([0; size], limit).parameters[0] == 2 }
+}
+
+test "a save goes to the folder that has the name now" {
+  var first = RealFile.open("synth"), history = History.start_over([0; size], limit)
+  with Storage = edit first { history.save() }
+  io.rename("synth", "moved")
+  var second = RealFile.open("synth")
+  with Storage = edit second { history.save() }
+  history.set(0, [1; size])
+  with Storage = edit first { history.save() }
+  Disk.restart(each(0..3))
+  expect reopened() == 1
+}
+
 test "a private file stays private when it's copied" {
   var file = RealFile.open("synth")
   _ = save_presets(edit file, 1)

@@ -159,6 +159,7 @@ fn Studio.save(edit self, who: Size, at: Size) {
 
   // This is a copy, so that the real disk keeps whatever hasn't been synced.
   var after_cut = copy disk
+  after_cut.restart()
   expect reopened(edit after_cut) == describe(history)
   @forget(at)
   @homes[who] = at

@@ -254,7 +254,7 @@ fn World.act(edit self, action: Action) {
     }
     :save => @save(can_fail: false)
     :save_with_fault(fault, calls_before, cuts_power) => {
-      @disk.schedule(fault, calls_before % 5)
+      @disk.schedule(fault, calls_before % 7)
       @save(can_fail: true)
       if fault is :crash { @reopen(cuts_power) } else { @disk.restart() }
     }

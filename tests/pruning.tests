@@ -200,7 +200,7 @@ test "a fault while copying prunes nothing, and leaves one file or the other" {
   var history = open()
   history.save()
   tweak(edit history, 200)
-  Storage.schedule(each(Fault.all), each(0..4))
+  Storage.schedule(each(Fault.all), each(0..6))
   expect history.save() fails DiskFailed { .. }
   expect history.steps() == ids(1, 201)
   Storage.cut_power()

@@ -61,7 +61,7 @@ test "a save that fails can be tried again" {
   is_append = each(false, true)
   if is_append { history.save() }
   history.set(0, "a")
-  Storage.schedule(:error, each(0..if is_append { 2 } else { 4 }))
+  Storage.schedule(:error, each(0..if is_append { 4 } else { 5 }))
   expect history.save() fails DiskFailed { reason: "a simulated fault" }
   history.save()
   Storage.cut_power()
@@ -72,7 +72,7 @@ test "a save that failed isn't left in the file by a later one with nothing new"
   var history = open()
   history.save()
   history.bookmark(1)
-  Storage.schedule(:error, 1)
+  Storage.schedule(:error, 2)
   expect history.save() fails DiskFailed { .. }
   history.remove_bookmark(1)
   history.save()
@@ -166,13 +166,14 @@ test "the first version's file still opens" with Storage = SimulatedDisk.new(ver
 
 test "a call that gets no answer fails the save, and the next one mends the file" {
   var history = open()
-  call = each(0..4)
-  if call == 0 { history.save() }
+  call = each(0..5)
+  if call <= 1 { history.save() }
   history.set(0, "a")
   match call {
     0 => Storage.append.answer_next(:canceled)
-    1 => Storage.write_copy.answer_next(:timed_out)
-    2 => Storage.install_copy.answer_next(:malformed)
+    1 => Storage.inspect.answer_next(:timed_out)
+    2 => Storage.write_copy.answer_next(:timed_out)
+    3 => Storage.install_copy.answer_next(:malformed)
     else => Storage.sync.answer_next(:canceled)
   }
 
