@@ -113,9 +113,8 @@ fn patch_size(before: [u8], after: [u8]) -> Int {
   size
 }
 
-// The size of a file with just this in it, worked out from how the format is described.
-fn Model.file_size(self) -> Int {
-  drag = patch_size(@steps[@current].bytes, @sound)
+// What a file has besides its steps and its drag, worked out from how the format is described.
+fn Model.fixed_size(self) -> Int {
   bookmarks = @bookmarks.keys().sorted()
   var numbers: List<Int> = [
     @sound.size,
@@ -123,30 +122,57 @@ fn Model.file_size(self) -> Int {
     Int(@current),
     Int((@undone.first() else @current) - @current),
     bookmarks.size + Int(bookmarks.size > 0),
-    drag,
+    @drag_size(),
   ]
 
   for i, id in bookmarks { numbers.push(Int(id - (bookmarks.get(i - 1) else 0))) }
+  24 + numbers.sum(number_size)
+}
 
+fn Model.drag_size(self) -> Int { patch_size(@steps[@current].bytes, @sound) }
+
+// How a step could be stored. The first has no base, and so has to be whole.
+data ModelRecord { base: Int?, patch_size: Int, as_patch: Int, as_snapshot: Int }
+
+fn Model.records(self) -> List<ModelRecord> {
   ids = @steps.keys()
-  var bodies = 0, replays = List<Int>()
-  for i, id in ids {
-    parent = @steps[id].parent.map(above => ids.find(above) else panic("a parent is a step"))
-    var body = @sound.size, replay = 0
-    if i > 0 {
-      base = parent else (i - 1)
-      change = patch_size(@steps[ids[base]].bytes, @steps[id].bytes)
-      if replays[base] + change < @sound.size {
-        (body, replay) = (change, replays[base] + change + 1)
-      }
+  List.filled_by(ids.size, i => {
+    step = @steps[ids[i]]
+    parent = step.parent.map(above => ids.find(above) else panic("a parent is a step"))
+    base: Int? = if i > 0 { parent else (i - 1) } else { none }
+    change = if base is some(at) { patch_size(@steps[ids[at]].bytes, step.bytes) } else { 0 }
+    head = number_size(Int(ids[i] - (ids.get(i - 1) else 0))) + number_size(i - (parent else i))
+    ModelRecord {
+      base,
+      patch_size: change,
+      as_patch: head + number_size(change) + change,
+      as_snapshot: head + number_size(@sound.size) + @sound.size,
     }
+  })
+}
 
-    numbers.extend([Int(id - (ids.get(i - 1) else 0)), i - (parent else i), body])
-    bodies += body
-    replays.push(replay)
+// The size of a file with just this in it.
+fn Model.file_size(self) -> Int {
+  var size = @fixed_size() + @drag_size(), replays = List<Int>()
+  for record in @records() {
+    if record.base is some(base) and replays[base] + record.patch_size < @sound.size {
+      size += record.as_patch
+      replays.push(replays[base] + record.patch_size + 1)
+    } else {
+      size += record.as_snapshot
+      replays.push(0)
+    }
   }
 
-  24 + numbers.sum(number_size) + drag + bodies
+  size
+}
+
+// A save may not be refused at this limit, wherever snapshots go.
+fn Model.promised_limit(self) -> Int {
+  least = @without(@drop_order())
+  records = least.records()
+  rest = records[1..].sum(record => record.as_patch) + least.drag_size()
+  least.fixed_size() + records[0].as_snapshot + 3 * rest
 }
 
 // The size of a file with just the current and bookmarked steps.
@@ -277,6 +303,7 @@ fn World.save(edit self, can_fail: Bool) {
       }
       Full(full) => {
         expect full.needed == @model.least_file_size() and full.needed > @limit
+        expect full.needed <= @model.promised_limit()
         expect @disk.bytes_written == written
         @refusals += 1
       }
@@ -360,4 +387,46 @@ test "such a session does prune, and is sometimes refused" {
   var world = World.new(24, 150, 1), rng = random.new(1)
   for _ in 0..2000 { world.act(random_action(edit rng)) }
   expect world.pruned > 100 and world.refusals > 10
+}
+
+// Where each new step hangs: from the last, from one of the first few, from either of the last two,
+// from the last one that was a multiple of ten, or from any.
+type Shape = line | fan | comb | line_of_fans | bush
+
+// Most steps move a knob. The others move enough to come close to a snapshot, in one step or a few.
+fn grown_world(shape: Shape, limit: u16, seed: u64) -> World {
+  var world = World.new(200, limit, seed), rng = random.new(seed)
+  bookmarked = rng.choice([1.0, 1.0, 0.9, 0.3]) else panic("there are four")
+  large = rng.choice([196, 98, 64, 20]) else panic("there are four")
+  for count in 1..rng.between(2, 60) {
+    if rng.chance(bookmarked) {
+      world.history.bookmark(world.model.current)
+      world.model.bookmarks.add(world.model.current)
+    }
+
+    parent = match shape {
+      :line => count - 1
+      :fan => min(count - 1, 200 / (large + 3))
+      :comb => count - 1 - Int(count > 1 and count % 2 == 1)
+      :line_of_fans => if count % 10 == 2 { count - 1 } else { max(count - 2, 0) / 10 * 10 + 1 }
+      :bush => rng.below(count)
+    }
+
+    world.act(:jump(u8(min(parent, count - 1))))
+    is_large = count <= 200 / (large + 3) or (shape is not :fan and count % 10 == 1)
+    (at, size) = if is_large { (0, large - rng.below(3)) } else { (rng.below(200), 1) }
+    world.act(:set(u8(at), u8(size), u8(count)))
+  }
+
+  for _ in 0..rng.below(3) { world.act(:drag(u8(rng.below(200)), 255)) }
+  world
+}
+
+test "a tree of any shape is saved if there's room for three times its patches" (seed: u64) {
+  shape = each(Shape.all)
+  limit = grown_world(shape, 0, seed).model.promised_limit()
+  var world = grown_world(shape, u16(limit), seed)
+  world.act(:save)
+  expect world.refusals == 0
+  world.act(:reopen(true))
 }
