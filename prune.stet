@@ -2,6 +2,7 @@
 
 part proofs/prune
 
+import ./layout { Placed }
 import ./saves { Marks, Stored }
 import ./sizer { Sizer }
 import ./tree { Index, StepId, Tree }
@@ -13,14 +14,20 @@ const max_trial_work = 1 << 20
 // The current and bookmarked steps alone need a payload of this size.
 pub data TooLarge { needed: Size }
 
-// Whether `least` has the protected steps of a tree and no others, and adds nothing to its marks.
-pub spec fn is_least(least: Stored, tree: Tree, marks: Marks) -> Bool {
-  least.tree.is_part_of(tree)
-    and least.marks == Marks { ..marks, last_undone: least.marks.last_undone }
-    and least.marks.suit(least.tree, least.undone)
-    and every step in tree.steps {
-      least.tree.has(step.id) == (step.id == marks.current or marks.bookmarks.has(step.id))
-    }
+// Whether this is the size of a payload that has a tree's protected steps and no others, and adds
+// nothing to its marks.
+pub spec fn is_least_size(size: Int, tree: Tree, marks: Marks) -> Bool {
+  is_protected = tree.steps.map(step => marks.protects(step.id))
+  any placed: List<Placed> {
+    tree.is_listed_in(placed, is_protected)
+      and layout.is_sound(placed, tree.parameter_size)
+      and any last_undone: StepId {
+        marks.protects(last_undone)
+          and size
+            == saves.head_bytes(tree.parameter_size, Marks { ..marks, last_undone }).size
+              + layout.size_of(placed, tree.parameter_size)
+      }
+  }
 }
 
 // Returns a history whose payload fits in `room`. Of the room that the protected steps don't need,
@@ -41,50 +48,39 @@ pub fn to_fit(tree: Tree, marks: Marks, undone: [StepId], room: Int) -> Stored f
   claim if succeeds { result.tree.is_part_of(tree) }
   claim if succeeds { saves.whole_bytes(result.tree, result.marks).size <= room }
   claim if fails too_large {
-    too_large.needed > room and any least: Stored {
-      is_least(least, tree, marks)
-        and too_large.needed == saves.whole_bytes(least.tree, least.marks).size
-    }
+    too_large.needed > room and is_least_size(too_large.needed, tree, marks)
   }
+
+  // A small file may hold steps that would be huge on their own, so only a copy that fits is made.
+  claim before Tree.keeping(_, _, placed) { layout.size_of(placed, tree.parameter_size) <= room }
 
   bookmarks = Set.of(marks.bookmarks)
   is_protected = tree.steps.map(step => step.id == marks.current or bookmarks.has(step.id))
-  least = keeping(tree, marks, undone, is_protected)
-  needed = saves.whole_size(least.tree, least.marks)
+  order = drop_order(tree, is_protected, marks.last_undone)
+  var trial = Trial { marks, undone, order, sizer: Sizer.new(tree) }
+  needed = trial.size_with(is_protected)
 
   // Don't give up yet if that's too large. Steps can be smaller with their common ancestor than
   // without it.
   target = if needed > room { room } else { room - (room - needed) / 4 }
 
-  order = drop_order(tree, is_protected, marks.last_undone)
-  var trial = Trial { tree, marks, undone, order, target }
   is_cheap = order.size <= max_trial_work / (tree.steps.size + tree.parameter_size)
-  found = if is_cheap { trial.try_each() } else { trial.search() }
-  if found is some(count) {
-    pruned = keeping(tree, marks, undone, all_but(order[..count], tree.steps.size))
-    if saves.whole_size(pruned.tree, pruned.marks) > target { panic("it was measured to fit") }
-    return pruned
-  }
+  found = if is_cheap { trial.try_each(target) } else { trial.search(target) }
+  if found is none and needed > room { fail TooLarge { needed } }
 
-  if needed > room { fail TooLarge { needed } }
-  least
+  is_kept = all_but(order[..found else order.size], tree.steps.size)
+  if trial.size_with(is_kept) > target { panic("it was measured to fit") }
+  keeping(tree, marks, undone, is_kept, trial.sizer.placed)
 }
 
-// Finds out how many steps from the start of `order` have to go to bring the payload down to
-// `target`. Dropping one more can make the payload larger, since the steps that stay may grow.
-type Trial {
-  tree: read Tree,
-  marks: read Marks,
-  undone: [StepId],
-  order: [Index],
-  target: Int,
-  sizer: Sizer = Sizer.new(),
-}
+// Finds out how many steps from the start of `order` have to go to bring the payload down to a
+// target. Dropping one more can make the payload larger, since the steps that stay may grow.
+type Trial { marks: read Marks, undone: [StepId], order: [Index], sizer: Sizer }
 
 // Returns the least count that's enough, or none if none is.
-fn Trial.try_each(edit self) -> Size? {
+fn Trial.try_each(edit self, target: Int) -> Size? {
   for count in 0..=@order.size {
-    if @excess(count) <= 0 { return count }
+    if @size_without(count) <= target { return count }
   }
 
   none
@@ -92,11 +88,11 @@ fn Trial.try_each(edit self) -> Size? {
 
 // Returns a count that's enough where one fewer isn't, in a few rounds. It may pass over an earlier
 // one.
-fn Trial.search(edit self) -> Size? {
-  var excess = saves.whole_size(@tree, @marks) - @target, too_few = 0, enough = 0, batch = 0
+fn Trial.search(edit self, target: Int) -> Size? {
+  var excess = saves.whole_size(@sizer.tree, @marks) - target, too_few = 0, enough = 0, batch = 0
 
   // A copy may be larger, if another program wrote the file.
-  if excess <= 0 { excess = @excess(0) }
+  if excess <= 0 { excess = @size_without(0) - target }
   while excess > 0 {
     if enough == @order.size { return none }
 
@@ -104,11 +100,11 @@ fn Trial.search(edit self) -> Size? {
     // again. The batches grow to keep the rounds few.
     too_few = enough
     while enough < @order.size and (excess > 0 or enough < too_few + batch) {
-      excess -= @tree.record_size(@order[enough])
+      excess -= @sizer.tree.record_size(@order[enough])
       enough += 1
     }
 
-    excess = @excess(enough)
+    excess = @size_without(enough) - target
     batch = 2 * batch + 1
   }
 
@@ -116,19 +112,31 @@ fn Trial.search(edit self) -> Size? {
   var reach = 8
   while too_few + 1 < enough {
     count = max(enough - reach, (too_few + enough) / 2)
-    if @excess(count) <= 0 { enough = count } else { too_few = count }
+    if @size_without(count) <= target { enough = count } else { too_few = count }
     reach = min(8 * reach, enough)
   }
 
   enough
 }
 
-// How far the payload is over the target without the first `count` steps.
-fn Trial.excess(edit self, count: Size) -> Int {
-  is_kept = all_but(@order[..count], @tree.steps.size)
-  last_undone = @undone.first_where(id => @tree.find(id) is some(index) and is_kept[index])
-  marks = Marks { ..@marks, last_undone: last_undone else @marks.current }
-  saves.head_size(@tree.parameter_size, marks) + @sizer.records_size(@tree, is_kept) - @target
+// The size of the payload without the first `count` steps.
+fn Trial.size_without(edit self, count: Size) -> Int {
+  @size_with(all_but(@order[..count], @sizer.tree.steps.size))
+}
+
+fn Trial.size_with(edit self, is_kept: [Bool]) -> Int {
+  marks = marks_keeping(@sizer.tree, @marks, @undone, is_kept)
+  saves.head_size(@sizer.tree.parameter_size, marks) + @sizer.lay_out(is_kept)
+}
+
+// Redo can only retrace the undos whose steps stay.
+fn marks_keeping(tree: Tree, marks: Marks, undone: [StepId], is_kept: [Bool]) -> Marks {
+  last_undone = undone.first_where(id => stays(tree, id, is_kept))
+  Marks { ..marks, last_undone: last_undone else marks.current }
+}
+
+fn stays(tree: Tree, id: StepId, is_kept: [Bool]) -> Bool {
+  tree.find(id) is some(index) and is_kept.get(index) == true
 }
 
 fn all_but(dropped: [Index], count: Size) -> List<Bool> {
@@ -184,21 +192,30 @@ fn live_steps(tree: Tree, is_protected: [Bool], last_undone: StepId) -> List<Boo
   is_live
 }
 
-fn keeping(tree: Tree, marks: Marks, undone: [StepId], is_kept: [Bool]) -> Stored {
+fn keeping(
+  tree: Tree,
+  marks: Marks,
+  undone: [StepId],
+  is_kept: [Bool],
+  placed: [Placed],
+) -> Stored {
   require is_kept.size == tree.steps.size
+  proved require tree.is_listed_in(placed, is_kept) and layout.is_sound(placed, tree.parameter_size)
   proved require marks.suit(tree, undone)
   proved require every index, step in tree.steps {
     if step.id == marks.current or marks.bookmarks.has(step.id) { is_kept[index] }
   }
 
   claim result.marks.suit(result.tree, result.undone)
-  claim result.marks == Marks { ..marks, last_undone: result.marks.last_undone }
+  claim result.marks == marks_keeping(tree, marks, undone, is_kept)
   claim result.tree.is_part_of(tree)
+  claim result.tree.records.size == layout.size_of(placed, tree.parameter_size)
   claim every index, step in tree.steps { result.tree.has(step.id) == is_kept[index] }
 
-  kept = tree.keeping(is_kept)
+  kept = tree.keeping(is_kept, placed)
   still_undone = undone.filter(id => kept.find(id) is not none)
   proof still_leads_up(tree, kept, is_kept, undone, marks.current)
+  proof first_to_stay(tree, kept, is_kept, undone)
   last_undone = still_undone.first() else marks.current
   Stored { tree: kept, marks: Marks { ..marks, last_undone }, undone: still_undone }
 }

@@ -38,6 +38,9 @@ pub spec fn Marks.suit(self, tree: Tree, undone: [StepId]) -> Bool {
     and every id in @bookmarks { tree.has(id) }
 }
 
+// Whether pruning has to keep this step.
+pub spec fn Marks.protects(self, id: StepId) -> Bool { id == @current or @bookmarks.has(id) }
+
 pub spec fn is_ascending(ids: [StepId]) -> Bool {
   every later, id in ids {
     every earlier in 0..later { ids[earlier] < id }
@@ -45,7 +48,11 @@ pub spec fn is_ascending(ids: [StepId]) -> Bool {
 }
 
 pub spec fn whole_bytes(tree: Tree, marks: Marks) -> [u8] {
-  leb128.encoding(tree.parameter_size) + marks_bytes(marks, []) + tree.records
+  head_bytes(tree.parameter_size, marks) + tree.records
+}
+
+pub spec fn head_bytes(parameter_size: Size, marks: Marks) -> [u8] {
+  leb128.encoding(parameter_size) + marks_bytes(marks, [])
 }
 
 pub spec fn marks_bytes(marks: Marks, earlier_bookmarks: [StepId]) -> [u8] {
@@ -113,6 +120,8 @@ pub fn whole_size(tree: Tree, marks: Marks) -> Size {
 
 // How much of the first payload comes before the steps.
 pub fn head_size(parameter_size: Size, marks: Marks) -> Size {
+  claim result == head_bytes(parameter_size, marks).size
+
   whole(Tree.new(parameter_size), marks).size
 }
 

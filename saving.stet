@@ -172,10 +172,8 @@ pub fn History.save(edit self) -> ignorable Int fails Full | DiskFailed uses Sto
   // It's only refused if a file of just the current and bookmarked steps, and any drag that's under
   // way, would be too large.
   claim if fails Full(full) {
-    full.needed > full.max_file_size == @journal.max_size and any least: Stored {
-      prune.is_least(least, @tree, @marks())
-        and full.needed == journal.overhead + saves.whole_bytes(least.tree, least.marks).size
-    }
+    full.needed > full.max_file_size == @journal.max_size
+      and prune.is_least_size(full.needed - journal.overhead, @tree, @marks())
   }
 
   // Each step that's left has the bytes that it had.

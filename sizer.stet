@@ -1,69 +1,83 @@
-// Works out how large `Tree.keeping` would make a copy, much sooner than that could make it.
+// Lays out a copy of some of a tree's steps, which gives its size much sooner than making it would.
 
-import ./patch
+import ./layout { Placed, number_size }
 import ./tree { Index, StepId, Tree, base_of }
 
-// A step that stays. Its index is the one that it has in the whole tree.
-data Placed { index: Index, replay: Size }
-
-// It remembers what it has compared, so use it on one tree only.
 pub type Sizer {
+  pub readonly tree: read Tree,
+  pub readonly placed: List<Placed>,  // the latest layout
   patch_sizes: Map<(Index, Index), Size>,
-  placed: List<Placed>,
-  nearest: List<Index?>,  // for each step, where it or else its nearest ancestor is in `placed`
+}
+  claim every steps, size in @patch_sizes { @tree.patch_size(steps.0, steps.1) == size }
+
+pub fn Sizer.new(tree: Tree) -> Sizer {
+  claim identical(result.tree, tree)
+
+  Sizer { tree, placed: [], patch_sizes: Map() }
 }
 
-pub fn Sizer.new() -> Sizer { Sizer { patch_sizes: Map(), placed: [], nearest: [] } }
+// Lays out the steps that `is_kept` marks, and returns the size of their records.
+pub fn Sizer.lay_out(edit self, is_kept: [Bool]) -> Int {
+  require is_kept.size == @tree.steps.size
+  claim identical(@tree, old @tree)
+  claim @tree.is_listed_in(@placed, is_kept) and layout.is_sound(@placed, @tree.parameter_size)
+  claim result == layout.size_of(@placed, @tree.parameter_size)
 
-// Returns `tree.keeping(is_kept).records.size`.
-pub fn Sizer.records_size(edit self, tree: Tree, is_kept: [Bool]) -> Int {
-  require is_kept.size == tree.steps.size
+  @list(is_kept)
+  layout.place_snapshots(edit @placed, @tree.parameter_size)
+}
+
+fn Sizer.list(edit self, is_kept: [Bool]) {
+  require is_kept.size == @tree.steps.size
+  claim identical(@tree, old @tree) and @tree.is_listed_in(@placed, is_kept)
 
   @placed.clear()
-  @nearest.clear()
-  var size = 0, last_id: StepId = 0
-  for index, step in tree.steps {
-    parent: Index? = if step.parent is some(above) { @nearest[above] } else { none }
+  @placed.reserve(is_kept.count(stays => stays))
+
+  // For each step, where it or else its nearest ancestor is in `placed`.
+  var nearest = List<Index?>()
+  nearest.reserve(is_kept.size)
+  var last_id: StepId = 0
+  for index, step in @tree.steps {
+    invariant every steps, size in @patch_sizes { @tree.patch_size(steps.0, steps.1) == size }
+    invariant nearest.size == index
+    invariant last_id == (@tree.steps.get(@placed.last()?.index else -1)?.id else 0)
+    invariant every at in 0..@placed.size {
+      @tree.is_placed(@placed, at, is_kept) and @placed[at].index < index
+    }
+
+    invariant every later, other in @placed {
+      every earlier in 0..later { @placed[earlier].index < other.index }
+    }
+
+    invariant every i in 0..index {
+      if nearest[i] is some(at) {
+        at < @placed.size and @tree.nearest_kept(i, is_kept) == @placed[at].index
+      } else {
+        @tree.nearest_kept(i, is_kept) is none
+      }
+    }
+
+    parent: Index? = if step.parent is some(above) { nearest[above] } else { none }
     if not is_kept[index] {
-      @nearest.push(parent)
+      nearest.push(parent)
       continue
     }
 
-    position = @placed.size
-    var body_size = tree.parameter_size, replay: Size = 0
-    if base_of(position, parent) is some(base) {
-      from = @placed[base]
-      patch_size = if step.replay > 0 and step.parent == from.index {
+    at = @placed.size
+    var patch_size: Size = 0
+    if base_of(at, parent) is some(base) {
+      from = @placed[base].index
+      patch_size = if @tree.is_patch_on(index, from) {
         step.body.to - step.body.from
       } else {
-        @patch_sizes.get_or_insert_by((from.index, index), () => compare(tree, from.index, index))
-      }
-
-      if from.replay + patch_size < tree.parameter_size {
-        (body_size, replay) = (patch_size, from.replay + patch_size + 1)
+        @patch_sizes.get_or_insert_by((from, index), () => @tree.difference(from, index).size)
       }
     }
 
-    size += number_size(Int(step.id - last_id)) + number_size(position - (parent else position))
-    size += number_size(body_size) + body_size
+    head_size = number_size(Int(step.id - last_id)) + number_size(at - (parent else at))
     last_id = step.id
-    @nearest.push(position)
-    @placed.push(Placed { index, replay })
+    nearest.push(at)
+    @placed.push(Placed { index, parent, head_size, patch_size })
   }
-
-  size
-}
-
-// Returns the size of the patch from one step to another.
-fn compare(tree: Tree, from: Index, to: Index) -> Size {
-  size = tree.parameter_size
-  var before = List.filled(size, u8(0)), after = List.filled(size, u8(0))
-  tree.restore(from, edit before)
-  tree.restore(to, edit after)
-  patch.between(before, after, patch.Span { from: 0, to: size }).size
-}
-
-// How many bytes a number takes as LEB128.
-fn number_size(number: Int) -> Int {
-  if number < 128 { 1 } else { u64(number).bit_width().ceil_div(7) }
 }

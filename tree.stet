@@ -10,6 +10,7 @@
 part proofs/tree
 
 import leb128
+import ./layout { Placed }
 import ./patch
 
 // Names a step for good. Later steps have greater ids, and the first is 1.
@@ -316,7 +317,9 @@ fn Tree.push(edit self, id: StepId, parent: Index?, body: [u8], replay: Size) ->
 
   claim @extends(old self) and @steps.size == old @steps.size + 1
   claim @has(id) and every step in old @steps { @has(step.id) }
-  claim @steps[result].id == id and @steps[result].parent == parent
+  claim @steps[result].id == id
+    and @steps[result].parent == parent
+    and @steps[result].replay == replay
   claim @sounds[result] == if replay == 0 { body } else { patch.applied(body, (old @sounds)[base]) }
 
   index = @steps.size
@@ -334,11 +337,70 @@ fn Tree.push(edit self, id: StepId, parent: Index?, body: [u8], replay: Size) ->
   index
 }
 
-// Returns a copy with just the steps that `is_kept` marks. Each has the id and the bytes that it
-// had, and its parent is its nearest ancestor that's left. Snapshots are placed afresh.
-pub fn Tree.keeping(self, is_kept: [Bool]) -> Tree {
+// Whether a layout has just the steps that `is_kept` marks, in order. Each has its nearest ancestor
+// that's left as its parent, and has been measured rightly.
+pub spec fn Tree.is_listed_in(self, placed: [Placed], is_kept: [Bool]) -> Bool {
+  opaque
+  is_kept.size == @steps.size
+    and (every at in 0..placed.size { @is_placed(placed, at, is_kept) })
+    and (every later, step in placed {
+      every earlier in 0..later { placed[earlier].index < step.index }
+    })
+    and every index in 0..is_kept.size {
+      if is_kept[index] {
+        any step in placed { step.index == index }
+      }
+    }
+}
+
+pub spec fn Tree.is_placed(self, placed: [Placed], at: Int, is_kept: [Bool]) -> Bool {
+  step = placed.get(at) else return false
+  source = @steps.get(step.index) else return false
+  last_id = @steps.get(placed.get(at - 1)?.index else -1)?.id else 0
+  is_kept.get(step.index) == true
+    and (if step.parent is some(parent) {
+      parent < at and @nearest_kept(source.parent, is_kept) == placed[parent].index
+    } else {
+      @nearest_kept(source.parent, is_kept) is none
+    })
+    and step.head_size
+      == layout.encoded_size(Int(source.id) - Int(last_id))
+        + layout.encoded_size(at - (step.parent else at))
+    and if placed.get(step.parent else (at - 1)) is some(base) {
+      @patch_size(base.index, step.index) == step.patch_size
+    }
+}
+
+// The size of the patch that a copy would have from one step to another.
+pub spec fn Tree.patch_size(self, from: Index, to: Index) -> Int? {
+  if from >= @steps.size or to >= @steps.size { return none }
+  if @is_patch_on(to, from) { @body_size(to) } else { @difference(from, to).size }
+}
+
+// Whether a step is stored as a patch on its parent, which is `base`. Most are, and those can be
+// copied without replaying.
+pub fn Tree.is_patch_on(self, index: Index, base: Index) -> Bool {
+  @steps[index].replay > 0 and @steps[index].parent == base
+}
+
+// Returns the patch from one step to another.
+pub fn Tree.difference(self, from: Index, to: Index) -> List<u8> {
+  require from < @steps.size, to < @steps.size
+  claim patch.fits(result, @parameter_size) and patch.applied(result, @sounds[from]) == @sounds[to]
+
+  var before = List.filled(@parameter_size, u8(0)), after = List.filled(@parameter_size, u8(0))
+  @restore(from, edit before)
+  @restore(to, edit after)
+  patch.between(before, after, patch.Span { from: 0, to: @parameter_size })
+}
+
+// Returns a copy with just the steps that `is_kept` marks, stored as the layout says. Each has the
+// id and the bytes that it had, and its parent is its nearest ancestor that's left.
+pub fn Tree.keeping(self, is_kept: [Bool], placed: [Placed]) -> Tree {
   require is_kept.size == @steps.size
+  proved require @is_listed_in(placed, is_kept) and layout.is_sound(placed, @parameter_size)
   claim result.is_part_of(self)
+  claim result.records.size == layout.size_of(placed, @parameter_size)
   claim every index, step in @steps { result.has(step.id) == is_kept[index] }
 
   claim every index, step in @steps {
@@ -348,59 +410,30 @@ pub fn Tree.keeping(self, is_kept: [Bool]) -> Tree {
     }
   }
 
-  var kept = Tree.new(@parameter_size)
-  var nearest = List<Index?>()  // for each step, where it or else its nearest ancestor is in `kept`
-  var before = List.filled(@parameter_size, u8(0)), after = List.filled(@parameter_size, u8(0))
-  for index, step in @steps {
-    invariant kept.parameter_size == @parameter_size and nearest.size == index
-    invariant every i in 0..index {
-      if is_kept[i] {
-        nearest[i] is some(at)
-          and at < kept.steps.size
-          and kept.steps[at].id == @steps[i].id
-          and kept.sounds[at] == @sounds[i]
-          and kept.steps[at].parent
-            == if @steps[i].parent is some(above) { nearest[above] } else { none }
-      }
+  var kept = Tree.new(@parameter_size), parameters = List.filled(@parameter_size, u8(0))
+  for at, step in placed {
+    invariant kept.parameter_size == @parameter_size and kept.steps.size == at
+    invariant kept.records.size == layout.size_of(placed[..at], @parameter_size)
+    invariant every i in 0..at {
+      kept.steps[i].id == @steps[placed[i].index].id
+        and kept.sounds[i] == @sounds[placed[i].index]
+        and kept.steps[i].parent == placed[i].parent
+        and kept.steps[i].replay == placed[i].replay
     }
 
-    invariant every i in 0..index {
-      nearest[i]
-        == if @nearest_kept(i, is_kept) is some(above) {
-          nearest.get(above) else none
-        } else {
-          none
-        }
-    }
-
-    invariant every at, other in kept.steps {
-      @steps.find_where(mine => mine.id == other.id) is some(i)
-        and is_kept[i]
-        and @sounds[i] == kept.sounds[at]
-    }
-
-    parent: Index? = if step.parent is some(above) { nearest[above] } else { none }
-    if not is_kept[index] {
-      nearest.push(parent)
+    id = @steps[step.index].id
+    if step.replay == 0 {
+      @restore(step.index, edit parameters)
+      _ = kept.push(id, step.parent, parameters, 0)
       continue
     }
 
-    // Most steps are patches on a parent that stays, and those can be copied without replaying.
-    if step.replay > 0 and step.parent is some(above) and is_kept[above] {
-      if kept.replay_with(parent, @body(index).size) is some(replay) {
-        nearest.push(kept.push(step.id, parent, @body(index), replay))
-      } else {
-        @restore(index, edit after)
-        nearest.push(kept.push(step.id, parent, after, 0))
-      }
-
-      continue
+    base = placed[step.parent else (at - 1)].index
+    if @is_patch_on(step.index, base) {
+      _ = kept.push(id, step.parent, @body(step.index), step.replay)
+    } else {
+      _ = kept.push(id, step.parent, @difference(base, step.index), step.replay)
     }
-
-    @restore(index, edit after)
-    if base_of(kept.steps.size, parent) is some(base) { kept.restore(base, edit before) }
-    change = patch.between(before, after, patch.Span { from: 0, to: @parameter_size })
-    nearest.push(kept.add(step.id, parent, change, after))
   }
 
   kept

@@ -1,4 +1,5 @@
 import ./patch
+import ./sizer { Sizer }
 
 const size = 24
 
@@ -83,10 +84,16 @@ test "the first step has to be a snapshot" {
   expect not tree.load([1, 0, 3, 0, 1, 'x'])
 }
 
+fn copy_of(tree: Tree, is_kept: [Bool]) -> Tree {
+  var sizer = Sizer.new(tree)
+  _ = sizer.lay_out(is_kept)
+  tree.keeping(is_kept, sizer.placed)
+}
+
 test "a copy keeps the chosen steps' bytes" (growths: List<Growth>, drops: List<u8>) {
   (tree, states) = grow(line(20) + growths)
   is_kept = List.filled_by(states.size, i => not drops.any(drop => Int(drop) % states.size == i))
-  kept = tree.keeping(is_kept)
+  kept = copy_of(tree, is_kept)
   indexes = List.filled_by(states.size, i => i).filter(i => is_kept[i])
   expect states_of(kept) == indexes.map(i => states[i])
   expect kept.steps.map(step => step.id) == indexes.map(i => tree.steps[i].id)
@@ -94,18 +101,18 @@ test "a copy keeps the chosen steps' bytes" (growths: List<Growth>, drops: List<
 
 test "a copy of every step is the same" (growths: List<Growth>) {
   (tree, _) = grow(line(9) + growths)
-  expect tree.keeping(List.filled(tree.steps.size, true)).records == tree.records
+  expect copy_of(tree, List.filled(tree.steps.size, true)).records == tree.records
 }
 
 test "a step whose parent is dropped gets its nearest ancestor" {
   (tree, _) = grow(line(4))
-  kept = tree.keeping([false, true, false, false, true])
+  kept = copy_of(tree, [false, true, false, false, true])
   expect kept.steps.size == 2 and kept.steps[0].parent is none and kept.steps[1].parent == 0
 }
 
 test "steps that lose their only ancestor share one snapshot" {
   (tree, states) = grow(List.filled_by(3, i => Growth { parent: u8(i), at: u8(i), value: 1 }))
-  kept = tree.keeping([false, true, true, true])
+  kept = copy_of(tree, [false, true, true, true])
   expect kept.steps.all(step => step.parent is none) and states_of(kept) == states[1..]
   expect kept.steps.count(step => step.replay == 0) == 1
 }

@@ -28,3 +28,15 @@ proof fn still_leads_up(tree: Tree, kept: Tree, is_kept: [Bool], ids: [StepId], 
       == (if kept.has(ids[0]) { [ids[0]] } else { [] }) + ids[1..].filter(id => kept.has(id))
   }
 }
+
+proof fn first_to_stay(tree: Tree, kept: Tree, is_kept: [Bool], ids: [StepId]) {
+  require every id in ids { kept.has(id) == stays(tree, id, is_kept) }
+  decreases ids.size
+  claim ids.filter(id => kept.has(id)).first() == ids.first_where(id => stays(tree, id, is_kept))
+
+  if ids.size > 0 {
+    first_to_stay(tree, kept, is_kept, ids[1..])
+    filter_join([ids[0]], ids[1..], id => kept.has(id))
+    prove ids == [ids[0]] + ids[1..]
+  }
+}
