@@ -1,6 +1,11 @@
 # Notes
 
 ## Open questions about the spec
+- **In rule 8, what is each step a patch on?** It's taken to be its nearest current or bookmarked
+  ancestor, or else the protected step before it, since a file can store nothing else. So if the
+  defaults are bookmarked and a preset isn't, each bookmarked variation of that preset counts as a
+  large patch, and takes that much once the preset is pruned. Bookmarking the preset avoids it. The
+  alternatives are a new file format, or to keep such a step ahead of newer ones.
 - **Does the size limit count the copy?** It's taken to bound each file. Pruning writes a second
   file and renames it over the first, so for a moment the disk holds up to twice the limit.
 - **What if dropping abandoned branches isn't enough?** The spec only protects the current step and
@@ -10,10 +15,6 @@
   That's done while it takes a few milliseconds: up to about 1,000 steps, or 240 with 4 KiB of
   parameters. A longer history stops where one step fewer wouldn't do, which may not be the first.
   On random histories of 1,500 steps, 2% of prunings went too far, by up to 167 steps.
-- **Should snapshots be placed to make bookmarks fit?** Each goes on the step whose replay would be
-  too long, so all the children of a step that's just short of that get one. With 4 KiB of
-  parameters, 20 bookmarked one-knob variations of such a step need 90 KB, and a save can be refused
-  for it. The alternative is to look ahead and give their parent the snapshot, for under 9 KB.
 - **How much should survive a faulty disk?** The spec only speaks of crashes. One bad bit in a copy,
   which is most of the file, loses everything, and losing the file's last sector can take back 20
   saves with no error. The alternative is to store the sound and the count of saves twice.
@@ -35,6 +36,9 @@
 6. One drag of a knob is one step.
 7. When a save succeeds, the disk that I saved to reopens at that save, until something else writes
    there.
+8. Bookmarks that differ a little take little room. A save is never refused if the limit has room
+   for the first current or bookmarked step stored whole, three times the others and any drag stored
+   as patches, and the file's fixed parts and marks.
 
 ## Other rules
 - An edit or a drag that leaves the bytes as they were makes no step.
@@ -45,6 +49,8 @@
 - A step is abandoned if neither undo nor redo can reach it and it doesn't lead to a bookmark.
 - Abandoned branches are pruned from their tips, starting with the one that was extended least
   recently. Pruning stops once a quarter of the room that protected steps don't need is free.
+- Snapshots move only when a save runs out of room. They then go as near the root as will do, if
+  that makes the protected steps smaller or is the only way to fit.
 - If a step's parent is pruned, undo goes to its nearest ancestor that's left.
 - A saved step's id is never reused. Ids of steps that a crash or damage lost may be. A save panics
   past 2^56 ids, which only a forged file can reach.

@@ -63,6 +63,17 @@ save again. Either may fail with `DiskFailed`. A failed save leaves the history 
 Only `open`, `salvage` and `save` touch the disk. Use a history from one thread, and not the audio
 thread, since most calls allocate and `save` waits for the disk.
 
+## Choosing a limit
+
+**`(bookmarks + 3) * (size + 32)` bytes is always enough,** where `size` is that of your parameters.
+For 4 KiB and 20 bookmarks, that's 94,944. Whatever the protected steps don't need goes to undo.
+
+Bookmarks that differ a little need far less. Count the first of the current and bookmarked steps as
+a whole copy. Count each of the others as a patch on its nearest ancestor among them, or on the one
+before it if it has none. A save is never refused if there's room for that copy, three times those
+patches, any drag, and the file's header and marks. A patch takes about 6 bytes more than it
+changes, the header and marks about 35, and each bookmark's mark 1 or 2.
+
 ## Writing a provider
 
 A provider implements the port in storage.stet, which says what each call has to do. A save calls
@@ -79,6 +90,7 @@ A provider implements the port in storage.stet, which says what each call has to
 
 A step is stored as a patch on its parent. Where the patches since the last snapshot would outweigh
 a snapshot, it's stored whole, so a jump reads at most two snapshots' worth of parameter data.
+A copy that's made for lack of room can move snapshots up the tree, for a step's children to share.
 
 A save appends one checksummed frame and syncs it. When the file is full, the save drops abandoned
 branches and then, if it must, the oldest other steps. It writes the rest to a copy, syncs that,
@@ -125,8 +137,10 @@ These hold for calls that return. Indexes and sums that aren't proved safe are c
 - A save never removes the current step or a bookmarked one, never changes the bytes of a step that
   stays, and never changes the sound. One that fails removes no step.
 - A save is refused only if a file of just the current and bookmarked steps, and any drag that's
-  under way, would be over the limit. How compactly they're stored is only tested. A refusal writes
-  nothing and changes nothing.
+  under way, would be over the limit. A refusal writes nothing and changes nothing.
+- Whatever the tree's shape, a save is never refused if there's room for one whole copy and three
+  times the patches, as "Choosing a limit" counts them. That a patch is small is only tested.
+- A pruned history is as large as it was measured to be, and isn't built in memory unless it fits.
 - No write takes the file or its copy past the limit, going by the bytes that have been written.
 - A copy is written and synced before it's renamed, and a write only counts as done once it has
   been synced. After opening, or a write that fails, nothing is appended until the file has been
@@ -137,7 +151,7 @@ These hold for calls that return. Indexes and sums that aren't proved safe are c
 
 ## What's checked at run time
 
-- That a pruned history is as small as it was measured to be, before it's written.
+- That the steps which pruning has chosen to keep do fit, before they're copied.
 - That a history which is saved has made fewer than 2^56 steps, which is all that a file can number.
 
 ## What's only tested
@@ -153,8 +167,7 @@ itself how large a file is.
 - That nothing is pruned until the file is full, which steps go then, that pruning stops as soon as
   it may, and where undo and redo lead after it. A long history is only tested to stop where one
   step fewer wouldn't do.
-- That a step is stored as a patch unless replay would grow too long. So bookmarks that differ by a
-  knob or two are usually small, but if their parent is due for a snapshot, each of them takes one.
+- Where snapshots go, how large patches are, and that `(bookmarks + 3) * (size + 32)` is enough.
 - That redo retraces a whole series of undos, and that an edit or a jump makes it forget them.
 - That damage is reported if a whole save follows it, that `salvage` finds the saves before it, and
   that a deleted file's saves are ignored. Damage that runs to the end of the file may look like a

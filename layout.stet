@@ -1,6 +1,13 @@
 // Decides which steps a copy stores whole, from nothing but the sizes of their patches.
 
+part proofs/layout
+
 import leb128
+
+// Where the snapshots go. Either may make the smaller copy.
+pub type Placement =
+  | late   // on each step whose own replay would be too long, as when steps are first added
+  | early  // as near the root as will do, so that a step's children can share one
 
 // A step that stays. Its base is its parent, or the step before it if it has none.
 pub data Placed {
@@ -24,6 +31,12 @@ pub spec fn size_of(placed: [Placed], parameter_size: Int) -> Int {
   )
 }
 
+// Room for the first step stored whole, and for three times the others stored as patches.
+pub spec fn allowance(placed: [Placed], parameter_size: Int) -> Int {
+  first = placed.first() else return 0
+  first.size_with(parameter_size) + 3 * placed[1..].sum(step => step.size_with(step.patch_size))
+}
+
 // Whether each step that's stored as a patch has a base, and a replay that isn't too long.
 pub spec fn is_sound(placed: [Placed], parameter_size: Int) -> Bool {
   opaque
@@ -41,32 +54,99 @@ pub spec fn has_parents_first(placed: [Placed]) -> Bool {
   }
 }
 
-// Gives each step its replay, and returns the size of the records.
-pub fn place_snapshots(edit placed: [Placed], parameter_size: Size) -> Int {
+// Adds a step, as a snapshot if its own replay would be too long. Returns the size of its record.
+pub inline fn add(edit placed: List<Placed>, step: Placed, parameter_size: Size) -> Int {
+  proved require is_sound(placed, parameter_size) and (step.parent else -1) < placed.size
+  claim placed == old placed + [Placed { ..step, replay: placed[placed.size - 1].replay }]
+  claim is_sound(placed, parameter_size)
+  claim size_of(placed, parameter_size) == size_of(old placed, parameter_size) + result
+
+  added = Placed { ..step, replay: step.replay_after(placed, step.cost(), parameter_size) }
+  placed.push(added)
+  added.record_size(parameter_size)
+}
+
+// Places the snapshots afresh, as near the root as will do. Returns the size of the records.
+pub fn move_snapshots_up(edit placed: [Placed], parameter_size: Size) -> Int {
   proved require has_parents_first(placed)
   claim every at, step in placed { step == Placed { ..(old placed)[at], replay: step.replay } }
   claim is_sound(placed, parameter_size) and result == size_of(placed, parameter_size)
+  claim result <= allowance(placed, parameter_size)
 
+  reaches = find_reaches(placed, parameter_size)
   var size = 0
   for at in 0..placed.size {
     invariant every i, step in placed { step == Placed { ..(old placed)[i], replay: step.replay } }
     invariant is_sound(placed[..at], parameter_size)
     invariant size == size_of(placed[..at], parameter_size)
-
-    step = placed[at]
-    var body_size = parameter_size, replay: Size = 0
-    if at > 0 {
-      earlier = placed[step.parent else (at - 1)].replay
-      if earlier + step.patch_size < parameter_size {
-        (body_size, replay) = (step.patch_size, earlier + step.patch_size + 1)
-      }
+    invariant every i in 0..at {
+      placed[i].replay + reaches[i] - placed[i].cost() <= parameter_size
+        and (i == 0 or placed[i].replay > 0 or reaches[i] > parameter_size)
     }
 
-    size += step.head_size + number_size(body_size) + body_size
-    placed[at].replay = replay
+    placed[at].replay = placed[at].replay_after(placed[..at], reaches[at], parameter_size)
+    size += placed[at].record_size(parameter_size)
   }
 
+  proof snapshots_are_paid_for(placed, reaches, parameter_size)
   size
+}
+
+// A step is a patch if its base's replay leaves room for `reach` more.
+inline fn Placed.replay_after(self, earlier: [Placed], reach: Int, parameter_size: Size) -> Size {
+  base = earlier.get(@parent else (earlier.size - 1)) else return 0
+  if base.replay + reach <= parameter_size { base.replay + @cost() } else { 0 }
+}
+
+inline fn Placed.record_size(self, parameter_size: Size) -> Int {
+  body_size = if @replay == 0 { parameter_size } else { @patch_size }
+  @head_size + number_size(body_size) + body_size
+}
+
+// What a step's patch adds to a replay.
+fn Placed.cost(self) -> Int { @patch_size + 1 }
+
+// Returns the cost of the costliest series of patches that starts with each step's own. A step
+// whose reach is more than a snapshot has to be one, so its reach doesn't add to its base's. Those
+// series have no step in common, which is why snapshots can't outweigh the patches by much.
+fn find_reaches(placed: [Placed], parameter_size: Size) -> List<Int> {
+  proved require has_parents_first(placed)
+  claim result.size == placed.size
+  claim every at, step in placed {
+    step.cost() <= result[at] <= step.cost() + parameter_size
+      and if at > 0 and result[at] <= parameter_size {
+        spec base = step.parent else (at - 1)
+        result[base] >= placed[base].cost() + result[at]
+      }
+  }
+
+  claim if placed.size > 0 {
+    result[1..].sum(reach => toll(reach, parameter_size))
+      <= placed[1..].sum(step => step.patch_size + 1)
+  }
+
+  var reaches = placed.map(step => step.cost())
+  for at in reverse 1..placed.size {
+    invariant reaches.size == placed.size
+    invariant every i, step in placed {
+      step.cost() <= reaches[i] <= step.cost() + parameter_size
+        and if i >= at and i > 0 and reaches[i] <= parameter_size {
+          spec base = step.parent else (i - 1)
+          reaches[base] >= placed[base].cost() + reaches[i]
+        }
+    }
+
+    invariant if placed.size > 0 {
+      reaches[..at].sum() + reaches[at..].sum(reach => toll(reach, parameter_size))
+        <= placed.sum(step => step.patch_size + 1)
+    }
+
+    if reaches[at] > parameter_size { continue }
+    base = placed[at].parent else (at - 1)
+    reaches[base] = max(reaches[base], placed[base].cost() + reaches[at])
+  }
+
+  reaches
 }
 
 // How many bytes a number takes as LEB128.

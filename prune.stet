@@ -2,7 +2,7 @@
 
 part proofs/prune
 
-import ./layout { Placed }
+import ./layout { Placed, Placement }
 import ./saves { Marks, Stored }
 import ./sizer { Sizer }
 import ./tree { Index, StepId, Tree }
@@ -30,6 +30,20 @@ pub spec fn is_least_size(size: Int, tree: Tree, marks: Marks) -> Bool {
   }
 }
 
+// Whether a payload of this size has no more room than it takes for the marks, the first protected
+// step stored whole, and three times the other protected steps stored as patches.
+pub spec fn is_within_allowance(size: Int, tree: Tree, marks: Marks) -> Bool {
+  is_protected = tree.steps.map(step => marks.protects(step.id))
+  any placed: List<Placed> {
+    tree.is_listed_in(placed, is_protected) and any last_undone: StepId {
+      marks.protects(last_undone)
+        and size
+          <= saves.head_bytes(tree.parameter_size, Marks { ..marks, last_undone }).size
+            + layout.allowance(placed, tree.parameter_size)
+    }
+  }
+}
+
 // Returns a history whose payload fits in `room`. Of the room that the protected steps don't need,
 // it leaves a quarter free, so that the next save doesn't have to copy the file again.
 pub fn to_fit(tree: Tree, marks: Marks, undone: [StepId], room: Int) -> Stored fails TooLarge {
@@ -51,6 +65,8 @@ pub fn to_fit(tree: Tree, marks: Marks, undone: [StepId], room: Int) -> Stored f
     too_large.needed > room and is_least_size(too_large.needed, tree, marks)
   }
 
+  claim if fails too_large { is_within_allowance(too_large.needed, tree, marks) }
+
   // A small file may hold steps that would be huge on their own, so only a copy that fits is made.
   claim before Tree.keeping(_, _, placed) { layout.size_of(placed, tree.parameter_size) <= room }
 
@@ -58,18 +74,27 @@ pub fn to_fit(tree: Tree, marks: Marks, undone: [StepId], room: Int) -> Stored f
   is_protected = tree.steps.map(step => step.id == marks.current or bookmarks.has(step.id))
   order = drop_order(tree, is_protected, marks.last_undone)
   var trial = Trial { marks, undone, order, sizer: Sizer.new(tree) }
-  needed = trial.size_with(is_protected)
+  late = trial.size_with(is_protected, :late)
+  prove is_least_size(late, tree, marks)
+  early = trial.size_with(is_protected, :early)
+  needed = min(late, early)
+  prove is_least_size(early, tree, marks) and is_within_allowance(needed, tree, marks)
 
   // Don't give up yet if that's too large. Steps can be smaller with their common ancestor than
   // without it.
   target = if needed > room { room } else { room - (room - needed) / 4 }
 
-  is_cheap = order.size <= max_trial_work / (tree.steps.size + tree.parameter_size)
-  found = if is_cheap { trial.try_each(target) } else { trial.search(target) }
-  if found is none and needed > room { fail TooLarge { needed } }
+  // The placement that suits the protected steps better is enough whenever those fit.
+  var placement: Placement = if early < late { :early } else { :late }
+  var found = trial.count_to_drop(placement, target)
+  if found is none and needed > room {
+    placement = if placement is :early { :late } else { :early }
+    found = trial.count_to_drop(placement, target)
+    if found is none { fail TooLarge { needed } }
+  }
 
   is_kept = all_but(order[..found else order.size], tree.steps.size)
-  if trial.size_with(is_kept) > target { panic("it was measured to fit") }
+  if trial.size_with(is_kept, placement) > target { panic("it was measured to fit") }
   keeping(tree, marks, undone, is_kept, trial.sizer.placed)
 }
 
@@ -77,10 +102,16 @@ pub fn to_fit(tree: Tree, marks: Marks, undone: [StepId], room: Int) -> Stored f
 // target. Dropping one more can make the payload larger, since the steps that stay may grow.
 type Trial { marks: read Marks, undone: [StepId], order: [Index], sizer: Sizer }
 
+fn Trial.count_to_drop(edit self, placement: Placement, target: Int) -> Size? {
+  work_per_count = @sizer.tree.steps.size + @sizer.tree.parameter_size
+  is_cheap = @order.size <= max_trial_work / work_per_count
+  if is_cheap { @try_each(placement, target) } else { @search(placement, target) }
+}
+
 // Returns the least count that's enough, or none if none is.
-fn Trial.try_each(edit self, target: Int) -> Size? {
+fn Trial.try_each(edit self, placement: Placement, target: Int) -> Size? {
   for count in 0..=@order.size {
-    if @size_without(count) <= target { return count }
+    if @size_without(count, placement) <= target { return count }
   }
 
   none
@@ -88,11 +119,8 @@ fn Trial.try_each(edit self, target: Int) -> Size? {
 
 // Returns a count that's enough where one fewer isn't, in a few rounds. It may pass over an earlier
 // one.
-fn Trial.search(edit self, target: Int) -> Size? {
-  var excess = saves.whole_size(@sizer.tree, @marks) - target, too_few = 0, enough = 0, batch = 0
-
-  // A copy may be larger, if another program wrote the file.
-  if excess <= 0 { excess = @size_without(0) - target }
+fn Trial.search(edit self, placement: Placement, target: Int) -> Size? {
+  var excess = @size_without(0, placement) - target, too_few = 0, enough = 0, batch = 0
   while excess > 0 {
     if enough == @order.size { return none }
 
@@ -104,7 +132,7 @@ fn Trial.search(edit self, target: Int) -> Size? {
       enough += 1
     }
 
-    excess = @size_without(enough) - target
+    excess = @size_without(enough, placement) - target
     batch = 2 * batch + 1
   }
 
@@ -112,7 +140,7 @@ fn Trial.search(edit self, target: Int) -> Size? {
   var reach = 8
   while too_few + 1 < enough {
     count = max(enough - reach, (too_few + enough) / 2)
-    if @size_without(count) <= target { enough = count } else { too_few = count }
+    if @size_without(count, placement) <= target { enough = count } else { too_few = count }
     reach = min(8 * reach, enough)
   }
 
@@ -120,13 +148,13 @@ fn Trial.search(edit self, target: Int) -> Size? {
 }
 
 // The size of the payload without the first `count` steps.
-fn Trial.size_without(edit self, count: Size) -> Int {
-  @size_with(all_but(@order[..count], @sizer.tree.steps.size))
+fn Trial.size_without(edit self, count: Size, placement: Placement) -> Int {
+  @size_with(all_but(@order[..count], @sizer.tree.steps.size), placement)
 }
 
-fn Trial.size_with(edit self, is_kept: [Bool]) -> Int {
+fn Trial.size_with(edit self, is_kept: [Bool], placement: Placement) -> Int {
   marks = marks_keeping(@sizer.tree, @marks, @undone, is_kept)
-  saves.head_size(@sizer.tree.parameter_size, marks) + @sizer.lay_out(is_kept)
+  saves.head_size(@sizer.tree.parameter_size, marks) + @sizer.lay_out(is_kept, placement)
 }
 
 // Redo can only retrace the undos whose steps stay.

@@ -48,9 +48,15 @@ fn random_marks(tree: Tree, edit rng: random.Rng) -> (Marks, List<StepId>) {
   (marks, undone)
 }
 
-fn copy_of(tree: Tree, marks: Marks, undone: [StepId], is_kept: [Bool]) -> Stored {
+fn copy_of(
+  tree: Tree,
+  marks: Marks,
+  undone: [StepId],
+  is_kept: [Bool],
+  placement: Placement,
+) -> Stored {
   var sizer = Sizer.new(tree)
-  _ = sizer.lay_out(is_kept)
+  _ = sizer.lay_out(is_kept, placement)
   keeping(tree, marks, undone, is_kept, sizer.placed)
 }
 
@@ -58,9 +64,10 @@ test "a copy is as large as it was measured to be" (seed: u64) {
   var rng = random.new(seed)
   tree = random_tree(each(1, 24, 200), 300, edit rng)
   var sizer = Sizer.new(tree)
+  placement = each(Placement.all)
   for share in [1.0, 0.95, 0.5, 0.05, 0.0] {
     is_kept = tree.steps.map(_ => rng.chance(share))
-    size = sizer.lay_out(is_kept)
+    size = sizer.lay_out(is_kept, placement)
     expect size == tree.keeping(is_kept, sizer.placed).records.size
   }
 }
@@ -72,9 +79,10 @@ test "a trial gives the size of the payload, as undone steps go too" (seed: u64)
   is_protected = tree.steps.map(step => step.id == marks.current or marks.bookmarks.has(step.id))
   order = drop_order(tree, is_protected, marks.last_undone)
   var trial = Trial { marks, undone, order, sizer: Sizer.new(tree) }
+  placement = each(Placement.all)
   for count in 0..=order.size {
-    pruned = copy_of(tree, marks, undone, all_but(order[..count], tree.steps.size))
-    expect trial.size_without(count) == saves.whole(pruned.tree, pruned.marks).size
+    pruned = copy_of(tree, marks, undone, all_but(order[..count], tree.steps.size), placement)
+    expect trial.size_without(count, placement) == saves.whole(pruned.tree, pruned.marks).size
   }
 }
 
@@ -87,16 +95,20 @@ test "a long history is pruned until the quarter is free, and not a step further
   order = drop_order(tree, is_protected, marks.last_undone)
   expect order.size * tree.steps.size > max_trial_work
 
-  least = copy_of(tree, marks, undone, is_protected)
+  placement = Placement.all.min_by(placement => {
+    copy_of(tree, marks, undone, is_protected, placement).tree.records.size
+  }) else panic("there are two")
+
+  least = copy_of(tree, marks, undone, is_protected, placement)
   needed = saves.whole_size(least.tree, least.marks)
   room = rng.between(needed, saves.whole_size(tree, marks))
   pruned = to_fit(tree, marks, undone, room)
   count = tree.steps.size - pruned.tree.steps.size
   expect room - saves.whole_size(pruned.tree, pruned.marks) >= (room - needed) / 4
 
-  planned = copy_of(tree, marks, undone, all_but(order[..count], tree.steps.size))
+  planned = copy_of(tree, marks, undone, all_but(order[..count], tree.steps.size), placement)
   expect pruned.tree.records == planned.tree.records
-  fewer = copy_of(tree, marks, undone, all_but(order[..count - 1], tree.steps.size))
+  fewer = copy_of(tree, marks, undone, all_but(order[..count - 1], tree.steps.size), placement)
   expect room - saves.whole_size(fewer.tree, fewer.marks) < (room - needed) / 4
 }
 
@@ -147,9 +159,10 @@ test "any tree that loads is measured as it would be copied" (seed: u64) {
   var rng = random.new(seed)
   tree = wasteful_tree(24, 30, edit rng)
   var sizer = Sizer.new(tree)
+  placement = each(Placement.all)
   for share in [1.0, 0.9, 0.5] {
     is_kept = tree.steps.map(_ => rng.chance(share))
-    size = sizer.lay_out(is_kept)
+    size = sizer.lay_out(is_kept, placement)
     expect size == tree.keeping(is_kept, sizer.placed).records.size
   }
 
@@ -158,7 +171,7 @@ test "any tree that loads is measured as it would be copied" (seed: u64) {
   order = drop_order(tree, is_protected, marks.last_undone)
   target = saves.whole_size(tree, marks) - rng.below(2) * rng.below(100)
   var trial = Trial { marks, undone, order, sizer: Sizer.new(tree) }
-  count = trial.search(target) else panic("the protected steps fit")
-  pruned = copy_of(tree, marks, undone, all_but(order[..count], tree.steps.size))
+  count = trial.search(placement, target) else panic("the protected steps fit")
+  pruned = copy_of(tree, marks, undone, all_but(order[..count], tree.steps.size), placement)
   expect saves.whole_size(pruned.tree, pruned.marks) <= target
 }

@@ -176,6 +176,12 @@ pub fn History.save(edit self) -> ignorable Int fails Full | DiskFailed uses Sto
       and prune.is_least_size(full.needed - journal.overhead, @tree, @marks())
   }
 
+  // It's never refused if there's room for the first of those steps stored whole, three times the
+  // others stored as patches, the drag, and the file's fixed parts and marks.
+  claim if fails Full(full) {
+    prune.is_within_allowance(full.needed - journal.overhead, @tree, @marks())
+  }
+
   // Each step that's left has the bytes that it had.
   claim @tree.is_part_of(old @tree)
 

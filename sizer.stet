@@ -1,46 +1,52 @@
 // Lays out a copy of some of a tree's steps, which gives its size much sooner than making it would.
 
-import ./layout { Placed, number_size }
+import ./layout { Placed, Placement, number_size }
 import ./tree { Index, StepId, Tree, base_of }
 
 pub type Sizer {
   pub readonly tree: read Tree,
   pub readonly placed: List<Placed>,  // the latest layout
   patch_sizes: Map<(Index, Index), Size>,
+  nearest: List<Index?>,  // for each step, where it or else its nearest ancestor is in `placed`
 }
   claim every steps, size in @patch_sizes { @tree.patch_size(steps.0, steps.1) == size }
 
 pub fn Sizer.new(tree: Tree) -> Sizer {
   claim identical(result.tree, tree)
 
-  Sizer { tree, placed: [], patch_sizes: Map() }
+  Sizer { tree, placed: [], patch_sizes: Map(), nearest: [] }
 }
 
 // Lays out the steps that `is_kept` marks, and returns the size of their records.
-pub fn Sizer.lay_out(edit self, is_kept: [Bool]) -> Int {
+pub fn Sizer.lay_out(edit self, is_kept: [Bool], placement: Placement) -> Int {
   require is_kept.size == @tree.steps.size
   claim identical(@tree, old @tree)
   claim @tree.is_listed_in(@placed, is_kept) and layout.is_sound(@placed, @tree.parameter_size)
   claim result == layout.size_of(@placed, @tree.parameter_size)
+  claim if placement is :early { result <= layout.allowance(@placed, @tree.parameter_size) }
 
-  @list(is_kept)
-  layout.place_snapshots(edit @placed, @tree.parameter_size)
+  size = @list(is_kept)
+  match placement {
+    :late => size
+    :early => layout.move_snapshots_up(edit @placed, @tree.parameter_size)
+  }
 }
 
-fn Sizer.list(edit self, is_kept: [Bool]) {
+// Lays them out with late snapshots, which takes just one pass.
+fn Sizer.list(edit self, is_kept: [Bool]) -> Int {
   require is_kept.size == @tree.steps.size
   claim identical(@tree, old @tree) and @tree.is_listed_in(@placed, is_kept)
+  claim layout.is_sound(@placed, @tree.parameter_size)
+  claim result == layout.size_of(@placed, @tree.parameter_size)
 
   @placed.clear()
-  @placed.reserve(is_kept.count(stays => stays))
-
-  // For each step, where it or else its nearest ancestor is in `placed`.
-  var nearest = List<Index?>()
-  nearest.reserve(is_kept.size)
-  var last_id: StepId = 0
+  @nearest.clear()
+  var size = 0, last_id: StepId = 0
   for index, step in @tree.steps {
-    invariant every steps, size in @patch_sizes { @tree.patch_size(steps.0, steps.1) == size }
-    invariant nearest.size == index
+    invariant every steps, known in @patch_sizes { @tree.patch_size(steps.0, steps.1) == known }
+    invariant layout.is_sound(@placed, @tree.parameter_size)
+    invariant size == layout.size_of(@placed, @tree.parameter_size)
+    invariant @nearest.size == index
     invariant last_id == (@tree.steps.get(@placed.last()?.index else -1)?.id else 0)
     invariant every at in 0..@placed.size {
       @tree.is_placed(@placed, at, is_kept) and @placed[at].index < index
@@ -51,16 +57,16 @@ fn Sizer.list(edit self, is_kept: [Bool]) {
     }
 
     invariant every i in 0..index {
-      if nearest[i] is some(at) {
+      if @nearest[i] is some(at) {
         at < @placed.size and @tree.nearest_kept(i, is_kept) == @placed[at].index
       } else {
         @tree.nearest_kept(i, is_kept) is none
       }
     }
 
-    parent: Index? = if step.parent is some(above) { nearest[above] } else { none }
+    parent: Index? = if step.parent is some(above) { @nearest[above] } else { none }
     if not is_kept[index] {
-      nearest.push(parent)
+      @nearest.push(parent)
       continue
     }
 
@@ -77,7 +83,10 @@ fn Sizer.list(edit self, is_kept: [Bool]) {
 
     head_size = number_size(Int(step.id - last_id)) + number_size(at - (parent else at))
     last_id = step.id
-    nearest.push(at)
-    @placed.push(Placed { index, parent, head_size, patch_size })
+    @nearest.push(at)
+    added = Placed { index, parent, head_size, patch_size }
+    size += layout.add(edit @placed, added, @tree.parameter_size)
   }
+
+  size
 }

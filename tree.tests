@@ -1,3 +1,4 @@
+import ./layout { Placement }
 import ./patch
 import ./sizer { Sizer }
 
@@ -84,16 +85,16 @@ test "the first step has to be a snapshot" {
   expect not tree.load([1, 0, 3, 0, 1, 'x'])
 }
 
-fn copy_of(tree: Tree, is_kept: [Bool]) -> Tree {
+fn copy_of(tree: Tree, is_kept: [Bool], placement: Placement = :late) -> Tree {
   var sizer = Sizer.new(tree)
-  _ = sizer.lay_out(is_kept)
+  _ = sizer.lay_out(is_kept, placement)
   tree.keeping(is_kept, sizer.placed)
 }
 
 test "a copy keeps the chosen steps' bytes" (growths: List<Growth>, drops: List<u8>) {
   (tree, states) = grow(line(20) + growths)
   is_kept = List.filled_by(states.size, i => not drops.any(drop => Int(drop) % states.size == i))
-  kept = copy_of(tree, is_kept)
+  kept = copy_of(tree, is_kept, each(Placement.all))
   indexes = List.filled_by(states.size, i => i).filter(i => is_kept[i])
   expect states_of(kept) == indexes.map(i => states[i])
   expect kept.steps.map(step => step.id) == indexes.map(i => tree.steps[i].id)

@@ -46,3 +46,44 @@ test "they're refused if not even one snapshot fits" {
   expect history.save() fails Full { max_file_size: 4000, .. }
   expect Storage.bytes_written == 0
 }
+
+test "they're saved after a long session too" {
+  var history = variations(20_000)
+  for count in 0..5000 { history.set(2000, u16(count).le_bytes()) }
+  expect history.save() > 0 and History.open(defaults, 20_000).bookmarks.size == 22
+}
+
+test "they share the preset's snapshot though it isn't bookmarked, while there's room for it" {
+  var history = variations(20_000)
+  history.remove_bookmark(2)
+  for count in 0..each(0, 500) { history.set(2000, u16(count).le_bytes()) }
+  expect history.save() == 0
+}
+
+// The snapshot can go on step 2 or step 3, and on step 3 it takes the place of a large patch.
+test "a snapshot isn't moved up if that would make the file larger" {
+  var history = History.open(defaults, 8400)
+  history.bookmark(1)
+  for (size, value) in [(100, u8(1)), (4000, u8(2))] {
+    history.set(0, List.filled(size, value))
+    history.bookmark(history.current)
+  }
+
+  history.set(0, [3; 4096])
+  history.undo()
+  expect history.save() == 1
+}
+
+test "the limit that README.md gives is enough, however much the sounds differ" {
+  (size, bookmarks) = (each(0, 1, 127, 128, 20_000), each(0, 1, 130))
+  limit = (bookmarks + 3) * (size + 32)
+  var history = History.start_over(List.filled(size, u8(0)), limit)
+  for preset in 1..=bookmarks {
+    history.bookmark(history.current)
+    history.set(0, List.filled(size, u8(preset)))
+  }
+
+  history.drag(0, List.filled(size, u8(255)))
+  history.save()
+  expect History.open(history.parameters, limit).parameters == List.filled(size, u8(255))
+}

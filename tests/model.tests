@@ -151,20 +151,48 @@ fn Model.records(self) -> List<ModelRecord> {
   })
 }
 
+// A snapshot goes on the step whose replay would be too long, or else as far above it as will do.
+type Placement = late | early
+
 // The size of a file with just this in it.
-fn Model.file_size(self) -> Int {
-  var size = @fixed_size() + @drag_size(), replays = List<Int>()
-  for record in @records() {
-    if record.base is some(base) and replays[base] + record.patch_size < @sound.size {
-      size += record.as_patch
-      replays.push(replays[base] + record.patch_size + 1)
-    } else {
-      size += record.as_snapshot
-      replays.push(0)
+fn Model.file_size(self, placement: Placement) -> Int {
+  records = @records()
+  var is_whole = records.map(record => record.base is none)
+
+  // Early placement starts from the newest step, and goes up from each until the cost is too high.
+  if placement is :early {
+    for top in reverse 1..records.size {
+      is_whole[top] = List.filled_by(records.size - top, i => top + i).any(bottom => {
+        cost_up_to(records, is_whole, bottom, top) is some(cost) and cost > @sound.size
+      })
     }
   }
 
-  size
+  var replays = List<Int>()
+  for i, record in records {
+    replay = if record.base is some(base) { replays[base] + record.patch_size + 1 } else { 0 }
+    if replay > @sound.size { is_whole[i] = true }
+    replays.push(if is_whole[i] { 0 } else { replay })
+  }
+
+  sizes = List.filled_by(records.size, i => {
+    if is_whole[i] { records[i].as_snapshot } else { records[i].as_patch }
+  })
+
+  @fixed_size() + @drag_size() + sizes.sum()
+}
+
+// The cost of the patches from one step up to another, or none if a snapshot is in the way or it
+// isn't above.
+fn cost_up_to(records: [ModelRecord], is_whole: [Bool], bottom: Int, top: Int) -> Int? {
+  var cost = records[top].patch_size + 1, at = bottom
+  while at != top {
+    if at < top or is_whole[at] { return none }
+    cost += records[at].patch_size + 1
+    at = try records[at].base
+  }
+
+  cost
 }
 
 // A save may not be refused at this limit, wherever snapshots go.
@@ -176,12 +204,24 @@ fn Model.promised_limit(self) -> Int {
 }
 
 // The size of a file with just the current and bookmarked steps.
-fn Model.least_file_size(self) -> Int { @without(@drop_order()).file_size() }
+fn Model.least_file_size(self) -> Int {
+  least = @without(@drop_order())
+  min(least.file_size(:late), least.file_size(:early))
+}
 
-// Whether a quarter of the room that protected steps don't need is free after `count` steps go.
-fn Model.is_roomy_without(self, count: Int, limit: Int) -> Bool {
-  size = @without(@drop_order()[..count]).file_size()
-  limit - size >= max(limit - @least_file_size(), 0) / 4
+// How many steps have to go for a quarter of the room that protected steps don't need to be free,
+// and the size of the file then. It takes the placement that suits those steps better, if it can.
+fn Model.pruning(self, limit: Int) -> (Int, Int)? {
+  order = @drop_order()
+  target = limit - max(limit - @least_file_size(), 0) / 4
+  for placement in Placement.all.sorted_by(placement => @without(order).file_size(placement)) {
+    for count in 0..=order.size {
+      size = @without(order[..count]).file_size(placement)
+      if size <= target { return (count, size) }
+    }
+  }
+
+  none
 }
 
 fn Model.matches(self, history: History) -> Bool {
@@ -303,7 +343,7 @@ fn World.save(edit self, can_fail: Bool) {
       }
       Full(full) => {
         expect full.needed == @model.least_file_size() and full.needed > @limit
-        expect full.needed <= @model.promised_limit()
+        expect full.needed <= @model.promised_limit() and @model.pruning(@limit) is none
         expect @disk.bytes_written == written
         @refusals += 1
       }
@@ -315,14 +355,12 @@ fn World.save(edit self, can_fail: Bool) {
 
   expect count == @model.steps.size - @history.steps().size
   if count > 0 {
-    expect @model.is_roomy_without(count, @limit)
-    for fewer in 0..count { expect not @model.is_roomy_without(fewer, @limit) }
+    expect @model.pruning(@limit) == (count, @disk.contents().size)
   }
 
   @pruned += count
   @model = @model.pruned_to(@history.steps()) else panic("pruning took the wrong steps")
   expect @model.matches(@history)
-  if count > 0 { expect @disk.contents().size == @model.file_size() }
   @saved = @model
   @attempts.clear()
 }
