@@ -239,6 +239,7 @@ spec fn History.has_marks(self, marks: Marks) -> Bool {
 }
 
 fn History.marks(self) -> Marks {
+  claim never panics
   claim @has_marks(result)
   claim result.drag.is_empty() == not @has_moved()
 
