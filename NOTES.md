@@ -30,8 +30,8 @@
 1. Going back to a step gives me exactly the bytes that it had, and does so quickly.
 2. After a crash or a power cut, I get my last save, or the one that was under way, and never a mix.
 3. Pruning never takes the step that I'm on, or one that I bookmarked.
-4. The file never outgrows its limit. A save is refused only if my current and bookmarked steps
-   alone don't fit, along with a drag that's under way, and a refusal costs me nothing.
+4. The file never outgrows its limit. A save is refused as full only if my current and bookmarked
+   steps alone don't fit, along with a drag that's under way, and a refusal costs me nothing.
 5. Editing after an undo keeps the branch that I left.
 6. One drag of a knob is one step.
 7. When a save succeeds, the disk that I saved to reopens at that save, until something else writes
@@ -39,6 +39,7 @@
 8. Bookmarks that differ a little take little room. A save is never refused if the limit has room
    for the first current or bookmarked step stored whole, three times the others and any drag stored
    as patches, and the file's fixed parts and marks.
+9. No file can make the package panic.
 
 ## Other rules
 - An edit or a drag that leaves the bytes as they were makes no step.
@@ -52,8 +53,8 @@
 - Snapshots move only when a save runs out of room. They then go as near the root as will do, if
   that makes the protected steps smaller or is the only way to fit.
 - If a step's parent is pruned, undo goes to its nearest ancestor that's left.
-- A saved step's id is never reused. Ids of steps that a crash or damage lost may be. A save panics
-  past 2^56 ids, which only a forged file can reach.
+- A saved step's id is never reused. Ids of steps that a crash or damage lost may be.
+- A history that has run out of ids can still be edited. It can't be saved again, even after an undo.
 - Only a save prunes, so unsaved steps take up memory without a limit.
 - A save with nothing new writes nothing, unless it's the first, follows a disk error or finds
   another file. It still looks at the disk, so it can fail.

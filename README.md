@@ -58,7 +58,9 @@ histories share a disk, the last to save wins. Let one of those saves end before
 
 `open` fails with `BadFile` if the file is foreign, damaged or for another size of parameters.
 `save` fails with `Full` if the current and bookmarked steps don't fit, so remove a bookmark and
-save again. Either may fail with `DiskFailed`. A failed save leaves the history in memory as it was.
+save again. It fails with `OutOfIds` after 2^56 steps, which only a forged file comes near, and then
+you can keep the sound with `start_over`. Either call may fail with `DiskFailed`. A failed save
+leaves the history in memory as it was.
 
 Only `open`, `salvage` and `save` touch the disk. Use a history from one thread, and not the audio
 thread, since most calls allocate and `save` waits for the disk.
@@ -136,11 +138,12 @@ These hold for calls that return. Indexes and sums that aren't proved safe are c
   the stamp and the version that the last save left. It never appends to any other file.
 - A save never removes the current step or a bookmarked one, never changes the bytes of a step that
   stays, and never changes the sound. One that fails removes no step.
-- A save is refused only if a file of just the current and bookmarked steps, and any drag that's
-  under way, would be over the limit. A refusal writes nothing and changes nothing.
-- Whatever the tree's shape, a save is never refused if there's room for one whole copy and three
+- A save fails with `Full` only if a file of just the current and bookmarked steps, and any drag
+  that's under way, would be over the limit. That refusal writes nothing and changes nothing.
+- Whatever the tree's shape, it's never refused so if there's room for one whole copy and three
   times the patches, as "Choosing a limit" counts them. That a patch is small is only tested.
 - A pruned history is as large as it was measured to be, and isn't built in memory unless it fits.
+- A save fails with `OutOfIds` just when the next id is over 2^56, and writes and changes nothing.
 - No write takes the file or its copy past the limit, going by the bytes that have been written.
 - A copy is written and synced before it's renamed, and a write only counts as done once it has
   been synced. After opening, or a write that fails, nothing is appended until the file has been
@@ -152,7 +155,6 @@ These hold for calls that return. Indexes and sums that aren't proved safe are c
 ## What's checked at run time
 
 - That the steps which pruning has chosen to keep do fit, before they're copied.
-- That a history which is saved has made fewer than 2^56 steps, which is all that a file can number.
 
 ## What's only tested
 
@@ -168,6 +170,7 @@ itself how large a file is.
   it may, and where undo and redo lead after it. A long history is only tested to stop where one
   step fewer wouldn't do.
 - Where snapshots go, how large patches are, and that `(bookmarks + 3) * (size + 32)` is enough.
+- That no file which opens makes a later call panic. Files are forged with the right checksums.
 - That redo retraces a whole series of undos, and that an edit or a jump makes it forget them.
 - That damage is reported if a whole save follows it, that `salvage` finds the saves before it, and
   that a deleted file's saves are ignored. Damage that runs to the end of the file may look like a

@@ -15,6 +15,9 @@ import leb128
 import ./patch
 import ./tree { StepId, Tree, descendants_are_newer, records_settle_steps }
 
+// A larger number wouldn't load.
+pub const max_next_id = 1 << 56
+
 // All that's saved besides the steps.
 pub data Marks {
   next_id: StepId,
@@ -22,7 +25,7 @@ pub data Marks {
   last_undone: StepId,  // where retracing every undo would lead, which may be the current step
   bookmarks: List<StepId>,  // in ascending order
   drag: List<u8>,  // the patch from the current step to the sound, which is empty outside a drag
-} where Int(next_id) <= Size.largest()  // A larger number wouldn't load.
+} where Int(next_id) <= max_next_id
 
 // A history as a file has it. Each of its marks names a step in its tree.
 pub data Stored { tree: Tree, marks: Marks, undone: List<StepId> }

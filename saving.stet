@@ -32,6 +32,14 @@ Full is Shown {
   }
 }
 
+// A save was refused, since a file can't number any more steps. Only a forged file comes near that.
+// To keep the sound, save a `History.start_over` of it.
+pub data OutOfIds {}
+
+OutOfIds is Shown {
+  fn text(self) -> Text { "the undo history has run out of step ids" }
+}
+
 // What the last successful save wrote.
 type Saved { marks: Marks, records_size: Size }
 
@@ -142,7 +150,8 @@ pub fn History.start_over(parameters: [u8], max_file_size: FileSize) -> History 
 // Makes the history durable, along with any drag that's under way, which carries on afterward.
 // Returns how many steps it pruned to make room. If it fails, the history in memory is as it was,
 // and the save can be tried again. A file that isn't as the last save left it is replaced.
-pub fn History.save(edit self) -> ignorable Int fails Full | DiskFailed uses Storage, Random {
+pub fn History.save(edit self) -> ignorable Int fails Full | OutOfIds | DiskFailed
+    uses Storage, Random {
   claim @parameters == old @parameters and @current == old @current and @bookmarks == old @bookmarks
   claim @dragged == old @dragged
   claim if succeeds { result == old @tree.steps.size - @tree.steps.size }
@@ -152,6 +161,14 @@ pub fn History.save(edit self) -> ignorable Int fails Full | DiskFailed uses Sto
   claim if fails Full(_) { identical(self, old self) }
   claim if fails Full {
     Storage.append never called
+      and Storage.write_copy never called
+      and Storage.install_copy never called
+  }
+
+  claim (fails OutOfIds) == (Int(old @next_id) > saves.max_next_id)
+  claim if fails OutOfIds(_) {
+    identical(self, old self)
+      and Storage.append never called
       and Storage.write_copy never called
       and Storage.install_copy never called
   }
@@ -190,6 +207,8 @@ pub fn History.save(edit self) -> ignorable Int fails Full | DiskFailed uses Sto
   claim every id in @bookmarks {
     if (old @tree).has(id) { @tree.has(id) }
   }
+
+  if Int(@next_id) > saves.max_next_id { fail OutOfIds {} }
 
   marks = @marks()
   if @journal.is_as_left() and @saved is some(saved) {
@@ -239,6 +258,7 @@ spec fn History.has_marks(self, marks: Marks) -> Bool {
 }
 
 fn History.marks(self) -> Marks {
+  proved require Int(@next_id) <= saves.max_next_id
   claim never panics
   claim @has_marks(result)
   claim result.drag.is_empty() == not @has_moved()

@@ -4,7 +4,7 @@ import codec
 import crc
 import leb128
 import random
-import undohistory { BadFile, History }
+import undohistory { BadFile, History, OutOfIds }
 import undohistory/simulated { SimulatedDisk }
 import undohistory/storage { Storage }
 
@@ -19,10 +19,24 @@ test "a history that has run out of ids fails to save, and loses nothing" {
     var history = History.open([0; 4], 4096)
     expect history.parameters == [0, 0, 0, 0]
     history.set(0, [1])
-    expect history.save() fails _
+    expect history.save() fails OutOfIds {}
     expect Storage.contents() == last_id_file() and Storage.bytes_written == 0
     expect history.parameters == [1, 0, 0, 0]
     expect history.undo() and history.parameters == [0, 0, 0, 0]
+  }
+}
+
+test "the last id can still be saved, and the sound can be kept after it by starting over" {
+  with Storage = SimulatedDisk.new(last_id_file()) {
+    var history = History.open([0; 4], 4096)
+    history.drag(0, [1])
+    history.save()
+
+    var reopened = History.open([0; 4], 4096)
+    expect reopened.save() fails OutOfIds {}
+    var restarted = History.start_over(reopened.parameters, 4096)
+    restarted.save()
+    expect History.open([0; 4], 4096).parameters == [1, 0, 0, 0]
   }
 }
 

@@ -2,7 +2,7 @@
 // pruning, disk errors, crashes and power cuts.
 
 import random
-import undohistory { DiskFailed, Full, History, NoSuchStep, StepId }
+import undohistory { DiskFailed, Full, History, NoSuchStep, OutOfIds, StepId }
 import undohistory/simulated { Fault, SimulatedDisk }
 import undohistory/storage { Storage }
 
@@ -347,6 +347,7 @@ fn World.save(edit self, can_fail: Bool) {
         expect @disk.bytes_written == written
         @refusals += 1
       }
+      OutOfIds(_) => panic("it has made few steps")
     }
 
     expect @model.matches(@history)

@@ -1,4 +1,4 @@
-import undohistory { BadFile, DiskFailed, Full, History, NoSuchStep, OutOfRange }
+import undohistory { BadFile, DiskFailed, Full, History, NoSuchStep, OutOfIds, OutOfRange }
 import undohistory/simulated { SimulatedDisk }
 import undohistory/storage { Storage }
 
@@ -201,6 +201,7 @@ test "a plugin may have no parameters" {
 test "each failure says what went wrong" {
   expect "{Full { needed: 133, max_file_size: 100 }}"
     == "the current and bookmarked steps need 133 bytes, but max_file_size is 100"
+  expect "{OutOfIds {}}" == "the undo history has run out of step ids"
   expect "{BadFile.other_size(2)}" == "the undo history is for 2 bytes of parameters"
   expect "{DiskFailed { reason: "it's full" }}" == "the disk failed: it's full"
   expect "{NoSuchStep { id: 7 }}" == "there's no step 7"
