@@ -151,6 +151,7 @@ These hold for calls that return. Indexes and sums that aren't proved safe are c
 - If a file ends partway through a save that was being appended, the parser finds just the saves
   before it, and reports no damage.
 - No file, however damaged, makes the code that parses it and restores its current step panic.
+  Nor can any later call but `save` panic, short of the 2^63rd step, and no file opens past 2^56.
 
 ## What's checked at run time
 
@@ -170,7 +171,7 @@ itself how large a file is.
   it may, and where undo and redo lead after it. A long history is only tested to stop where one
   step fewer wouldn't do.
 - Where snapshots go, how large patches are, and that `(bookmarks + 3) * (size + 32)` is enough.
-- That no file which opens makes a later call panic. Files are forged with the right checksums.
+- That no file which opens makes `save` panic. Files are forged with the right checksums.
 - That redo retraces a whole series of undos, and that an edit or a jump makes it forget them.
 - That damage is reported if a whole save follows it, that `salvage` finds the saves before it, and
   that a deleted file's saves are ignored. Damage that runs to the end of the file may look like a

@@ -116,6 +116,7 @@ pub fn History.open(defaults: [u8], max_file_size: FileSize) -> History fails Ba
   claim never uses Storage except [Storage.read]
   claim Storage.read.calls.size == 1
   claim if succeeds { result.is_unwritten(max_file_size) }
+  claim if succeeds { Int(result.next_id) <= saves.max_next_id + 1 }  // A drag may have ended.
   claim every earlier: History {
     if has_read_save_of(earlier, defaults.size) { succeeds and result.resumes(earlier) }
   }
@@ -129,6 +130,7 @@ pub fn History.salvage(defaults: [u8], max_file_size: FileSize) -> History
   claim never uses Storage except [Storage.read]
   claim Storage.read.calls.size == 1
   claim if succeeds { result.is_unwritten(max_file_size) }
+  claim if succeeds { Int(result.next_id) <= saves.max_next_id + 1 }  // A drag may have ended.
   claim every earlier: History {
     if has_read_save_of(earlier, defaults.size) { succeeds and result.resumes(earlier) }
   }

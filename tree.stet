@@ -141,7 +141,7 @@ pub fn Tree.find(self, id: StepId) -> Index? {
 
 // Adds a step that has `parameters`, where `change` is the patch that makes those from its base.
 pub fn Tree.add(edit self, id: StepId, parent: Index?, change: [u8], parameters: [u8]) -> Index {
-  require parameters.size == @parameter_size
+  require parameters.size == @parameter_size, id > @last_id(), (parent else -1) < @steps.size
   proved require if @sounds.get(parent else (@steps.size - 1)) is some(base) {
     patch.fits(change, base.size) and patch.applied(change, base) == parameters
   }
@@ -289,6 +289,7 @@ pub fn base_of(index: Index, parent: Index?) -> Index? { parent else Size.of(ind
 // Returns the next step's replay cost if it's stored as a patch, or none if it has to be a
 // snapshot. A patch costs one more than its size, so that even empty ones can't pile up for ever.
 fn Tree.replay_with(self, parent: Index?, patch_size: Size) -> Size? {
+  require (parent else -1) < @steps.size
   claim if result is some(replay) { patch_size < replay <= @parameter_size }
 
   replay = @steps[try base_of(@steps.size, parent)].replay + patch_size + 1
@@ -297,7 +298,7 @@ fn Tree.replay_with(self, parent: Index?, patch_size: Size) -> Size? {
 
 fn Tree.push(edit self, id: StepId, parent: Index?, body: [u8], replay: Size) -> Index {
   spec base = parent else (old @steps.size - 1)
-  require replay <= @parameter_size, id > @last_id()
+  require replay <= @parameter_size, id > @last_id(), (parent else -1) < @steps.size
   proved require if replay == 0 {
     body.size == @parameter_size
   } else {

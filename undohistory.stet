@@ -95,6 +95,7 @@ spec fn overwritten(block: [u8], at: Int, bytes: [u8]) -> [u8]? {
 pub fn History.set(edit self, at: Int, bytes: [u8]) fails OutOfRange {
   spec edited = overwritten(old @parameters, at, bytes)
 
+  claim never panics except [no_more_ids]
   claim if edited is none {
     fails and identical(self, old self)
   } else {
@@ -123,6 +124,7 @@ pub fn History.set(edit self, at: Int, bytes: [u8]) fails OutOfRange {
 pub fn History.drag(edit self, at: Int, bytes: [u8]) fails OutOfRange {
   spec edited = overwritten(old @parameters, at, bytes)
 
+  claim never panics
   claim never allocates
   claim identical(@tree, old @tree) and @current == old @current
   claim if edited is none {
@@ -139,6 +141,7 @@ pub fn History.drag(edit self, at: Int, bytes: [u8]) fails OutOfRange {
 
 // Call this when the user lets go of the knob. `set`, `undo`, `redo` and `jump` end a drag too.
 pub fn History.end_drag(edit self) {
+  claim never panics except [no_more_ids]
   claim @has_ended_drag_of(old self) and @tree.steps.size == (old self).step_count()
   claim @current == (old self).landing() and @parameters == old @parameters
   claim if (old self).has_moved() {
@@ -152,7 +155,7 @@ pub fn History.end_drag(edit self) {
   if not change.is_empty() {
     _ = @tree.add(@next_id, @index(), change, @parameters)
     @current = @next_id
-    @next_id += 1
+    @next_id = StepId(Int(@next_id).checked_add(1) else no_more_ids())
     @undone.clear()
     @settled[span.from..span.to].copy_from(@parameters[span.from..span.to])
   }
@@ -164,6 +167,7 @@ pub fn History.end_drag(edit self) {
 pub fn History.undo(edit self) -> ignorable Bool {
   spec from = (old self).landing()
 
+  claim never panics except [no_more_ids]
   claim @has_ended_drag_of(old self) and @tree.steps.size == (old self).step_count()
   claim result == (@tree.parent_of(from) is not none)
     and @current == (@tree.parent_of(from) else from)
@@ -182,6 +186,7 @@ pub fn History.undo(edit self) -> ignorable Bool {
 pub fn History.redo(edit self) -> ignorable Bool {
   spec from = (old self).landing()
 
+  claim never panics except [no_more_ids]
   claim @has_ended_drag_of(old self) and @tree.steps.size == (old self).step_count()
   claim result == any step in @tree.steps { @tree.parent_of(step.id) == from }
   claim Tree.restore.calls.size <= 1
@@ -207,6 +212,7 @@ pub fn History.redo(edit self) -> ignorable Bool {
 
 // Goes to any step, on any branch.
 pub fn History.jump(edit self, id: StepId) fails NoSuchStep {
+  claim never panics except [no_more_ids]
   claim if (old @tree).has(id) { succeeds } else { fails and identical(self, old self) }
   claim if succeeds {
     @has_ended_drag_of(old self) and @tree.steps.size == (old self).step_count()
@@ -223,6 +229,7 @@ pub fn History.jump(edit self, id: StepId) fails NoSuchStep {
 
 // Protects a step from pruning.
 pub fn History.bookmark(edit self, id: StepId) fails NoSuchStep {
+  claim never panics
   claim succeeds == @tree.has(id)
   claim @parameters == old @parameters and @current == old @current
   claim every other: StepId {
@@ -235,6 +242,7 @@ pub fn History.bookmark(edit self, id: StepId) fails NoSuchStep {
 }
 
 pub fn History.remove_bookmark(edit self, id: StepId) {
+  claim never panics
   claim @parameters == old @parameters and @current == old @current
   claim every other: StepId {
     @bookmarks.has(other) == ((old @bookmarks).has(other) and other != id)
@@ -245,6 +253,7 @@ pub fn History.remove_bookmark(edit self, id: StepId) {
 
 // Lists the steps, oldest first.
 pub fn History.steps(self) -> List<StepId> {
+  claim never panics
   claim saves.is_ascending(result) and every id: StepId { result.has(id) == @tree.has(id) }
 
   @tree.steps.map(step => step.id)
@@ -252,6 +261,7 @@ pub fn History.steps(self) -> List<StepId> {
 
 // Returns the step that an undo from this one leads to.
 pub fn History.parent(self, id: StepId) -> StepId? fails NoSuchStep {
+  claim never panics
   claim if @tree.has(id) { succeeds and result == @tree.parent_of(id) } else { fails }
 
   @tree.steps[try @tree.steps[@index_of(id)].parent].id
@@ -275,6 +285,8 @@ fn History.span_of(self, at: Int, bytes: [u8]) -> Span fails OutOfRange {
 
 // Gives both blocks a step's bytes, and returns its id.
 fn recall(steps: Tree, index: Index, edit settled: [u8], edit parameters: [u8]) -> StepId {
+  require index < steps.steps.size, settled.size == parameters.size == steps.parameter_size
+
   steps.restore(index, edit settled)
   parameters.copy_from(settled)
   steps.steps[index].id
@@ -285,3 +297,6 @@ fn History.index_of(self, id: StepId) -> Index fails NoSuchStep {
 }
 
 fn History.index(self) -> Index { @tree.find(@current) else panic("the current step is kept") }
+
+// A file's ids stop at 2^56, so it would take centuries of edits to get here.
+fn no_more_ids() -> never { panic("the step ids have overflowed") }
