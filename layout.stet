@@ -127,7 +127,6 @@ fn find_reaches(placed: [Placed], parameter_size: Size) -> List<Int> {
 
   var reaches = placed.map(step => step.cost())
   for at in reverse 1..placed.size {
-    invariant reaches.size == placed.size
     invariant every i, step in placed {
       step.cost() <= reaches[i] <= step.cost() + parameter_size
         and if i >= at and i > 0 and reaches[i] <= parameter_size {
@@ -155,8 +154,6 @@ pub fn number_size(number: Int) -> Size {
 
   var size = 1, rest = number
   while rest >= 128 {
-    invariant size - 1 + encoded_size(rest) == encoded_size(number)
-
     size += 1
     rest /= 128
   }

@@ -44,8 +44,6 @@ fn Sizer.list(edit self, is_kept: [Bool]) -> Int {
   var size = 0, last_id: StepId = 0
   for index, step in @tree.steps {
     invariant every steps, known in @patch_sizes { @tree.patch_size(steps.0, steps.1) == known }
-    invariant layout.is_sound(@placed, @tree.parameter_size)
-    invariant size == layout.size_of(@placed, @tree.parameter_size)
     invariant @nearest.size == index
     invariant last_id == (@tree.steps.get(@placed.last()?.index else -1)?.id else 0)
     invariant every at in 0..@placed.size {

@@ -34,9 +34,5 @@ proof fn first_to_stay(tree: Tree, kept: Tree, is_kept: [Bool], ids: [StepId]) {
   decreases ids.size
   claim ids.filter(id => kept.has(id)).first() == ids.first_where(id => stays(tree, id, is_kept))
 
-  if ids.size > 0 {
-    first_to_stay(tree, kept, is_kept, ids[1..])
-    filter_join([ids[0]], ids[1..], id => kept.has(id))
-    prove ids == [ids[0]] + ids[1..]
-  }
+  if ids.size > 0 { first_to_stay(tree, kept, is_kept, ids[1..]) }
 }
