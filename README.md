@@ -82,8 +82,8 @@ A provider implements the port in storage.stet, which says what each call has to
 `inspect` after it writes, and the next save calls it first, to see if that file is still there.
 - Look at the file that `read` would find now, and not at one that you hold open. Return its size,
   its first `count` bytes and a `version`. A missing file is an empty one, and isn't a failure.
-- The version is any text that stays the same until the file is written or replaced, whether by you
-  or by another program. demo/real_file.stet uses the device, the inode and the file's times. The
+- The version is any text that changes when the file is written or replaced, by you or by another
+  program, and not otherwise. demo/real_file.stet uses the device, inode and times of the file. The
   package checks the size and the file's stamp itself, so only the version shows a change that keeps
   both. A disk with a coarse clock can hide one that comes within a tick of a save.
 - `append` adds to the file that `inspect` described, even if another provider installed it.
@@ -109,8 +109,8 @@ disk's syncs. `set` includes an undo before every tenth edit.
 
 | File limit | Steps kept | `drag` | `set` | `jump` | `open` | `save` that prunes | Peak memory |
 |-|-|-|-|-|-|-|-|
-| 1 MiB | 44,000 | 2 ns | 0.7 µs | 6 µs | 3 ms | 20 ms | 16 MB |
-| 64 MiB | 2,800,000 | 2 ns | 0.7 µs | 15 µs | 0.2 s | 1.4 s | 700 MB |
+| 1 MiB | 44,000 | 2 ns | 0.7 µs | 6 µs | 3 ms | 20 ms | 20 MB |
+| 64 MiB | 2,800,000 | 2 ns | 0.7 µs | 15 µs | 0.2 s | 1.4 s | 830 MB |
 
 ## What's proved
 
@@ -140,7 +140,7 @@ These hold for calls that return. Indexes and sums that aren't proved safe are c
   stays, and never changes the sound. One that fails removes no step.
 - A save fails with `Full` only if a file of just the current and bookmarked steps, and any drag
   that's under way, would be over the limit. That refusal writes nothing and changes nothing.
-- Whatever the tree's shape, it's never refused so if there's room for one whole copy and three
+- Whatever the tree's shape, it never fails with `Full` if there's room for one whole copy and three
   times the patches, as "Choosing a limit" counts them. That a patch is small is only tested.
 - A pruned history is as large as it was measured to be, and isn't built in memory unless it fits.
 - A save fails with `OutOfIds` just when the next id is over 2^56, and writes and changes nothing.
@@ -151,7 +151,7 @@ These hold for calls that return. Indexes and sums that aren't proved safe are c
 - If a file ends partway through a save that was being appended, the parser finds just the saves
   before it, and reports no damage.
 - No file, however damaged, makes the code that parses it and restores its current step panic.
-  Nor can any later call but `save` panic, short of the 2^63rd step, and no file opens past 2^56.
+  Nor does any later call but `save` panic, unless ids reach 2^63. A file's ids stop at 2^56.
 
 ## What's checked at run time
 

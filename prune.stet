@@ -30,8 +30,8 @@ pub spec fn is_least_size(size: Int, tree: Tree, marks: Marks) -> Bool {
   }
 }
 
-// Whether a payload of this size has no more room than it takes for the marks, the first protected
-// step stored whole, and three times the other protected steps stored as patches.
+// Whether this is no more than the size of the marks, the first protected step stored whole, and
+// three times the other protected steps stored as patches.
 pub spec fn is_within_allowance(size: Int, tree: Tree, marks: Marks) -> Bool {
   is_protected = tree.steps.map(step => marks.protects(step.id))
   any placed: List<Placed> {
