@@ -1,11 +1,9 @@
 # Notes
 
 ## Open questions about the spec
-- **In rule 8, what is each step a patch on?** It's taken to be its nearest current or bookmarked
-  ancestor, or else the protected step before it, since a file can store nothing else. So if the
-  defaults are bookmarked and a preset isn't, each bookmarked variation of that preset counts as a
-  large patch, and takes that much once the preset is pruned. Bookmarking the preset avoids it. The
-  alternatives are a new file format, or to keep such a step ahead of newer ones.
+- **If one step is declined and another comes out the wrong size, which does the error give?** It's
+  taken to be the older of the two, whichever happened to it. A declined step only counts if it's
+  current or bookmarked. The alternative is for one kind always to come first.
 
 ## Rules that must always hold
 1. Going back to a step gives me exactly the bytes that it had, and does so quickly.
@@ -19,11 +17,28 @@
    there.
 8. Bookmarks that differ a little take little room. A save is never refused as full if the limit has
    room for the first current or bookmarked step stored whole, three times the others and any drag
-   stored as patches, and the file's fixed parts and marks.
+   stored as patches, and the file's fixed parts and marks. Each is a patch on its nearest current
+   or bookmarked ancestor, or else on the one of those steps before it.
 9. No file can make the package panic.
+10. After an update, each step has exactly what the conversions give for its old bytes. It's never
+    converted twice, or read as another layout.
+11. An update never costs me my sound or a bookmark, even if it fails or the host crashes during it.
 
 ## Other rules
-- The parameters are one block of bytes of a fixed size, which the plugin lays out as it likes.
+- The parameters are one block of bytes, which the plugin lays out as it likes. Each layout has a
+  fixed size, and a number from 0 to 65,535 that the file remembers. No number means 0.
+- A version of this package from before layouts opens a file at layout 0, and refuses any other.
+- Opening checks for damage, then the file's layout, and then its size. It refuses a newer layout,
+  or one that the conversions don't lead up from, and the error gives that layout.
+- If two conversions are from one layout, the first is used. Those that a file doesn't need are
+  ignored.
+- An upgrade ends a saved drag, and then converts each step, even to the same bytes as its parent's.
+  Ids, parents, bookmarks, the current step and redo stay, and the new defaults play no part.
+- A step that a conversion declines is left out as if it had been pruned. Opening fails if it's
+  current or bookmarked, or if any step comes out the wrong size.
+- An upgrade keeps its steps even beyond the limit, and the file stays as it was until the next
+  save. That save replaces it, and may prune or be refused like any other.
+- What a history says about its upgrade is about how it opened, so a save doesn't clear it.
 - An edit or a drag that leaves the bytes as they were makes no step.
 - `set`, `undo`, `redo` and `jump` end a drag first. A save or a bookmark doesn't, and until the
   drag ends, the current step is the one that it began from.
@@ -34,8 +49,9 @@
   recently. The oldest unprotected steps go after them.
 - Pruning stops once a quarter of the room that protected steps don't need is free. Past about 1,000
   steps, or 240 with 4 KiB of parameters, it may stop wherever one step fewer wouldn't do.
-- Snapshots move only when a save runs out of room. They then go as near the root as will do, if
-  that makes the protected steps smaller or is the only way to fit.
+- An upgrade puts snapshots where making its steps one by one would. Otherwise they move only when a
+  save runs out of room. They then go as near the root as will do, if that makes the protected steps
+  smaller or is the only way to fit.
 - If a step's parent is pruned, undo goes to its nearest ancestor that's left.
 - A saved step's id is never reused. Ids of steps that a crash or damage lost may be.
 - A history that has run out of ids can still be edited, but not saved, even after an undo.
