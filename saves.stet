@@ -4,9 +4,11 @@
 // - the next id, the current one, and how far beyond that `last_undone` is
 // - 0 if the bookmarks are unchanged, or else one more than their count, and the gaps between them
 // - the size of the drag's patch, and that patch
+// - in the first only, and unless it's 0, a zero and then the number of the parameters' layout
 // - the records of the steps that are new
 //
-// The numbers are LEB128.
+// The numbers are LEB128. No step's record starts with a zero, so a version of this package from
+// before layouts refuses a file that has one.
 
 part proofs/saves
 
@@ -25,6 +27,7 @@ pub data Marks {
   last_undone: StepId,  // where retracing every undo would lead, which may be the current step
   bookmarks: List<StepId>,  // in ascending order
   drag: List<u8>,  // the patch from the current step to the sound, which is empty outside a drag
+  layout: u16 = 0,  // how the plugin lays out its parameters, which is the same throughout a file
 } where Int(next_id) <= max_next_id
 
 // A history as a file has it. Each of its marks names a step in its tree.
@@ -55,7 +58,11 @@ pub spec fn whole_bytes(tree: Tree, marks: Marks) -> [u8] {
 }
 
 pub spec fn head_bytes(parameter_size: Size, marks: Marks) -> [u8] {
-  leb128.encoding(parameter_size) + marks_bytes(marks, [])
+  leb128.encoding(parameter_size) + marks_bytes(marks, []) + layout_bytes(marks.layout)
+}
+
+spec fn layout_bytes(layout: u16) -> [u8] {
+  if layout == 0 { [] } else { number(0) + number(layout) }
 }
 
 pub spec fn marks_bytes(marks: Marks, earlier_bookmarks: [StepId]) -> [u8] {
@@ -87,6 +94,7 @@ pub spec fn spell(payloads: [[u8]], saves: [Stored]) -> Bool {
     save.marks.suit(save.tree, save.undone)
       and if saves.get(index - 1) is some(earlier) {
         earlier.tree.is_start_of(save.tree)
+          and earlier.marks.layout == save.marks.layout
           and payloads[index]
             == marks_bytes(save.marks, earlier.marks.bookmarks)
               + save.tree.records[earlier.tree.records.size..]
@@ -111,6 +119,11 @@ pub fn whole(tree: Tree, marks: Marks) -> List<u8> {
   var out = List<u8>()
   leb128.put(edit out, u64(tree.parameter_size))
   put_marks(edit out, marks, [])
+  if marks.layout != 0 {
+    leb128.put(edit out, 0)
+    leb128.put(edit out, marks.layout)
+  }
+
   out.extend(tree.records)
   out
 }
@@ -207,6 +220,7 @@ pub fn load(payloads: [[u8]]) -> Stored? {
     }
 
     read_marks(edit input, edit marks) catch _ { return none }
+    if index == 0 { marks.layout = try read_layout(edit input) }
     if not tree.load(input.rest) { return none }
   }
 
@@ -231,6 +245,13 @@ pub fn load(payloads: [[u8]]) -> Stored? {
   if marks.bookmarks.any(id => tree.find(id) is none) { return none }
   undone = try tree.path(try tree.find(marks.last_undone), try tree.find(marks.current))
   Stored { tree, marks, undone }
+}
+
+fn read_layout(edit input: cursor.Cursor) -> u16? {
+  if input.rest.first() != 0 { return 0 }
+  _ = read_number(edit input) catch _ { return none }
+  layout = read_number(edit input) catch _ { return none }
+  if layout == 0 { none } else { u16.of(layout) }
 }
 
 data BadBookmark {}

@@ -27,6 +27,38 @@ test "an update brings new steps and marks" {
   expect loaded.marks == later and loaded.undone == [7] and loaded.tree.records == tree.records
 }
 
+test "a layout reads back, and holds for the updates that follow" {
+  first = Marks { ..marks, layout: each(0, 1, 127, 128, 65_535) }
+  later = Marks { ..first, drag: [] }
+  expect load([whole(fork(), first)])?.marks == first
+  expect load([whole(fork(), first), update(first, later, [])])?.marks == later
+}
+
+test "a layout that's out of range or out of place is refused" {
+  head = whole(Tree.new(2), marks)
+  expect load([head + [0, 1] + fork().records]) is not none
+  expect load([head + [0, 0] + fork().records]) is none
+  expect load([head + [0, 0x80, 0x80, 4] + fork().records]) is none
+  expect load([head + [0, 1, 0, 2] + fork().records]) is none
+  expect load([head + [0]]) is none
+  expect load([whole(fork(), marks), update(marks, marks, [0, 1])]) is none
+}
+
+// This is how `load` began before there were layouts. If it failed, so did `open` and `salvage`.
+fn loads_without_layouts(payload: [u8]) -> Bool {
+  var input = cursor.new(payload), found = copy marks
+  var tree = Tree.new(input.varint_size())
+  read_marks(edit input, edit found)
+  tree.load(input.rest)
+}
+
+test "a version from before layouts reads layout 0 and no other" {
+  for layout in 0..=65_535 {
+    payload = whole(fork(), Marks { ..marks, layout: u16(layout) })
+    expect loads_without_layouts(payload) == (layout == 0)
+  }
+}
+
 expect update(marks, Marks { ..marks, drag: [] }, []) == [0xac, 2, 1, 1, 0, 0]
 
 test "marks that don't match the steps are refused" {
@@ -43,7 +75,7 @@ test "marks that don't match the steps are refused" {
 }
 
 test "whatever loads from a changed payload can be restored" {
-  var payload = whole(fork(), marks)
+  var payload = whole(fork(), Marks { ..marks, layout: each(0, 300) })
   for at in 0..payload.size {
     was = payload[at]
     for byte in [u8(0), 1, 2, 3, 0x7f, 0xff] {

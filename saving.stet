@@ -12,6 +12,7 @@ pub type BadFile =
   | foreign  // It isn't a history, or it's from another version of this package.
   | damaged  // It has lost data in a way that no crash would cause. `salvage` may still open it.
   | other_size(Size)  // Its parameters have this many bytes, and the defaults don't.
+  | other_layout(u16)  // It's at this layout, which the plugin can't read.
 
 BadFile is Shown {
   fn text(self) -> Text {
@@ -19,6 +20,7 @@ BadFile is Shown {
       :foreign => "the file isn't an undo history"
       :damaged => "the undo history is damaged"
       :other_size(size) => "the undo history is for {size} bytes of parameters"
+      :other_layout(layout) => "the undo history is for layout {layout} of the parameters"
     }
   }
 }
@@ -33,7 +35,7 @@ Full is Shown {
 }
 
 // A save was refused, since a file can't number any more steps. Only a forged file comes near that.
-// To keep the sound, save a `History.start_over` of it.
+// To keep the sound, save a `History.start_over` of it, at the same layout.
 pub data OutOfIds {}
 
 OutOfIds is Shown {
@@ -74,6 +76,7 @@ spec fn History.resumes(self, earlier: History) -> Bool {
   @parameters == earlier.parameters
     and @current == earlier.landing()
     and @bookmarks == earlier.bookmarks
+    and @layout == earlier.layout
     and @tree.extends(earlier.tree)
     and @tree.steps.size == earlier.step_count()
     and @has_ended_drag_of(earlier)
@@ -81,11 +84,9 @@ spec fn History.resumes(self, earlier: History) -> Bool {
     and @undone == if earlier.has_moved() { [] } else { earlier.undone }
 }
 
-// Whether the file that was read is one that a history with parameters of this size had saved.
-spec fn has_read_save_of(earlier: History, parameter_size: Int) -> Bool {
-  last Storage.read returned :found(file)
-    and earlier.is_saved_in(file)
-    and earlier.parameters.size == parameter_size
+// Whether the file that was read is one that this history had saved.
+spec fn has_read_save_of(earlier: History) -> Bool {
+  last Storage.read returned :found(file) and earlier.is_saved_in(file)
 }
 
 // Whether the calls so far have durably replaced the file with these bytes.
@@ -111,41 +112,55 @@ spec fn has_appended(was: [u8], file: [u8]) -> Bool {
 
 // Opens the history as it was last saved. If there's no file, it starts with `defaults` as its only
 // step. A drag that was under way is ended. Nothing is written until the first save.
-pub fn History.open(defaults: [u8], max_file_size: FileSize) -> History fails BadFile | DiskFailed
-    uses Storage {
-  claim never uses Storage except [Storage.read]
-  claim Storage.read.calls.size == 1
-  claim if succeeds { result.is_unwritten(max_file_size) }
-  claim if succeeds { Int(result.next_id) <= saves.max_next_id + 1 }  // A drag may have ended.
-  claim every earlier: History {
-    if has_read_save_of(earlier, defaults.size) { succeeds and result.resumes(earlier) }
-  }
-
-  read_history(defaults, max_file_size, accepts_damage: false)
-}
-
-// Like `open`, but goes back to the last save before any damage. The next save discards the rest.
-pub fn History.salvage(defaults: [u8], max_file_size: FileSize) -> History
+pub fn History.open(defaults: [u8], max_file_size: FileSize, layout: u16 = 0) -> History
     fails BadFile | DiskFailed uses Storage {
   claim never uses Storage except [Storage.read]
   claim Storage.read.calls.size == 1
-  claim if succeeds { result.is_unwritten(max_file_size) }
-  claim if succeeds { Int(result.next_id) <= saves.max_next_id + 1 }  // A drag may have ended.
-  claim every earlier: History {
-    if has_read_save_of(earlier, defaults.size) { succeeds and result.resumes(earlier) }
+  claim if succeeds {
+    result.is_unwritten(max_file_size) and result.layout == layout
   }
 
-  read_history(defaults, max_file_size, accepts_damage: true)
+  claim if succeeds { Int(result.next_id) <= saves.max_next_id + 1 }  // A drag may have ended.
+  claim every earlier: History {
+    if has_read_save_of(earlier)
+        and earlier.layout == layout
+        and earlier.parameters.size == defaults.size {
+      succeeds and result.resumes(earlier)
+    }
+  }
+
+  read_history(defaults, max_file_size, layout, accepts_damage: false)
+}
+
+// Like `open`, but goes back to the last save before any damage. The next save discards the rest.
+pub fn History.salvage(defaults: [u8], max_file_size: FileSize, layout: u16 = 0) -> History
+    fails BadFile | DiskFailed uses Storage {
+  claim never uses Storage except [Storage.read]
+  claim Storage.read.calls.size == 1
+  claim if succeeds {
+    result.is_unwritten(max_file_size) and result.layout == layout
+  }
+
+  claim if succeeds { Int(result.next_id) <= saves.max_next_id + 1 }  // A drag may have ended.
+  claim every earlier: History {
+    if has_read_save_of(earlier)
+        and earlier.layout == layout
+        and earlier.parameters.size == defaults.size {
+      succeeds and result.resumes(earlier)
+    }
+  }
+
+  read_history(defaults, max_file_size, layout, accepts_damage: true)
 }
 
 // Starts a history without reading the file. Its first save replaces whatever is there.
-pub fn History.start_over(parameters: [u8], max_file_size: FileSize) -> History {
+pub fn History.start_over(parameters: [u8], max_file_size: FileSize, layout: u16 = 0) -> History {
   claim result.is_unwritten(max_file_size) and result.parameters == parameters
-  claim result.tree.steps.size == 1 and result.dragged is none
+  claim result.tree.steps.size == 1 and result.dragged is none and result.layout == layout
 
   var steps = Tree.new(parameters.size)
   _ = steps.add(1, none, [], parameters)
-  marks = Marks { next_id: 2, current: 1, last_undone: 1, bookmarks: [], drag: [] }
+  marks = Marks { next_id: 2, current: 1, last_undone: 1, bookmarks: [], drag: [], layout }
   resume(Stored { tree: steps, marks, undone: [] }, Journal.new(max_file_size))
 }
 
@@ -255,6 +270,7 @@ spec fn History.has_marks(self, marks: Marks) -> Bool {
   marks.next_id == @next_id
     and marks.current == @current
     and marks.bookmarks == @bookmarks
+    and marks.layout == @layout
     and marks.suit(@tree, @undone)
     and patch.applied(marks.drag, @settled) == @parameters
 }
@@ -271,16 +287,26 @@ fn History.marks(self) -> Marks {
     last_undone: @undone.first() else @current,
     bookmarks: @bookmarks,
     drag: if @dragged is some(span) { patch.between(@settled, @parameters, span) } else { [] },
+    layout: @layout,
   }
 }
 
-fn read_history(defaults: [u8], max_file_size: FileSize, accepts_damage: Bool) -> History {
+fn read_history(
+  defaults: [u8],
+  max_file_size: FileSize,
+  layout: u16,
+  accepts_damage: Bool,
+) -> History {
   claim every earlier: History {
-    if has_read_save_of(earlier, defaults.size) { succeeds and result.resumes(earlier) }
+    if has_read_save_of(earlier)
+        and earlier.layout == layout
+        and earlier.parameters.size == defaults.size {
+      succeeds and result.resumes(earlier)
+    }
   }
 
   file = journal.read_file()
-  if file.is_empty() { return History.start_over(defaults, max_file_size) }
+  if file.is_empty() { return History.start_over(defaults, max_file_size, layout) }
 
   contents = journal.parse(file) else fail BadFile.foreign
   if contents.is_damaged and not accepts_damage { fail BadFile.damaged }
@@ -298,6 +324,7 @@ fn read_history(defaults: [u8], max_file_size: FileSize, accepts_damage: Bool) -
     tree.records_settle_steps(earlier.tree, stored.tree)
   }
 
+  if stored.marks.layout != layout { fail BadFile.other_layout(stored.marks.layout) }
   size = stored.tree.parameter_size
   if size != defaults.size { fail BadFile.other_size(size) }
   resume(stored, Journal.new(max_file_size))
@@ -326,6 +353,7 @@ fn resume(take stored: Stored, take file: Journal) -> History {
     parameters,
     current: marks.current,
     bookmarks: marks.bookmarks,
+    layout: marks.layout,
     tree: steps,
     next_id: marks.next_id,
     undone,

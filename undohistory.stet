@@ -31,6 +31,7 @@ pub unique type History {
   pub readonly parameters: List<u8>,     // the sound as it is now
   pub readonly current: StepId,          // during a drag, the step that it began from
   pub readonly bookmarks: List<StepId>,  // oldest step first
+  layout: u16,                           // the plugin's number for how it lays out the parameters
   tree: Tree,
   next_id: StepId,
   undone: List<StepId>,  // the steps that redo retraces, with the next one last
@@ -55,6 +56,7 @@ pub unique type History {
   claim if @saved is some(saved) and @journal.size is not none {
     saves.spell(@journal.payloads, @logged)
       and saved.describes(@logged[@logged.size - 1], @tree, @next_id)
+      and saved.marks.layout == @layout
   }
   // Only a save removes a step or changes its parent.
   claim every pub method except [save] { @tree.extends(old @tree) }
@@ -63,6 +65,7 @@ pub unique type History {
   claim every pub method {
     @journal.max_size == old @journal.max_size and @next_id >= old @next_id
   }
+  claim every pub method { @layout == old @layout }
 
 // Whether ending the drag now would make a step.
 spec fn History.has_moved(self) -> Bool { @parameters != @settled }
