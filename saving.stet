@@ -11,8 +11,10 @@ pub type DiskFailed = journal.DiskFailed
 pub type BadFile =
   | foreign  // It isn't a history, or it's from another version of this package.
   | damaged  // It has lost data in a way that no crash would cause. `salvage` may still open it.
-  | other_size(Size)  // Its parameters have this many bytes, and the defaults don't.
+  | other_size(Size)  // Its parameters have this many bytes, and the plugin expects otherwise.
   | other_layout(u16)  // It's at this layout, which the plugin can't read.
+  | declined(StepId)  // A conversion declined this step, which is current or bookmarked.
+  | wrong_size(StepId)  // A conversion returned a block of the wrong size for this step.
 
 BadFile is Shown {
   fn text(self) -> Text {
@@ -21,6 +23,8 @@ BadFile is Shown {
       :damaged => "the undo history is damaged"
       :other_size(size) => "the undo history is for {size} bytes of parameters"
       :other_layout(layout) => "the undo history is for layout {layout} of the parameters"
+      :declined(id) => "step {id} is current or bookmarked, but a conversion declined it"
+      :wrong_size(id) => "step {id} came out of a conversion the wrong size"
     }
   }
 }
@@ -112,8 +116,15 @@ spec fn has_appended(was: [u8], file: [u8]) -> Bool {
 
 // Opens the history as it was last saved. If there's no file, it starts with `defaults` as its only
 // step. A drag that was under way is ended. Nothing is written until the first save.
-pub fn History.open(defaults: [u8], max_file_size: FileSize, layout: u16 = 0) -> History
-    fails BadFile | DiskFailed uses Storage {
+//
+// `layout` is the plugin's number for how it lays out its parameters. A file at an earlier layout
+// is upgraded, if there's a conversion from that one and from each one since.
+pub fn History.open(
+  defaults: [u8],
+  max_file_size: FileSize,
+  layout: u16 = 0,
+  conversions: [Conversion] = [],
+) -> History fails BadFile | DiskFailed uses Storage {
   claim never uses Storage except [Storage.read]
   claim Storage.read.calls.size == 1
   claim if succeeds {
@@ -129,12 +140,16 @@ pub fn History.open(defaults: [u8], max_file_size: FileSize, layout: u16 = 0) ->
     }
   }
 
-  read_history(defaults, max_file_size, layout, accepts_damage: false)
+  read_history(defaults, max_file_size, layout, conversions, accepts_damage: false)
 }
 
 // Like `open`, but goes back to the last save before any damage. The next save discards the rest.
-pub fn History.salvage(defaults: [u8], max_file_size: FileSize, layout: u16 = 0) -> History
-    fails BadFile | DiskFailed uses Storage {
+pub fn History.salvage(
+  defaults: [u8],
+  max_file_size: FileSize,
+  layout: u16 = 0,
+  conversions: [Conversion] = [],
+) -> History fails BadFile | DiskFailed uses Storage {
   claim never uses Storage except [Storage.read]
   claim Storage.read.calls.size == 1
   claim if succeeds {
@@ -150,7 +165,7 @@ pub fn History.salvage(defaults: [u8], max_file_size: FileSize, layout: u16 = 0)
     }
   }
 
-  read_history(defaults, max_file_size, layout, accepts_damage: true)
+  read_history(defaults, max_file_size, layout, conversions, accepts_damage: true)
 }
 
 // Starts a history without reading the file. Its first save replaces whatever is there.
@@ -295,6 +310,7 @@ fn read_history(
   defaults: [u8],
   max_file_size: FileSize,
   layout: u16,
+  conversions: [Conversion],
   accepts_damage: Bool,
 ) -> History {
   claim every earlier: History {
@@ -324,10 +340,11 @@ fn read_history(
     tree.records_settle_steps(earlier.tree, stored.tree)
   }
 
-  if stored.marks.layout != layout { fail BadFile.other_layout(stored.marks.layout) }
-  size = stored.tree.parameter_size
-  if size != defaults.size { fail BadFile.other_size(size) }
-  resume(stored, Journal.new(max_file_size))
+  (from, size) = (stored.marks.layout, stored.tree.parameter_size)
+  route = find_route(conversions, from, layout) else fail BadFile.other_layout(from)
+  if size != (route.first()?.size else defaults.size) { fail BadFile.other_size(size) }
+  history = resume(stored, Journal.new(max_file_size))
+  if from == layout { history } else { history.upgraded(route, layout, defaults.size) }
 }
 
 fn resume(take stored: Stored, take file: Journal) -> History {
@@ -353,6 +370,7 @@ fn resume(take stored: Stored, take file: Journal) -> History {
     parameters,
     current: marks.current,
     bookmarks: marks.bookmarks,
+    upgrade: none,
     layout: marks.layout,
     tree: steps,
     next_id: marks.next_id,

@@ -2,7 +2,7 @@
 
 pub module
 
-part saving
+part saving, upgrading
 
 import ./journal { Journal }
 import ./patch { Span }
@@ -31,6 +31,7 @@ pub unique type History {
   pub readonly parameters: List<u8>,     // the sound as it is now
   pub readonly current: StepId,          // during a drag, the step that it began from
   pub readonly bookmarks: List<StepId>,  // oldest step first
+  pub readonly upgrade: Upgrade?,        // none unless it opened from an earlier layout
   layout: u16,                           // the plugin's number for how it lays out the parameters
   tree: Tree,
   next_id: StepId,
@@ -65,7 +66,7 @@ pub unique type History {
   claim every pub method {
     @journal.max_size == old @journal.max_size and @next_id >= old @next_id
   }
-  claim every pub method { @layout == old @layout }
+  claim every pub method { @layout == old @layout and @upgrade == old @upgrade }
 
 // Whether ending the drag now would make a step.
 spec fn History.has_moved(self) -> Bool { @parameters != @settled }

@@ -204,6 +204,8 @@ test "each failure says what went wrong" {
   expect "{OutOfIds {}}" == "the undo history has run out of step ids"
   expect "{BadFile.other_size(2)}" == "the undo history is for 2 bytes of parameters"
   expect "{BadFile.other_layout(2)}" == "the undo history is for layout 2 of the parameters"
+  expect "{BadFile.declined(2)}" == "step 2 is current or bookmarked, but a conversion declined it"
+  expect "{BadFile.wrong_size(1)}" == "step 1 came out of a conversion the wrong size"
   expect "{DiskFailed { reason: "it's full" }}" == "the disk failed: it's full"
   expect "{NoSuchStep { id: 7 }}" == "there's no step 7"
   expect "{OutOfRange { at: 6, size: 4 }}" == "4 bytes at 6 aren't all inside the parameters"
