@@ -10,7 +10,10 @@ pub data Conversion {
 }
 
 // What opening did to a file at an earlier layout.
-pub data Upgrade { from: u16 }
+pub data Upgrade {
+  from: u16,      // the file's layout
+  left_out: Int,  // how many steps a conversion declined
+}
 
 // Lists the conversions that lead from one layout to another. Returns none if they don't.
 fn find_route(conversions: [Conversion], from: u16, to: u16) -> List<Conversion>? {
@@ -25,19 +28,20 @@ fn find_route(conversions: [Conversion], from: u16, to: u16) -> List<Conversion>
 
 // Returns the history at a later layout, whose parameters have this size.
 fn History.upgraded(self, route: [Conversion], layout: u16, size: Size) -> History fails BadFile {
-  steps = convert_steps(@tree, route, size)
+  steps = @convert_steps(route, size)
   var settled = List.filled(size, u8(0))
   steps.restore(steps.find(@current) else panic("the current step is kept"), edit settled)
+  undone = @undone.filter(id => steps.find(id) is not none)
 
   History {
     parameters: settled,
     current: @current,
     bookmarks: @bookmarks,
-    upgrade: Upgrade { from: @layout },
+    upgrade: Upgrade { from: @layout, left_out: @tree.steps.size - steps.steps.size },
     layout,
     tree: steps,
     next_id: @next_id,
-    undone: @undone,
+    undone,
     settled,
     dragged: none,
     journal: Journal.new(@journal.max_size),
@@ -46,17 +50,27 @@ fn History.upgraded(self, route: [Conversion], layout: u16, size: Size) -> Histo
   }
 }
 
-// A conversion may work out any byte from any others, so each step is converted whole, and gets a
-// new patch.
-fn convert_steps(source: Tree, route: [Conversion], size: Size) -> Tree fails BadFile {
+// Returns the steps that no conversion declines, each below its nearest ancestor that's left. Any
+// byte may depend on any others, so each step is converted whole and gets a new patch.
+fn History.convert_steps(self, route: [Conversion], size: Size) -> Tree fails BadFile {
+  protected = Set.of(@bookmarks + [@current])
   var steps = Tree.new(size)
-  var was = List.filled(source.parameter_size, u8(0)), base = List.filled(size, u8(0))
-  for index, step in source.steps {
-    source.restore(index, edit was)
-    block = convert(was, route, size, step.id) else fail BadFile.declined(step.id)
-    if tree.base_of(index, step.parent) is some(at) { steps.restore(at, edit base) }
+
+  // For each step, this has where it or else its nearest ancestor is in `steps`.
+  var nearest = List<Index?>()
+  var was = List.filled(@tree.parameter_size, u8(0)), base = List.filled(size, u8(0))
+  for index, step in @tree.steps {
+    parent: Index? = if step.parent is some(above) { nearest[above] } else { none }
+    @tree.restore(index, edit was)
+    block = convert(was, route, size, step.id) else {
+      if protected.has(step.id) { fail :declined(step.id) }
+      nearest.push(parent)
+      continue
+    }
+
+    if tree.base_of(steps.steps.size, parent) is some(at) { steps.restore(at, edit base) }
     change = patch.between(base, block, Span { from: 0, to: size })
-    _ = steps.add(step.id, step.parent, change, block)
+    nearest.push(steps.add(step.id, parent, change, block))
   }
 
   steps

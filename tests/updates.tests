@@ -122,7 +122,7 @@ test "an older file is upgraded as it opens, and isn't written to" {
     History.open(defaults, limit, 1, [from_0(add_mix)])
   }
 
-  expect history.upgrade == Upgrade { from: 0 }
+  expect history.upgrade == Upgrade { from: 0, left_out: 0 }
   expect_all_at_layout_1(edit history)
   expect is_untouched()
 }
@@ -200,6 +200,58 @@ test "salvage upgrades the last save before the damage" {
     expect open_at_1(never_runs) fails BadFile.damaged
     expect History.salvage([0; 4], limit, 1, [from_0(add_mix)]).parameters == [60, 1, 0, 100]
   }
+}
+
+fn declining(block: [u8], cutoff: u8) -> List<u8>? {
+  if block[0] == cutoff { none } else { add_mix(block) }
+}
+
+test "a declined step is left out, and undo and redo pass over it" {
+  var history = open_at_1(declining(_, 30))
+  expect history.upgrade == Upgrade { from: 0, left_out: 1 } and history.steps() == [1, 2, 3, 4, 6]
+  expect history.redo() and history.current == 6 and history.parent(6) == 4
+  expect history.parameters == [60, 40, 0, 100] and history.undo() and history.current == 4
+}
+
+test "the first step can be left out too" {
+  history = open_at_1(declining(_, 10))
+  expect history.steps() == [2, 3, 4, 5, 6] and parents(history) == [0, 2, 2, 4, 5]
+}
+
+test "a declined step's id isn't used again" {
+  var history = open_at_1(declining(_, 40))
+  if each(false, true) {
+    history.save()
+    history = open_at_1(never_runs)
+  }
+
+  history.set(0, [1])
+  expect history.steps() == [1, 2, 3, 4, 5, 7]
+}
+
+test "opening fails if a declined step is bookmarked or current, and gives the oldest" {
+  expect open_at_1(declining(_, 20)) fails BadFile.declined(2)
+  expect is_untouched()
+
+  var older = History.open([0; 3], limit)
+  older.remove_bookmark(2)
+  older.save()
+  expect open_at_1(declining(_, 20)) fails BadFile.declined(4)
+
+  older.drag(0, [21])
+  older.save()
+  expect open_at_1(declining(_, 21)) fails BadFile.declined(7)
+}
+
+// Declines one cutoff, and returns too little for another.
+fn faulty(block: [u8], declined: u8, cut_short: u8) -> List<u8>? {
+  if block[0] == cut_short { [] } else { declining(block, declined) }
+}
+
+test "the oldest step that fails the opening decides the error" {
+  expect open_at_1(faulty(_, 20, 30)) fails BadFile.declined(2)
+  expect open_at_1(faulty(_, 20, 10)) fails BadFile.wrong_size(1)
+  expect open_at_1(faulty(_, 10, 40)) fails BadFile.wrong_size(6)
 }
 
 // Gives each of this many bytes the sum of the old ones.
