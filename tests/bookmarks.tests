@@ -1,6 +1,6 @@
 // How much room bookmarks need.
 
-import undohistory { Full, History, StepId }
+import undohistory { Conversion, Full, History, StepId }
 import undohistory/simulated { SimulatedDisk }
 import undohistory/storage { Storage }
 
@@ -41,6 +41,16 @@ test "one-knob variations of a preset don't take a snapshot each" {
   }
 }
 
+fn prefixed(block: [u8]) -> List<u8>? { [9] + block }
+
+test "nor do they after an update" {
+  var history = variations(20_000)
+  history.save()
+  conversion = Conversion { from: 0, size: 4096, convert: prefixed }
+  var upgraded = History.open([0; 4097], 20_000, 1, [conversion])
+  expect upgraded.save() == 0 and History.open([0; 4097], 20_000, 1).bookmarks.size == 22
+}
+
 test "they're refused if not even one snapshot fits" {
   var history = variations(4000)
   expect history.save() fails Full { max_file_size: 4000, .. }
@@ -77,7 +87,8 @@ test "a snapshot isn't moved up if that would make the file larger" {
 test "the limit that README.md gives is enough, however much the sounds differ" {
   (size, bookmarks) = (each(0, 1, 127, 128, 20_000), each(0, 1, 130))
   limit = (bookmarks + 3) * (size + 32)
-  var history = History.start_over(List.filled(size, u8(0)), limit)
+  layout: u16 = each(0, 65_535)
+  var history = History.start_over(List.filled(size, u8(0)), limit, layout)
   for preset in 1..=bookmarks {
     history.bookmark(history.current)
     history.set(0, List.filled(size, u8(preset)))
@@ -85,5 +96,5 @@ test "the limit that README.md gives is enough, however much the sounds differ" 
 
   history.drag(0, List.filled(size, u8(255)))
   history.save()
-  expect History.open(history.parameters, limit).parameters == List.filled(size, u8(255))
+  expect History.open(history.parameters, limit, layout).parameters == List.filled(size, u8(255))
 }

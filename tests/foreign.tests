@@ -4,7 +4,7 @@ import codec
 import crc
 import leb128
 import random
-import undohistory { BadFile, History, OutOfIds }
+import undohistory { BadFile, Conversion, History, OutOfIds }
 import undohistory/simulated { SimulatedDisk }
 import undohistory/storage { Storage }
 
@@ -37,6 +37,23 @@ test "the last id can still be saved, and the sound can be kept after it by star
     var restarted = History.start_over(reopened.parameters, 4096)
     restarted.save()
     expect History.open([0; 4], 4096).parameters == [1, 0, 0, 0]
+  }
+}
+
+// Doubles each byte, but declines a quarter of the blocks.
+fn stretch(block: [u8]) -> List<u8>? {
+  if block.sum() % 4 == 3 { none } else { block.flat_map(byte => List.filled(2, byte)) }
+}
+
+test "a history that runs out of ids as it opens can still be upgraded" {
+  with Storage = SimulatedDisk.new(last_id_file()) {
+    var history = History.open([0; 4], 4096)
+    history.drag(0, [1])
+    history.save()
+
+    var upgraded =
+      History.open([0; 8], 4096, 1, [Conversion { from: 0, size: 4, convert: stretch }])
+    expect upgraded.parameters == [1, 1, 0, 0, 0, 0, 0, 0] and upgraded.save() fails OutOfIds {}
   }
 }
 
@@ -101,13 +118,18 @@ fn forged_file(size: Size, count: Size, edit rng: random.Rng) -> List<u8> {
 }
 
 // Makes every kind of call. Returns how many saves succeeded, or none if the file didn't open.
-fn use_forged_file(size: Size, count: Size, seed: u64) -> Int? {
+fn use_forged_file(old_size: Size, count: Size, seed: u64, layout: u16 = 0) -> Int? {
   var rng = random.new(seed), saves = 0
-  file = forged_file(size, count, edit rng)
+  file = forged_file(old_size, count, edit rng)
+  size = if layout == 0 { old_size } else { 2 * old_size }
+  conversions = [Conversion { from: 0, size: old_size, convert: stretch }]
   limit = pick([0, file.size / 2, file.size, 2 * file.size], edit rng)
   defaults = List.filled(size, u8(0))
   with Storage = SimulatedDisk.new(file) {
-    var history = History.open(defaults, limit) catch BadFile(_) { return none }
+    var history = History.open(defaults, limit, layout, conversions) catch BadFile(_) {
+      return none
+    }
+
     for _ in 0..30 {
       id = history.steps()[rng.below(history.steps().size)]
       match rng.below(10) {
@@ -126,7 +148,7 @@ fn use_forged_file(size: Size, count: Size, seed: u64) -> Int? {
             continue
           }
 
-          expect History.open(defaults, limit).parameters == history.parameters
+          expect History.open(defaults, limit, layout).parameters == history.parameters
           saves += 1
         }
       }
@@ -144,8 +166,15 @@ test "nor does one that's long enough for pruning to search" {
   _ = use_forged_file(40, 1500, u64(each(0..20)))
 }
 
+test "nor does one that's upgraded" (seed: u64) {
+  _ = use_forged_file(each(0, 1, 4, 40), each(1, 3, 10), seed, layout: 1)
+}
+
 test "most of those files do open, and many are saved" {
   results = List.filled_by(100, seed => use_forged_file(40, 30, u64(seed)))
   expect results.count(saves => saves is not none) > 70
   expect results.count(saves => (saves else 0) > 0) > 20
+
+  upgraded = List.filled_by(100, seed => use_forged_file(40, 10, u64(seed), layout: 1))
+  expect upgraded.count(saves => saves is not none) > 20
 }

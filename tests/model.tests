@@ -1,8 +1,8 @@
 // Compares a history with a plain model that keeps a whole copy of every step, through edits,
-// pruning, disk errors, crashes and power cuts.
+// pruning, plugin updates, disk errors, crashes and power cuts.
 
 import random
-import undohistory { DiskFailed, Full, History, NoSuchStep, OutOfIds, StepId }
+import undohistory { BadFile, Conversion, DiskFailed, Full, History, NoSuchStep, OutOfIds, StepId }
 import undohistory/simulated { Fault, SimulatedDisk }
 import undohistory/storage { Storage }
 
@@ -15,6 +15,7 @@ data Model {
   next_id: StepId = 2,
   undone: List<StepId> = [],
   bookmarks: Set<StepId> = Set(),
+  layout: u16 = 0,
 }
 
 fn Model.new(sound: [u8]) -> Model {
@@ -97,6 +98,25 @@ fn Model.without(self, dropped: [StepId]) -> Model {
   Model { ..self, steps, undone: @undone.filter(id => kept.has(id)) }
 }
 
+// Returns the model as it opens at the next layout, whose parameters have this size.
+fn Model.upgraded(self, conversion: Conversion, size: Size) -> Model fails BadFile {
+  var model = copy self, declined = List<StepId>()
+  model.let_go()
+  protected = model.protected()
+  for id in model.steps.keys() {
+    match conversion.convert(model.steps[id].bytes) {
+      some(bytes) if bytes.size == size => model.steps[id].bytes = bytes
+      some(_) => fail :wrong_size(id)
+      none if protected.has(id) => fail :declined(id)
+      none => declined.push(id)
+    }
+  }
+
+  model.layout += 1
+  model.go_to(model.current)
+  model.without(declined)
+}
+
 fn number_size(number: Int) -> Int { max(u64(number).bit_width(), 1).ceil_div(7) }
 
 // A patch has a run for each group of changed bytes that are no more than three places apart.
@@ -126,6 +146,7 @@ fn Model.fixed_size(self) -> Int {
   ]
 
   for i, id in bookmarks { numbers.push(Int(id - (bookmarks.get(i - 1) else 0))) }
+  if @layout > 0 { numbers += [0, Int(@layout)] }
   24 + numbers.sum(number_size)
 }
 
@@ -245,10 +266,12 @@ type Action =
   | save
   | save_with_fault(Fault, u8, Bool)  // the last says whether a crash is a power cut
   | reopen(Bool)
+  | update(u8, u8)  // these pick the new size and the conversion
 
 type World {
   defaults: List<u8>,
   limit: u16,
+  conversions: List<Conversion> = [],  // one from each of the plugin's earlier layouts
   disk: SimulatedDisk,
   history: History,
   model: Model,
@@ -256,6 +279,8 @@ type World {
   attempts: List<Model> = [],  // the saves that have failed since then, which may have got through
   pruned: Int = 0,
   refusals: Int = 0,
+  left_out: Int = 0,
+  failed_updates: Int = 0,
 }
 
 fn World.new(size: Size, limit: u16, seed: u64) -> World {
@@ -325,6 +350,7 @@ fn World.act(edit self, action: Action) {
       if fault is :crash { @reopen(cuts_power) } else { @disk.restart() }
     }
     :reopen(cuts_power) => @reopen(cuts_power)
+    :update(pick, salt) => @update(1 + Int(pick) % 48, salt)
   }
 
   expect @history.parameters == @model.sound and @history.current == @model.current
@@ -366,9 +392,56 @@ fn World.save(edit self, can_fail: Bool) {
   @attempts.clear()
 }
 
+// Moves, repeats, drops and mixes bytes. It declines some blocks, and gets a few wrong.
+fn reshape(block: [u8], size: Size, salt: u8) -> List<u8>? {
+  match (block.sum() + Int(salt)) % 128 {
+    0..=15 => none
+    16 => List.filled(size + 1, salt)
+    else => List.filled_by(size, at => {
+      if at % 8 == salt % 16 { u8.wrap(block.sum()) } else { block[(at + salt) % block.size] }
+    })
+  }
+}
+
+// Restarts with a plugin at the next layout. The user goes back to the older one if that fails.
+fn World.update(edit self, size: Size, salt: u8) {
+  // This needs to know which save is on the disk. `reopen` upgrades in the other cases.
+  if @disk.contents().is_empty() or not @attempts.is_empty() { return }
+
+  conversion = Conversion {
+    from: @saved.layout,
+    size: @defaults.size,
+    convert: reshape(_, size, salt),
+  }
+
+  (defaults, conversions) = (List.filled(size, salt), @conversions + [conversion])
+  (written, layout) = (@disk.bytes_written, @saved.layout + 1)
+  earlier = with Storage = edit @disk { History.open(@defaults, @limit, layout - 1, @conversions) }
+  history = with Storage = edit @disk {
+    History.open(defaults, @limit, layout, conversions)
+  } catch BadFile(refusal) {
+    expect @saved.upgraded(conversion, size) fails expected and refusal == expected
+    expect @disk.bytes_written == written
+    @failed_updates += 1
+    return
+  }
+
+  @saved = @saved.upgraded(conversion, size)
+  expect @saved.matches(history) and @disk.bytes_written == written
+  left_out = earlier.steps().size - @saved.steps.size
+  expect history.upgrade?.from == (earlier.upgrade?.from else (layout - 1))
+  expect history.upgrade?.left_out == (earlier.upgrade?.left_out else 0) + left_out
+
+  @left_out += left_out
+  (@defaults, @conversions, @model) = (defaults, conversions, @saved)
+  @history = history
+}
+
 fn World.reopen(edit self, cuts_power: Bool) {
   if cuts_power { @disk.cut_power() } else { @disk.restart() }
-  @history = with Storage = edit @disk { History.open(@defaults, @limit) }
+  @history = with Storage = edit @disk {
+    History.open(@defaults, @limit, @saved.layout, @conversions)
+  }
 
   ids = @history.steps()
   attempts = @attempts.filter_map(model => model.pruned_to(ids.filter(id => id < model.next_id)))
@@ -426,6 +499,29 @@ test "such a session does prune, and is sometimes refused" {
   var world = World.new(24, 150, 1), rng = random.new(1)
   for _ in 0..2000 { world.act(random_action(edit rng)) }
   expect world.pruned > 100 and world.refusals > 10
+}
+
+// Updates come singly or several at once, and the session goes on whether or not they're saved.
+fn updated_world(limit: u16, count: Size, seed: u64) -> World {
+  var world = World.new(24, limit, seed), rng = random.new(seed)
+  for _ in 0..count {
+    world.act(random_action(edit rng))
+    if rng.chance(0.95) { continue }
+    for _ in 0..=rng.below(3) { world.act(:update(u8(rng.below(256)), u8(rng.below(256)))) }
+  }
+
+  world
+}
+
+test "it agrees through a session with many updates" (seed: u64) {
+  world = updated_world(each(150, 600), 200, seed)
+  expect world.model.matches(world.history)
+}
+
+test "such updates do leave steps out, and sometimes fail" {
+  world = updated_world(600, 2000, 1)
+  expect world.saved.layout > 20 and world.left_out > 20 and world.failed_updates > 10
+  expect world.pruned > 20
 }
 
 // Where each new step hangs: from the last, from one of the first few, from either of the last two,
