@@ -245,6 +245,20 @@ pub fn Tree.restore(self, index: Index, edit parameters: [u8]) {
   }
 }
 
+// Like `restore`, where `parameters` already has the bytes of the step `held`, if any. That saves
+// replaying when steps are visited in order.
+pub fn Tree.restore_after(self, held: Index?, index: Index, edit parameters: [u8]) {
+  require index < @steps.size, parameters.size == @parameter_size
+  proved require if held is some(at) { at < @steps.size and parameters == @sounds[at] }
+  claim parameters == @sounds[index]
+
+  if held is some(at) and @is_patch_on(index, at) {
+    patch.apply(@body(index), edit parameters)
+  } else if held != index {
+    @restore(index, edit parameters)
+  }
+}
+
 // Lists a step, its base, and so on back to a snapshot.
 fn Tree.sources(self, index: Index) -> List<Index> {
   require index < @steps.size

@@ -41,6 +41,17 @@ test "every step gives back its bytes" (growths: List<Growth>) {
   expect states_of(tree) == states
 }
 
+test "a step gives back its bytes after any other" (growths: List<Growth>) {
+  (tree, states) = grow(line(9) + growths.first_items(20))
+  for held, state in states {
+    for index in 0..states.size {
+      var parameters = copy state
+      tree.restore_after(held, index, edit parameters)
+      expect parameters == states[index]
+    }
+  }
+}
+
 test "a snapshot is placed just where replay would cost more than one" {
   (tree, states) = grow(line(15))
 

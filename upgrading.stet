@@ -59,16 +59,21 @@ fn History.convert_steps(self, route: [Conversion], size: Size) -> Tree fails Ba
   // For each step, this has where it or else its nearest ancestor is in `steps`.
   var nearest = List<Index?>()
   var was = List.filled(@tree.parameter_size, u8(0)), base = List.filled(size, u8(0))
+  var base_index: Index? = none
   for index, step in @tree.steps {
     parent: Index? = if step.parent is some(above) { nearest[above] } else { none }
-    @tree.restore(index, edit was)
+    @tree.restore_after(Index.of(index - 1), index, edit was)
     block = convert(was, route, size, step.id) else {
       if protected.has(step.id) { fail :declined(step.id) }
       nearest.push(parent)
       continue
     }
 
-    if tree.base_of(steps.steps.size, parent) is some(at) { steps.restore(at, edit base) }
+    if tree.base_of(steps.steps.size, parent) is some(at) {
+      steps.restore_after(base_index, at, edit base)
+      base_index = at
+    }
+
     change = patch.between(base, block, Span { from: 0, to: size })
     nearest.push(steps.add(step.id, parent, change, block))
   }

@@ -3,7 +3,7 @@
 // Its arguments are the size of the parameters and the limit on the file, in bytes.
 
 import random
-import undohistory { FileSize, History }
+import undohistory { Conversion, FileSize, History }
 import undohistory/simulated { SimulatedDisk }
 import undohistory/storage { Storage }
 
@@ -13,6 +13,19 @@ fn nanoseconds_each<E>(count: Int, work: fn() fails E) -> Int fails E {
   start = Clock.monotonic()
   for _ in 0..count { work() }
   (Clock.monotonic() - start).micros() * 1000 / count
+}
+
+fn add_knob(block: [u8]) -> List<u8>? { [9, 9, 9, 9] + block }
+
+fn time_upgrade(size: Size, limit: FileSize) {
+  conversions = [Conversion { from: 0, size, convert: add_knob }]
+  start = Clock.monotonic()
+  var upgraded = History.open(List.filled(size + 4, u8(0)), limit, 1, conversions)
+  took = Clock.monotonic() - start
+  ids = upgraded.steps()
+  var rng = random.new(1)
+  jump = nanoseconds_each(10_000, () => upgraded.jump(ids[rng.below(ids.size)]))
+  Console.print("upgrade: {took}, and then {jump} ns for a jump")
 }
 
 fn run(size: Size, limit: FileSize) {
@@ -58,6 +71,10 @@ fn main() -> u8 {
     return 2
   }
 
-  with Storage = SimulatedDisk.new() { run(numbers[0], numbers[1]) }
+  with Storage = SimulatedDisk.new() {
+    run(numbers[0], numbers[1])
+    time_upgrade(numbers[0], numbers[1])
+  }
+
   0
 }
