@@ -15,7 +15,9 @@ part proofs/saves
 import cursor
 import leb128
 import ./patch
-import ./tree { StepId, Tree, descendants_are_newer, records_settle_steps }
+import ./tree {
+  StepId, Tree, descendants_are_newer, no_record_starts_with_zero, records_settle_steps,
+}
 
 // A larger number wouldn't load.
 pub const max_next_id = 1 << 56
@@ -213,6 +215,7 @@ pub fn load(payloads: [[u8]]) -> Stored? {
           and tree.is_start_of(saves[index].tree)
           and input.rest
             == marks_bytes(saves[index].marks, marks.bookmarks)
+              + (if index == 0 { layout_bytes(saves[index].marks.layout) } else { [] })
               + saves[index].tree.records[tree.records.size..]
       }
     } by {
@@ -220,7 +223,16 @@ pub fn load(payloads: [[u8]]) -> Stored? {
     }
 
     read_marks(edit input, edit marks) catch _ { return none }
-    if index == 0 { marks.layout = try read_layout(edit input) }
+    if index == 0 {
+      prove every saves: List<Stored> {
+        if spell(payloads, saves) { saves[0].tree.records.first() != 0 }
+      } by {
+        no_record_starts_with_zero(saves[0].tree)
+      }
+
+      marks.layout = try read_layout(edit input)
+    }
+
     if not tree.load(input.rest) { return none }
   }
 
@@ -248,6 +260,14 @@ pub fn load(payloads: [[u8]]) -> Stored? {
 }
 
 fn read_layout(edit input: cursor.Cursor) -> u16? {
+  claim every layout: u16 {
+    every records: List<u8> {
+      if old input.rest == layout_bytes(layout) + records and records.first() != 0 {
+        result == layout and input.rest == records
+      }
+    }
+  }
+
   if input.rest.first() != 0 { return 0 }
   _ = read_number(edit input) catch _ { return none }
   layout = read_number(edit input) catch _ { return none }
@@ -261,7 +281,9 @@ fn read_marks(edit input: cursor.Cursor, edit marks: Marks) {
   claim every written: Marks {
     spec bytes = marks_bytes(written, old marks.bookmarks)
     if written.is_writable() and (old input.rest).starts_with(bytes) {
-      succeeds and marks == written and old input.rest == bytes + input.rest
+      succeeds
+        and marks == Marks { ..written, layout: old marks.layout }
+        and old input.rest == bytes + input.rest
     }
   }
 

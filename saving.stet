@@ -127,8 +127,9 @@ pub fn History.open(
 ) -> History fails BadFile | DiskFailed uses Storage {
   claim never uses Storage except [Storage.read]
   claim Storage.read.calls.size == 1
+  claim if succeeds { result.is_unwritten(max_file_size) }
   claim if succeeds {
-    result.is_unwritten(max_file_size) and result.layout == layout
+    result.layout == layout and result.parameters.size == defaults.size
   }
 
   claim if succeeds { Int(result.next_id) <= saves.max_next_id + 1 }  // A drag may have ended.
@@ -136,7 +137,17 @@ pub fn History.open(
     if has_read_save_of(earlier)
         and earlier.layout == layout
         and earlier.parameters.size == defaults.size {
-      succeeds and result.resumes(earlier)
+      succeeds and result.resumes(earlier) and result.upgrade is none
+    }
+  }
+
+  claim every earlier: History {
+    if has_read_save_of(earlier) {
+      if succeeds {
+        earlier.layout == layout or result.upgrades(earlier, conversions)
+      } else {
+        fails BadFile(refusal) and is_fair(refusal, earlier, layout, defaults.size, conversions)
+      }
     }
   }
 
@@ -152,8 +163,9 @@ pub fn History.salvage(
 ) -> History fails BadFile | DiskFailed uses Storage {
   claim never uses Storage except [Storage.read]
   claim Storage.read.calls.size == 1
+  claim if succeeds { result.is_unwritten(max_file_size) }
   claim if succeeds {
-    result.is_unwritten(max_file_size) and result.layout == layout
+    result.layout == layout and result.parameters.size == defaults.size
   }
 
   claim if succeeds { Int(result.next_id) <= saves.max_next_id + 1 }  // A drag may have ended.
@@ -161,7 +173,17 @@ pub fn History.salvage(
     if has_read_save_of(earlier)
         and earlier.layout == layout
         and earlier.parameters.size == defaults.size {
-      succeeds and result.resumes(earlier)
+      succeeds and result.resumes(earlier) and result.upgrade is none
+    }
+  }
+
+  claim every earlier: History {
+    if has_read_save_of(earlier) {
+      if succeeds {
+        earlier.layout == layout or result.upgrades(earlier, conversions)
+      } else {
+        fails BadFile(refusal) and is_fair(refusal, earlier, layout, defaults.size, conversions)
+      }
     }
   }
 
@@ -317,7 +339,17 @@ fn read_history(
     if has_read_save_of(earlier)
         and earlier.layout == layout
         and earlier.parameters.size == defaults.size {
-      succeeds and result.resumes(earlier)
+      succeeds and result.resumes(earlier) and result.upgrade is none
+    }
+  }
+
+  claim every earlier: History {
+    if has_read_save_of(earlier) {
+      if succeeds {
+        earlier.layout == layout or result.upgrades(earlier, conversions)
+      } else {
+        fails BadFile(refusal) and is_fair(refusal, earlier, layout, defaults.size, conversions)
+      }
     }
   }
 
@@ -350,6 +382,7 @@ fn read_history(
 fn resume(take stored: Stored, take file: Journal) -> History {
   proved require stored.marks.suit(stored.tree, stored.undone)
   claim never panics
+  claim result.upgrade is none
   claim every earlier: History {
     if stored.tree.extends(earlier.tree)
         and earlier.tree.extends(stored.tree)

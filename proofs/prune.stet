@@ -2,7 +2,7 @@
 
 part of prune
 
-proof fn still_leads_up(tree: Tree, kept: Tree, is_kept: [Bool], ids: [StepId], top: StepId) {
+pub proof fn still_leads_up(tree: Tree, kept: Tree, is_kept: [Bool], ids: [StepId], top: StepId) {
   spec left = ids.filter(id => kept.has(id))
   spec start = tree.steps.find_where(step => step.id == (ids.first() else top))
 

@@ -118,6 +118,14 @@ proof fn next_record(start: Tree, whole: Tree) {
   same_first_steps(start, whole, next)
 }
 
+pub proof fn no_record_starts_with_zero(tree: Tree) {
+  claim tree.records.first() != 0
+
+  if tree.steps.size > 0 {
+    record_reads_back(tree.records, record_of(tree.steps, tree.records, 0))
+  }
+}
+
 pub proof fn descendants_are_newer(tree: Tree, ids: [StepId], top: StepId) {
   require tree.leads_up(ids, top)
   decreases ids.size
