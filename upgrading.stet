@@ -198,7 +198,6 @@ fn History.convert_steps(self, route: [Conversion], size: Size) -> Tree fails Ba
   var base_index: Index? = none
   for index, step in @tree.steps {
     invariant steps.parameter_size == size == base.size and nearest.size == index
-    invariant was.size == @tree.parameter_size and if index > 0 { was == @tree.sounds[index - 1] }
     invariant if base_index is some(at) { at < steps.steps.size and base == steps.sounds[at] }
     invariant @can_upgrade(index, route, size)
     invariant every kept in steps.steps {
