@@ -1,7 +1,8 @@
 # undohistory
 
 A branching undo history for audio plugins. It lives in one file of bounded size, joins each knob
-drag into one step, and reopens at the last saved step after a crash or a power cut.
+drag into one step, and reopens at the last saved step after a crash or a power cut. It carries the
+history across a plugin update that adds, removes or moves knobs.
 
 Your parameters are one block of bytes, laid out as you like. Add the package with
 `stet add DIR audio/undohistory`, where DIR is this folder. Then put `may use Random`, indented,
@@ -41,11 +42,78 @@ You can save a history to any disk, as for "Save As". If the file there isn't as
 save left it, the save replaces it with the whole history, even if nothing is new. So where two
 histories share a disk, the last to save wins. Let one of those saves end before the other begins.
 
+## Updating your plugin
+
+Number each way that you lay out the parameters, from 0 to 65,535. A plugin that gives no number is
+at layout 0. When an update changes the layout, add one to the number, and write a conversion from
+the layout before.
+
+```stet
+import audio/undohistory { BadFile, Conversion, History }
+import audio/undohistory/simulated { SimulatedDisk }
+import audio/undohistory/storage { Storage }
+
+// Layout 0 had the cutoff, the drive and the gain. Layout 1 has the gain first, and a new mix.
+fn add_mix(block: [u8]) -> List<u8>? {
+  (cutoff, drive, gain) = (block[0], block[1], block[2])
+  if drive > 100 { return none }  // That much drive is gone, so decline the step.
+  [gain, cutoff, drive, 100]
+}
+
+fn open_updated() -> History {
+  conversions = [Conversion { from: 0, size: 3, convert: add_mix }]
+  History.open([50, 10, 0, 100], 1 << 20, layout: 1, conversions: conversions)
+}
+
+fn main() {
+  with Storage = SimulatedDisk.new() {
+    // Before the update.
+    var before = History.open([10, 0, 50], 1 << 20)
+    before.set(1, [120])
+    before.set(0, [20, 5])
+    before.save()
+
+    // After it.
+    var history = open_updated()
+    if history.upgrade is some(upgrade) {
+      Console.print("from {upgrade.from}, {upgrade.left_out} left out")  // from 0, 1 left out
+    }
+
+    Console.print("{history.parameters.map(byte => Int(byte))}")  // [50, 20, 5, 100]
+    history.undo()
+    Console.print("{history.parameters.map(byte => Int(byte))}")  // [50, 10, 0, 100]
+
+    // The older plugin can open the file until this save, and not after it.
+    history.save()
+    _ = History.open([10, 0, 50], 1 << 20) catch BadFile(refusal) {
+      Console.print("{refusal}")  // the undo history is for layout 1 of the parameters
+      return
+    }
+  }
+}
+```
+
+- **Give the same layout to `open`, `salvage` and `start_over`.** Otherwise the file is saved under
+  the wrong number, and the next opening would convert bytes that don't need it.
+- Keep the earlier conversions as you add more. A file goes through each one since its own layout,
+  and is refused if one is missing. `size` is that of the layout that it converts from.
+- Every step is converted, and keeps its id, its parent and any bookmark. The defaults play no part.
+  A declined step is left out as if it had been pruned, but opening fails if it's current or
+  bookmarked.
+- A conversion is a named function, which can't use ports. It may be given any bytes of its size,
+  since a file can come from anywhere, so decline those that it can't convert and don't panic.
+- An upgraded history opens whole, even beyond the limit. The next save prunes it or fails with
+  `Full`, so choose the limit for the new size.
+- A version of this package from before layouts opens a file at layout 0. It refuses any other as
+  damaged, and can't salvage it.
+
 ## Calls
 
 | Call | What it does |
 |-|-|
 | `History.open(defaults, max_file_size)` | Reopens the last save, or starts from the defaults if there's no file. |
+| `History.open(…, layout, conversions)` | The same at a numbered layout, upgrading a file at an earlier one. |
+| `upgrade` | The layout that it was upgraded from and how many steps were left out, or none. |
 | `parameters`, `current`, `bookmarks` | The sound, the current step's id, and the bookmarked ids. |
 | `set(at, bytes)` | Makes an edit as one step. |
 | `drag(at, bytes)`, `end_drag()` | All the moves up to `end_drag` become one step. |
@@ -54,9 +122,17 @@ histories share a disk, the last to save wins. Let one of those saves end before
 | `steps()`, `parent(id)`, `parameters_at(id)` | Describe the tree, to draw it or preview a step. |
 | `save()` | Makes it all durable, even during a drag. Returns how many steps it pruned. |
 | `History.salvage(…)` | Opens a damaged file at the last save before the damage, if any. |
-| `History.start_over(…)` | Ignores the file, and replaces it at the first save. |
+| `History.start_over(parameters, max_file_size, layout)` | Ignores the file, and replaces it at the first save. |
 
-`open` fails with `BadFile` if the file is foreign, damaged or for another size of parameters.
+`open` and `salvage` fail with `BadFile`, and leave the file as it was. They check in this order:
+
+| `BadFile` | Why |
+|-|-|
+| `foreign`, `damaged` | The file isn't a history, or has lost data. |
+| `other_layout(layout)` | The file's layout is newer, or a conversion from it is missing. |
+| `other_size(size)` | The file's parameters aren't the size that you gave for its layout. |
+| `declined(id)`, `wrong_size(id)` | The oldest step that's declined though current or bookmarked, or that came out the wrong size. |
+
 `save` fails with `Full` if the current and bookmarked steps don't fit, so remove a bookmark and
 save again. It fails with `OutOfIds` after 2^56 steps, which only a forged file comes near, and then
 you can keep the sound with `start_over`. Either call may fail with `DiskFailed`. A failed save
@@ -74,7 +150,8 @@ Bookmarks that differ a little need far less. Count the first of the current and
 a whole copy. Count each of the others as a patch on its nearest ancestor among them, or on the one
 before it if it has none. A save is never refused if there's room for that copy, three times those
 patches, any drag, and the file's header and marks. A patch takes about 6 bytes more than it
-changes, the header and marks about 35, and each bookmark's mark 1 or 2.
+changes, the header and marks about 35, and each bookmark's mark 1 or 2. A layout other than 0 adds
+2 to 4.
 
 ## Writing a provider
 
@@ -112,6 +189,10 @@ disk's syncs. `set` includes an undo before every tenth edit.
 | 1 MiB | 44,000 | 2 ns | 0.7 µs | 6 µs | 3 ms | 20 ms | 20 MB |
 | 64 MiB | 2,800,000 | 2 ns | 0.7 µs | 15 µs | 0.2 s | 1.4 s | 830 MB |
 
+An upgrade converts each step whole, and stores it as a patch or a snapshot as if it had just been
+made. With one new knob, opening takes about 20 ms for the first of those files and 2 s for the
+second, and jumps are as quick afterward. Both histories are in memory until it's done.
+
 ## What's proved
 
 These hold for calls that return. Indexes and sums that aren't proved safe are checked at run time.
@@ -131,9 +212,10 @@ These hold for calls that return. Indexes and sums that aren't proved safe are c
 
 **Saving**
 - After a save that succeeds, the bytes that have been written and synced are a file that holds the
-  history. If `open` or `salvage` reads those bytes, with defaults of the same size, it succeeds.
-  It has the same sound, steps, parents, bytes, bookmarks and redo, except that a drag has ended.
-  That a disk gives back what was synced is up to the `Storage` provider.
+  history. If `open` or `salvage` reads those bytes, at the same layout and with defaults of the
+  same size, it succeeds with no upgrade. It has the same sound, steps, parents, bytes, bookmarks
+  and redo, except that a drag has ended. That a disk gives back what was synced is up to the
+  `Storage` provider.
 - A save that succeeds has written the whole file, unless the provider has just reported the size,
   the stamp and the version that the last save left. It never appends to any other file.
 - A save never removes the current step or a bookmarked one, never changes the bytes of a step that
@@ -153,6 +235,19 @@ These hold for calls that return. Indexes and sums that aren't proved safe are c
 - No file, however damaged, makes the code that parses it and restores its current step panic.
   Nor does any later call but `save` panic, unless ids reach 2^63. A file's ids stop at 2^56.
 
+**Updates**
+
+These are about opening or salvaging a file as a successful save left it, and conversions that
+return.
+- At another layout, it only opens as an upgrade. Each step then has exactly what the conversions
+  give for its old bytes, one for each layout in between, in order.
+- It has just the steps that weren't declined, with their ids, and each hangs from its nearest
+  ancestor that's left. The current step, the bookmarks and the next id are as they were once any
+  drag had ended, and redo retraces the undos that are left. `upgrade` has the right layout and count.
+- It's refused only for a reason in the table above, in that order, and the error has the file's
+  layout, its size or the oldest step at fault.
+- A conversion is never given a block of the wrong size, whatever the file.
+
 ## What's checked at run time
 
 - That the steps which pruning has chosen to keep do fit, before they're copied.
@@ -171,7 +266,12 @@ itself how large a file is.
   it may, and where undo and redo lead after it. A long history is only tested to stop where one
   step fewer wouldn't do.
 - Where snapshots go, how large patches are, and that `(bookmarks + 3) * (size + 32)` is enough.
-- That no file which opens makes `save` panic. Files are forged with the right checksums.
+- That no file makes an upgrade panic, and none which opens makes `save` panic. Files are forged
+  with the right checksums.
+- That a crash or damage leaves a file which upgrades rightly, and that no conversion runs at the
+  plugin's own layout. The sessions include updates.
+- That a version from before layouts refuses a file at any layout but 0. The test has the first
+  steps of that version's reader.
 - That redo retraces a whole series of undos, and that an edit or a jump makes it forget them.
 - That damage is reported if a whole save follows it, that `salvage` finds the saves before it, and
   that a deleted file's saves are ignored. Damage that runs to the end of the file may look like a
