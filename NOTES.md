@@ -49,9 +49,9 @@
   recently. The oldest unprotected steps go after them.
 - Pruning stops once a quarter of the room that protected steps don't need is free. Past about 1,000
   steps, or 240 with 4 KiB of parameters, it may stop wherever one step fewer wouldn't do.
-- An upgrade puts snapshots where making its steps one by one would. Otherwise they move only when a
-  save runs out of room. They then go as near the root as will do, if that makes the protected steps
-  smaller or is the only way to fit.
+- An upgrade places snapshots afresh. Otherwise they move only when a save runs out of room. They
+  then go as near the root as will do, if that makes the protected steps smaller or is the only way
+  to fit.
 - If a step's parent is pruned, undo goes to its nearest ancestor that's left.
 - A saved step's id is never reused. Ids of steps that a crash or damage lost may be.
 - A history that has run out of ids can still be edited, but not saved, even after an undo.

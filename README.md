@@ -189,9 +189,9 @@ disk's syncs. `set` includes an undo before every tenth edit.
 | 1 MiB | 44,000 | 2 ns | 0.7 µs | 6 µs | 3 ms | 20 ms | 20 MB |
 | 64 MiB | 2,800,000 | 2 ns | 0.7 µs | 15 µs | 0.2 s | 1.4 s | 830 MB |
 
-An upgrade converts each step whole, and stores it as a patch or a snapshot as if it had just been
-made. With one new knob, opening takes about 20 ms for the first of those files and 2 s for the
-second, and jumps are as quick afterward. Both histories are in memory until it's done.
+An upgrade converts each step whole, and makes new patches and snapshots. With one new knob, opening
+takes about 20 ms for the first of those files and 2 s for the second, and jumps are as quick
+afterward. Both histories are in memory until it's done.
 
 ## What's proved
 
@@ -243,9 +243,10 @@ return.
   give for its old bytes, one for each layout in between, in order.
 - It has just the steps that weren't declined, with their ids, and each hangs from its nearest
   ancestor that's left. The current step, the bookmarks and the next id are as they were once any
-  drag had ended, and redo retraces the undos that are left. `upgrade` has the right layout and count.
-- It's refused only for a reason in the table above, in that order, and the error has the file's
-  layout, its size or the oldest step at fault.
+  drag had ended, and redo retraces the undos that are left. `upgrade` has the file's layout and the
+  number left out.
+- It's refused only for its layout, its size or a step, as the table above says and in that order.
+  The error has the file's layout, its size or the oldest step at fault.
 - A conversion is never given a block of the wrong size, whatever the file.
 
 ## What's checked at run time

@@ -140,7 +140,15 @@ pub fn Tree.find(self, id: StepId) -> Index? {
 }
 
 // Adds a step that has `parameters`, where `change` is the patch that makes those from its base.
-pub fn Tree.add(edit self, id: StepId, parent: Index?, change: [u8], parameters: [u8]) -> Index {
+// It's stored whole unless that patch would leave room for `spare` more to be replayed after it.
+pub fn Tree.add(
+  edit self,
+  id: StepId,
+  parent: Index?,
+  change: [u8],
+  parameters: [u8],
+  spare: Size = 0,
+) -> Index {
   require parameters.size == @parameter_size, id > @last_id(), (parent else -1) < @steps.size
   proved require if @sounds.get(parent else (@steps.size - 1)) is some(base) {
     patch.fits(change, base.size) and patch.applied(change, base) == parameters
@@ -153,8 +161,8 @@ pub fn Tree.add(edit self, id: StepId, parent: Index?, change: [u8], parameters:
     and @sounds[result] == parameters
 
   match @replay_with(parent, change.size) {
-    some(replay) => @push(id, parent, change, replay)
-    none => @push(id, parent, parameters, 0)
+    some(replay) if replay + spare <= @parameter_size => @push(id, parent, change, replay)
+    else => @push(id, parent, parameters, 0)
   }
 }
 
@@ -492,6 +500,18 @@ pub fn Tree.path(self, bottom: Index, top: Index) -> List<StepId>? {
   }
 
   ids
+}
+
+// Returns how many children each step has.
+pub fn Tree.child_counts(self) -> List<Size> {
+  claim result.size == @steps.size
+
+  var counts = List.filled(@steps.size, Size(0))
+  for step in @steps {
+    if step.parent is some(parent) { counts[parent] += 1 }
+  }
+
+  counts
 }
 
 // How many bytes of `records` a step takes up.

@@ -190,6 +190,7 @@ fn History.convert_steps(self, route: [Conversion], size: Size) -> Tree fails Ba
   }
 
   protected = Set.of(@bookmarks + [@current])
+  child_counts = @tree.child_counts()
   var steps = Tree.new(size)
 
   // For each step, this has where it or else its nearest ancestor is in `steps`.
@@ -238,7 +239,11 @@ fn History.convert_steps(self, route: [Conversion], size: Size) -> Tree fails Ba
     }
 
     change = patch.between(base, block, Span { from: 0, to: size })
-    nearest.push(steps.add(step.id, parent, change, block))
+
+    // Many variations of a step whose replay is nearly full would each take a snapshot. The more it
+    // has, the sooner it takes one for them to share.
+    spare = max(child_counts[index] - 1, 0)
+    nearest.push(steps.add(step.id, parent, change, block, spare))
   }
 
   steps

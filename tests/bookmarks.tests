@@ -51,6 +51,15 @@ test "nor do they after an update" {
   expect upgraded.save() == 0 and History.open([0; 4097], 20_000, 1).bookmarks.size == 22
 }
 
+// A small file would otherwise take a snapshot of memory for each variation as it opened.
+test "an upgrade lets them share a snapshot before any save has run out of room" {
+  var history = variations(20_000)
+  history.save()
+  conversion = Conversion { from: 0, size: 4096, convert: prefixed }
+  var upgraded = History.open([0; 4097], 1 << 20, 1, [conversion])
+  expect upgraded.save() == 0 and Storage.contents().size < 3 * 4097
+}
+
 test "they're refused if not even one snapshot fits" {
   var history = variations(4000)
   expect history.save() fails Full { max_file_size: 4000, .. }
