@@ -1,9 +1,9 @@
 # Notes
 
 ## Open questions about the spec
-- **If one step is declined and another comes out the wrong size, which does the error give?** It's
-  taken to be the older of the two, whichever happened to it. A declined step only counts if it's
-  current or bookmarked. The alternative is for one kind always to come first.
+- **What if the current and bookmarked steps fit, but not along with the other side?** Rule 4 rules
+  out a refusal, so the save prunes as if there were no other side, and there's none once its step
+  has gone. The alternative is to refuse the save, which would leave the sound unsaved.
 
 ## Rules that must always hold
 1. Going back to a step gives me exactly the bytes that it had, and does so quickly.
@@ -23,6 +23,8 @@
 10. After an update, each step has exactly what the conversions give for its old bytes. It's never
     converted twice, or read as another layout.
 11. An update never costs me my sound or a bookmark, even if it fails or the host crashes during it.
+12. Switching twice in a row brings back exactly the sound that I had.
+13. A history that never jumps has no other side, so nothing about it depends on one.
 
 ## Other rules
 - The parameters are one block of bytes, which the plugin lays out as it likes. Each layout has a
@@ -35,7 +37,8 @@
 - An upgrade ends a saved drag, and then converts each step, even to the same bytes as its parent's.
   Ids, parents, bookmarks, the current step and redo stay, and the new defaults play no part.
 - A step that a conversion declines is left out as if it had been pruned. Opening fails if it's
-  current or bookmarked, or if any step comes out the wrong size.
+  current or bookmarked, or if any step comes out the wrong size. The error gives the oldest step at
+  fault, whichever happened to it.
 - An upgrade keeps its steps even beyond the limit, and the file stays as it was until the next
   save. That save replaces it, and may prune or be refused like any other.
 - What a history says about its upgrade is about how it opened, so a save doesn't clear it.
@@ -43,8 +46,15 @@
 - `set`, `undo`, `redo` and `jump` end a drag first. A save or a bookmark doesn't, and until the
   drag ends, the current step is the one that it began from.
 - A drag that was saved partway reopens as a finished step. Its bytes count toward what has to fit.
+- The step that a jump leaves, once any drag has ended, becomes the other side. A jump that fails or
+  goes to that same step leaves the other side as it was, and so do edits, drags, undo and redo.
+- A switch is a jump to the other side, even if that's the current step. With no other side it
+  changes nothing, not even a drag.
+- Only the latest other side counts. It isn't a bookmark and isn't in the file, so a history has
+  none when it opens, is salvaged or starts over.
 - Redo retraces the undos since the last edit or jump, and after that takes the newest child.
-- A step is abandoned if neither undo nor redo can reach it and it doesn't lead to a bookmark.
+- Pruning protects the current step, the bookmarks and, if it fits with those, the other side.
+- A step is abandoned if neither undo nor redo can reach it and it doesn't lead to a protected step.
 - Abandoned branches are pruned from their tips, starting with the one that was extended least
   recently. The oldest unprotected steps go after them.
 - Pruning stops once a quarter of the room that protected steps don't need is free. Past about 1,000
