@@ -299,6 +299,7 @@ fn History.save_pruned(edit self, marks: Marks) -> Int {
   @saved = Saved { marks: pruned.marks, records_size: pruned.tree.records.size }
   @undone = take pruned.undone
   @tree = take pruned.tree
+  if @other_side is some(id) and @tree.find(id) is none { @other_side = none }
   count
 }
 
@@ -403,6 +404,7 @@ fn resume(take stored: Stored, take file: Journal) -> History {
     parameters,
     current: marks.current,
     bookmarks: marks.bookmarks,
+    other_side: none,
     upgrade: none,
     layout: marks.layout,
     tree: steps,

@@ -31,6 +31,7 @@ pub unique type History {
   pub readonly parameters: List<u8>,     // the sound as it is now
   pub readonly current: StepId,          // during a drag, the step that it began from
   pub readonly bookmarks: List<StepId>,  // oldest step first
+  pub readonly other_side: StepId?,      // the step that a jump last left, which isn't saved
   pub readonly upgrade: Upgrade?,        // none unless it opened from an earlier layout
   layout: u16,                           // the plugin's number for how it lays out the parameters
   tree: Tree,
@@ -214,7 +215,7 @@ pub fn History.redo(edit self) -> ignorable Bool {
   true
 }
 
-// Goes to any step, on any branch.
+// Goes to any step, on any branch. If that leaves another step, it becomes the other side.
 pub fn History.jump(edit self, id: StepId) fails NoSuchStep {
   claim never panics except [no_more_ids]
   claim if (old @tree).has(id) { succeeds } else { fails and identical(self, old self) }
@@ -227,8 +228,17 @@ pub fn History.jump(edit self, id: StepId) fails NoSuchStep {
 
   index = @index_of(id)
   @end_drag()
+  if id != @current { @other_side = @current }
   @undone.clear()
   @current = recall(@tree, index, edit @settled, edit @parameters)
+}
+
+// Jumps to the other side, as an A/B button does. Returns false if there's none, and then doesn't
+// even end a drag.
+pub fn History.switch(edit self) -> ignorable Bool {
+  id = @other_side else return false
+  @jump(id) catch _ { panic("the other side is a step") }
+  true
 }
 
 // Protects a step from pruning.

@@ -165,6 +165,7 @@ fn History.upgraded(self, route: [Conversion], layout: u16, size: Size) -> Histo
     parameters: settled,
     current: @current,
     bookmarks: @bookmarks,
+    other_side: none,
     upgrade: Upgrade { from: @layout, left_out: @tree.steps.size - steps.steps.size },
     layout,
     tree: steps,

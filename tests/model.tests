@@ -15,6 +15,7 @@ data Model {
   next_id: StepId = 2,
   undone: List<StepId> = [],
   bookmarks: Set<StepId> = Set(),
+  other_side: StepId? = none,
   layout: u16 = 0,
 }
 
@@ -33,6 +34,21 @@ fn Model.let_go(edit self) {
 fn Model.go_to(edit self, id: StepId) {
   @current = id
   @sound = @steps[id].bytes
+}
+
+fn Model.jump(edit self, id: StepId) {
+  @let_go()
+  left = @current
+  @undone.clear()
+  @go_to(id)
+  if left != id { @other_side = left }
+}
+
+// The file doesn't record the other side.
+fn Model.reopened(self) -> Model {
+  var model = Model { ..self, other_side: none }
+  model.let_go()
+  model
 }
 
 fn Model.newest_child(self, id: StepId) -> StepId? {
@@ -95,13 +111,13 @@ fn Model.without(self, dropped: [StepId]) -> Model {
     (id, ModelStep { parent, bytes: @steps[id].bytes })
   })
 
-  Model { ..self, steps, undone: @undone.filter(id => kept.has(id)) }
+  other_side: StepId? = if @other_side is some(id) and kept.has(id) { id } else { none }
+  Model { ..self, steps, other_side, undone: @undone.filter(id => kept.has(id)) }
 }
 
 // Returns the model as it opens at the next layout, whose parameters have this size.
 fn Model.upgraded(self, conversion: Conversion, size: Size) -> Model fails BadFile {
-  var model = copy self, declined = List<StepId>()
-  model.let_go()
+  var model = @reopened(), declined = List<StepId>()
   protected = model.protected()
   for id in model.steps.keys() {
     match conversion.convert(model.steps[id].bytes) {
@@ -249,6 +265,7 @@ fn Model.matches(self, history: History) -> Bool {
   history.current == @current
     and history.parameters == @sound
     and history.bookmarks == @bookmarks.keys().sorted()
+    and history.other_side == @other_side
     and history.steps() == @steps.keys()
     and @steps.all((id, step) => {
       history.parent(id) == step.parent and history.parameters_at(id) == step.bytes
@@ -262,6 +279,7 @@ type Action =
   | undo
   | redo
   | jump(u8)
+  | switch
   | toggle_bookmark(u8)
   | save
   | save_with_fault(Fault, u8, Bool)  // the last says whether a crash is a power cut
@@ -332,9 +350,11 @@ fn World.act(edit self, action: Action) {
     :jump(pick) => {
       id = @pick(pick)
       @history.jump(id)
-      @model.let_go()
-      @model.undone.clear()
-      @model.go_to(id)
+      @model.jump(id)
+    }
+    :switch => {
+      expect @history.switch() == (@model.other_side is not none)
+      if @model.other_side is some(id) { @model.jump(id) }
     }
     :toggle_bookmark(pick) => if @model.bookmarks.keys().get(pick % 8) is some(id) {
       @history.remove_bookmark(id)
@@ -354,6 +374,7 @@ fn World.act(edit self, action: Action) {
   }
 
   expect @history.parameters == @model.sound and @history.current == @model.current
+  expect @history.other_side == @model.other_side
   expect @disk.largest_file <= @limit
 }
 
@@ -445,9 +466,7 @@ fn World.reopen(edit self, cuts_power: Bool) {
 
   ids = @history.steps()
   attempts = @attempts.filter_map(model => model.pruned_to(ids.filter(id => id < model.next_id)))
-  var candidates = [copy @saved] + attempts
-  for edit model in candidates { model.let_go() }
-
+  candidates = ([copy @saved] + attempts).map(model => model.reopened())
   var matching = candidates.filter(model => model.matches(@history))
   @model = matching.first() else panic("it reopened at no save")
   if matching.all(model => model == @model) { return }
@@ -472,7 +491,7 @@ test "a history agrees with the model" (actions: List<Action>, limit: u8, seed: 
 
 fn random_action(edit rng: random.Rng) -> Action {
   [a, b, c] = rng.bytes(3) else panic("three bytes")
-  match rng.below(32) {
+  match rng.below(34) {
     0..=6 => :set(a, b % 5, c)
     7 => :set(a % 4, b, c)
     8..=12 => :drag(a, b % 3)
@@ -483,6 +502,7 @@ fn random_action(edit rng: random.Rng) -> Action {
     22..=23 => :toggle_bookmark(a)
     24..=27 => :save
     28..=30 => :save_with_fault(Fault.all[b % 2], a, c < 128)
+    31..=32 => :switch
     else => :reopen(c < 128)
   }
 }
