@@ -11,7 +11,7 @@ import ./tree { Index, StepId, Tree }
 // every count would read more than this, which takes a few milliseconds, it searches instead.
 const max_trial_work = 1 << 20
 
-// The current and bookmarked steps alone need a payload of this size.
+// The protected steps alone need a payload of this size.
 pub data TooLarge { needed: Size }
 
 // Whether this is the size of a payload that has a tree's protected steps and no others, and adds
@@ -44,9 +44,16 @@ pub spec fn is_within_allowance(size: Int, tree: Tree, marks: Marks) -> Bool {
   }
 }
 
-// Returns a history whose payload fits in `room`. Of the room that the protected steps don't need,
-// it leaves a quarter free, so that the next save doesn't have to copy the file again.
-pub fn to_fit(tree: Tree, marks: Marks, undone: [StepId], room: Int) -> Stored fails TooLarge {
+// Returns a history whose payload fits in `room`. It protects the current step, the bookmarks and
+// any other side. Of the room that those don't need, it leaves a quarter free, so that the next
+// save doesn't have to copy the file again.
+pub fn to_fit(
+  tree: Tree,
+  marks: Marks,
+  undone: [StepId],
+  room: Int,
+  other_side: StepId? = none,
+) -> Stored fails TooLarge {
   proved require marks.suit(tree, undone)
   claim if succeeds { result.marks.suit(result.tree, result.undone) }
   claim if succeeds {
@@ -71,7 +78,10 @@ pub fn to_fit(tree: Tree, marks: Marks, undone: [StepId], room: Int) -> Stored f
   claim before Tree.keeping(_, _, placed) { layout.size_of(placed, tree.parameter_size) <= room }
 
   bookmarks = Set.of(marks.bookmarks)
-  is_protected = tree.steps.map(step => step.id == marks.current or bookmarks.has(step.id))
+  is_protected = tree.steps.map(step => {
+    step.id == marks.current or bookmarks.has(step.id) or step.id == other_side
+  })
+
   order = drop_order(tree, is_protected, marks.last_undone)
   var trial = Trial { marks, undone, order, sizer: Sizer.new(tree) }
   late = trial.size_with(is_protected, :late)
@@ -201,7 +211,7 @@ fn drop_order(tree: Tree, is_protected: [Bool], last_undone: StepId) -> List<Ind
 }
 
 // Marks the steps that aren't abandoned: those that undo or redo can reach, and those that lead to
-// a bookmark.
+// a protected step.
 fn live_steps(tree: Tree, is_protected: [Bool], last_undone: StepId) -> List<Bool> {
   claim result.size == is_protected.size
   claim every index in 0..result.size {

@@ -91,7 +91,11 @@ test "a long history is pruned until the quarter is free, and not a step further
   var rng = random.new(seed)
   tree = random_tree(40, 1200, edit rng)
   (marks, undone) = random_marks(tree, edit rng)
-  is_protected = tree.steps.map(step => step.id == marks.current or marks.bookmarks.has(step.id))
+  other_side: StepId? = if rng.chance(0.5) { tree.steps[rng.below(1200)].id } else { none }
+  is_protected = tree.steps.map(step => {
+    step.id == marks.current or marks.bookmarks.has(step.id) or step.id == other_side
+  })
+
   order = drop_order(tree, is_protected, marks.last_undone)
   expect order.size * tree.steps.size > max_trial_work
 
@@ -102,7 +106,7 @@ test "a long history is pruned until the quarter is free, and not a step further
   least = copy_of(tree, marks, undone, is_protected, placement)
   needed = saves.whole_size(least.tree, least.marks)
   room = rng.between(needed, saves.whole_size(tree, marks))
-  pruned = to_fit(tree, marks, undone, room)
+  pruned = to_fit(tree, marks, undone, room, other_side)
   count = tree.steps.size - pruned.tree.steps.size
   expect room - saves.whole_size(pruned.tree, pruned.marks) >= (room - needed) / 4
 

@@ -204,6 +204,8 @@ pub fn History.start_over(parameters: [u8], max_file_size: FileSize, layout: u16
 // Makes the history durable, along with any drag that's under way, which carries on afterward.
 // Returns how many steps it pruned to make room. If it fails, the history in memory is as it was,
 // and the save can be tried again. A file that isn't as the last save left it is replaced.
+//
+// It only prunes the other side if that doesn't fit with the current and bookmarked steps.
 pub fn History.save(edit self) -> ignorable Int fails Full | OutOfIds | DiskFailed
     uses Storage, Random {
   claim @parameters == old @parameters and @current == old @current and @bookmarks == old @bookmarks
@@ -289,7 +291,7 @@ pub fn History.save(edit self) -> ignorable Int fails Full | OutOfIds | DiskFail
 fn History.save_pruned(edit self, marks: Marks) -> Int {
   proved require @has_marks(marks)
 
-  pruned = prune.to_fit(@tree, marks, @undone, @journal.room()) catch too_large {
+  pruned = @pruned(marks) catch too_large {
     fail Full { needed: journal.overhead + too_large.needed, max_file_size: @journal.max_size }
   }
 
@@ -301,6 +303,18 @@ fn History.save_pruned(edit self, marks: Marks) -> Int {
   @tree = take pruned.tree
   if @other_side is some(id) and @tree.find(id) is none { @other_side = none }
   count
+}
+
+// The other side is never a reason to refuse a save. If it doesn't fit with the current and
+// bookmarked steps, it's treated like any other step.
+fn History.pruned(self, marks: Marks) -> Stored fails prune.TooLarge {
+  proved require @has_marks(marks)
+
+  prune.to_fit(@tree, marks, @undone, @journal.room(), @other_side) catch too_large {
+    id = @other_side else fail too_large
+    if id == @current or @bookmarks.has(id) { fail too_large }
+    prune.to_fit(@tree, marks, @undone, @journal.room())
+  }
 }
 
 // Whether these marks say where the history stands, and what it sounds like.

@@ -46,7 +46,7 @@ fn Model.jump(edit self, id: StepId) {
 
 // The file doesn't record the other side.
 fn Model.reopened(self) -> Model {
-  var model = Model { ..self, other_side: none }
+  var model = @one_sided()
   model.let_go()
   model
 }
@@ -55,7 +55,20 @@ fn Model.newest_child(self, id: StepId) -> StepId? {
   @steps.keys().filter(child => @steps[child].parent == id).max()
 }
 
-fn Model.protected(self) -> Set<StepId> { @bookmarks.union(Set.of([@current])) }
+fn Model.protected(self) -> Set<StepId> {
+  @bookmarks.union(Set.of([@current, @other_side else @current]))
+}
+
+fn Model.one_sided(self) -> Model { Model { ..self, other_side: none } }
+
+// Returns the model that pruning goes by, which only has the other side if there's room for that.
+fn Model.as_pruned(self, limit: Int) -> Model {
+  if @other_side is none or @least_file_size() <= limit or @pruning(limit) is not none {
+    self
+  } else {
+    @one_sided()
+  }
+}
 
 fn Model.abandoned(self) -> Set<StepId> {
   var tip = @undone.first() else @current
@@ -96,9 +109,9 @@ fn Model.drop_order(self) -> List<StepId> {
 }
 
 // Returns the model with only these steps, or none if pruning may not leave just those.
-fn Model.pruned_to(self, ids: [StepId]) -> Model? {
+fn Model.pruned_to(self, ids: [StepId], limit: Int) -> Model? {
   if ids == @steps.keys() { return self }
-  pruned = @without(@drop_order().first_items(max(@steps.size - ids.size, 0)))
+  pruned = @without(@as_pruned(limit).drop_order().first_items(max(@steps.size - ids.size, 0)))
   if pruned.steps.keys() == ids { pruned } else { none }
 }
 
@@ -234,13 +247,13 @@ fn cost_up_to(records: [ModelRecord], is_whole: [Bool], bottom: Int, top: Int) -
 
 // A save may not be refused at this limit, wherever snapshots go.
 fn Model.promised_limit(self) -> Int {
-  least = @without(@drop_order())
+  least = @without(@one_sided().drop_order())
   records = least.records()
   rest = records[1..].sum(record => record.as_patch) + least.drag_size()
   least.fixed_size() + records[0].as_snapshot + 3 * rest
 }
 
-// The size of a file with just the current and bookmarked steps.
+// The size of a file with just the protected steps.
 fn Model.least_file_size(self) -> Int {
   least = @without(@drop_order())
   min(least.file_size(:late), least.file_size(:early))
@@ -297,6 +310,8 @@ type World {
   attempts: List<Model> = [],  // the saves that have failed since then, which may have got through
   pruned: Int = 0,
   refusals: Int = 0,
+  sides_kept: Int = 0,  // by a save that pruned, though neither current nor bookmarked
+  sides_lost: Int = 0,
   left_out: Int = 0,
   failed_updates: Int = 0,
 }
@@ -389,8 +404,9 @@ fn World.save(edit self, can_fail: Bool) {
         @attempts.push(@model)
       }
       Full(full) => {
-        expect full.needed == @model.least_file_size() and full.needed > @limit
+        expect full.needed == @model.one_sided().least_file_size() and full.needed > @limit
         expect full.needed <= @model.promised_limit() and @model.pruning(@limit) is none
+        expect @model.one_sided().pruning(@limit) is none
         expect @disk.bytes_written == written
         @refusals += 1
       }
@@ -403,11 +419,15 @@ fn World.save(edit self, can_fail: Bool) {
 
   expect count == @model.steps.size - @history.steps().size
   if count > 0 {
-    expect @model.pruning(@limit) == (count, @disk.contents().size)
+    expect @model.as_pruned(@limit).pruning(@limit) == (count, @disk.contents().size)
   }
 
   @pruned += count
-  @model = @model.pruned_to(@history.steps()) else panic("pruning took the wrong steps")
+  if @model.other_side is some(id) and count > 0 and not @model.one_sided().protected().has(id) {
+    if @history.other_side is none { @sides_lost += 1 } else { @sides_kept += 1 }
+  }
+
+  @model = @model.pruned_to(@history.steps(), @limit) else panic("pruning took the wrong steps")
   expect @model.matches(@history)
   @saved = @model
   @attempts.clear()
@@ -465,7 +485,8 @@ fn World.reopen(edit self, cuts_power: Bool) {
   }
 
   ids = @history.steps()
-  attempts = @attempts.filter_map(model => model.pruned_to(ids.filter(id => id < model.next_id)))
+  attempts =
+    @attempts.filter_map(model => model.pruned_to(ids.filter(id => id < model.next_id), @limit))
   candidates = ([copy @saved] + attempts).map(model => model.reopened())
   var matching = candidates.filter(model => model.matches(@history))
   @model = matching.first() else panic("it reopened at no save")
@@ -519,6 +540,29 @@ test "such a session does prune, and is sometimes refused" {
   var world = World.new(24, 150, 1), rng = random.new(1)
   for _ in 0..2000 { world.act(random_action(edit rng)) }
   expect world.pruned > 100 and world.refusals > 10
+}
+
+// A user who compares sounds jumps often, and seldom has more than a bookmark or two.
+fn comparing_world(size: Size, limit: u16, count: Size, seed: u64) -> World {
+  var world = World.new(size, limit, seed), rng = random.new(seed)
+  for _ in 0..count {
+    world.act(random_action(edit rng))
+    if rng.chance(0.15) { world.act(:jump(u8(rng.below(256)))) }
+    if world.model.bookmarks.size > 2 { world.act(:toggle_bookmark(0)) }
+  }
+
+  world
+}
+
+test "it agrees through a session of comparing sounds" (seed: u64) {
+  (size, limit) = each((24, 90), (24, 130), (40, 300))
+  world = comparing_world(size, u16(limit), 200, seed)
+  expect world.model.matches(world.history)
+}
+
+test "such a session prunes around the other side, and sometimes has no room for it" {
+  world = comparing_world(24, 110, 2000, 1)
+  expect world.sides_kept > 20 and world.sides_lost > 10
 }
 
 // Updates come singly or several at once, and the session goes on whether or not they're saved.

@@ -42,6 +42,8 @@ test "a branch is as young as its newest step, and is pruned from its tip" {
   history.jump(1)
   load_preset(edit history, 7)
   load_preset(edit history, 8)
+  history.jump(7)
+  history.redo()  // The other side is now the current step, so it doesn't save any branch.
   expect history.save() == 2 and history.steps() == [1, 2, 3, 6, 7, 8]
 }
 
@@ -53,7 +55,8 @@ test "steps that redo can reach, or that lead to a bookmark, aren't abandoned" {
   for preset in 6..=8 { load_preset(edit history, u8(preset)) }
   history.jump(1)
   for preset in 9..=10 { load_preset(edit history, u8(preset)) }
-  history.jump(6)
+  history.jump(1)
+  history.jump(6)  // The other side is now step 1, so it doesn't save any branch.
   history.redo()
   history.undo()
   history.undo()
