@@ -16,13 +16,13 @@ pub data TooLarge { needed: Size }
 
 // Whether this is the size of a payload that has a tree's protected steps and no others, and adds
 // nothing to its marks.
-pub spec fn is_least_size(size: Int, tree: Tree, marks: Marks) -> Bool {
-  is_protected = tree.steps.map(step => marks.protects(step.id))
+pub spec fn is_least_size(size: Int, tree: Tree, marks: Marks, other_side: StepId?) -> Bool {
+  is_protected = tree.steps.map(step => marks.protects(step.id) or step.id == other_side)
   any placed: List<Placed> {
     tree.is_listed_in(placed, is_protected)
       and layout.is_sound(placed, tree.parameter_size)
       and any last_undone: StepId {
-        marks.protects(last_undone)
+        (marks.protects(last_undone) or last_undone == other_side)
           and size
             == saves.head_bytes(tree.parameter_size, Marks { ..marks, last_undone }).size
               + layout.size_of(placed, tree.parameter_size)
@@ -32,11 +32,11 @@ pub spec fn is_least_size(size: Int, tree: Tree, marks: Marks) -> Bool {
 
 // Whether this is no more than the size of the marks, the first protected step stored whole, and
 // three times the other protected steps stored as patches.
-pub spec fn is_within_allowance(size: Int, tree: Tree, marks: Marks) -> Bool {
-  is_protected = tree.steps.map(step => marks.protects(step.id))
+pub spec fn is_within_allowance(size: Int, tree: Tree, marks: Marks, other_side: StepId?) -> Bool {
+  is_protected = tree.steps.map(step => marks.protects(step.id) or step.id == other_side)
   any placed: List<Placed> {
     tree.is_listed_in(placed, is_protected) and any last_undone: StepId {
-      marks.protects(last_undone)
+      (marks.protects(last_undone) or last_undone == other_side)
         and size
           <= saves.head_bytes(tree.parameter_size, Marks { ..marks, last_undone }).size
             + layout.allowance(placed, tree.parameter_size)
@@ -66,13 +66,16 @@ pub fn to_fit(
     }
   }
 
+  claim if succeeds and other_side is some(id) and tree.has(id) { result.tree.has(id) }
   claim if succeeds { result.tree.is_part_of(tree) }
   claim if succeeds { saves.whole_bytes(result.tree, result.marks).size <= room }
   claim if fails too_large {
-    too_large.needed > room and is_least_size(too_large.needed, tree, marks)
+    too_large.needed > room and is_least_size(too_large.needed, tree, marks, other_side)
   }
 
-  claim if fails too_large { is_within_allowance(too_large.needed, tree, marks) }
+  claim if fails too_large {
+    is_within_allowance(too_large.needed, tree, marks, other_side)
+  }
 
   // A small file may hold steps that would be huge on their own, so only a copy that fits is made.
   claim before Tree.keeping(_, _, placed) { layout.size_of(placed, tree.parameter_size) <= room }
@@ -82,13 +85,17 @@ pub fn to_fit(
     step.id == marks.current or bookmarks.has(step.id) or step.id == other_side
   })
 
+  prove is_protected == tree.steps.map(step => marks.protects(step.id) or step.id == other_side)
+  spec last_undone = marks_keeping(tree, marks, undone, is_protected).last_undone
+  prove marks.protects(last_undone) or last_undone == other_side
   order = drop_order(tree, is_protected, marks.last_undone)
   var trial = Trial { marks, undone, order, sizer: Sizer.new(tree) }
   late = trial.size_with(is_protected, :late)
-  prove is_least_size(late, tree, marks)
+  prove is_least_size(late, tree, marks, other_side)
   early = trial.size_with(is_protected, :early)
   needed = min(late, early)
-  prove is_least_size(early, tree, marks) and is_within_allowance(needed, tree, marks)
+  prove is_least_size(early, tree, marks, other_side)
+    and is_within_allowance(needed, tree, marks, other_side)
 
   // Don't give up yet if that's too large. Steps can be smaller with their common ancestor than
   // without it.

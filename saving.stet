@@ -127,7 +127,10 @@ pub fn History.open(
 ) -> History fails BadFile | DiskFailed uses Storage {
   claim never uses Storage except [Storage.read]
   claim Storage.read.calls.size == 1
-  claim if succeeds { result.is_unwritten(max_file_size) }
+  claim if succeeds {
+    result.is_unwritten(max_file_size) and result.other_side is none
+  }
+
   claim if succeeds {
     result.layout == layout and result.parameters.size == defaults.size
   }
@@ -163,7 +166,10 @@ pub fn History.salvage(
 ) -> History fails BadFile | DiskFailed uses Storage {
   claim never uses Storage except [Storage.read]
   claim Storage.read.calls.size == 1
-  claim if succeeds { result.is_unwritten(max_file_size) }
+  claim if succeeds {
+    result.is_unwritten(max_file_size) and result.other_side is none
+  }
+
   claim if succeeds {
     result.layout == layout and result.parameters.size == defaults.size
   }
@@ -194,6 +200,7 @@ pub fn History.salvage(
 pub fn History.start_over(parameters: [u8], max_file_size: FileSize, layout: u16 = 0) -> History {
   claim result.is_unwritten(max_file_size) and result.parameters == parameters
   claim result.tree.steps.size == 1 and result.dragged is none and result.layout == layout
+  claim result.other_side is none
 
   var steps = Tree.new(parameters.size)
   _ = steps.add(1, none, [], parameters)
@@ -246,13 +253,13 @@ pub fn History.save(edit self) -> ignorable Int fails Full | OutOfIds | DiskFail
   // way, would be too large.
   claim if fails Full(full) {
     full.needed > full.max_file_size == @journal.max_size
-      and prune.is_least_size(full.needed - journal.overhead, @tree, @marks())
+      and prune.is_least_size(full.needed - journal.overhead, @tree, @marks(), none)
   }
 
   // It's never refused if there's room for the first of those steps stored whole, three times the
   // others stored as patches, the drag, and the file's fixed parts and marks.
   claim if fails Full(full) {
-    prune.is_within_allowance(full.needed - journal.overhead, @tree, @marks())
+    prune.is_within_allowance(full.needed - journal.overhead, @tree, @marks(), none)
   }
 
   // Each step that's left has the bytes that it had.
@@ -263,6 +270,16 @@ pub fn History.save(edit self) -> ignorable Int fails Full | OutOfIds | DiskFail
   claim every id in @bookmarks {
     if (old @tree).has(id) { @tree.has(id) }
   }
+
+  // The other side stays for as long as its step does, and that only goes if there's no room for
+  // it.
+  claim if old @other_side is some(id) and @tree.has(id) {
+    @other_side == id
+  } else {
+    @other_side is none
+  }
+
+  claim if @other_side != old @other_side { (old self).lacks_room_for_other_side(old @marks()) }
 
   if Int(@next_id) > saves.max_next_id { fail OutOfIds {} }
 
@@ -309,11 +326,38 @@ fn History.save_pruned(edit self, marks: Marks) -> Int {
 // bookmarked steps, it's treated like any other step.
 fn History.pruned(self, marks: Marks) -> Stored fails prune.TooLarge {
   proved require @has_marks(marks)
+  claim if succeeds {
+    result.marks.suit(result.tree, result.undone)
+      and result.marks == Marks { ..marks, last_undone: result.marks.last_undone }
+      and result.tree.is_part_of(@tree)
+      and saves.whole_bytes(result.tree, result.marks).size <= @journal.room()
+  }
+
+  claim if succeeds and @other_side is some(id) {
+    result.tree.has(id) or @lacks_room_for_other_side(marks)
+  }
+
+  claim if fails too_large {
+    too_large.needed > @journal.room()
+      and prune.is_least_size(too_large.needed, @tree, marks, none)
+      and prune.is_within_allowance(too_large.needed, @tree, marks, none)
+  }
 
   prune.to_fit(@tree, marks, @undone, @journal.room(), @other_side) catch too_large {
     id = @other_side else fail too_large
     if id == @current or @bookmarks.has(id) { fail too_large }
     prune.to_fit(@tree, marks, @undone, @journal.room())
+  }
+}
+
+// Whether a file of just the current step, the bookmarks, the other side and any drag would be too
+// large, and there's no room for the first of those steps whole and three times the others'
+// patches.
+spec fn History.lacks_room_for_other_side(self, marks: Marks) -> Bool {
+  any needed: Size {
+    needed > @journal.room()
+      and prune.is_least_size(needed, @tree, marks, @other_side)
+      and prune.is_within_allowance(needed, @tree, marks, @other_side)
   }
 }
 
@@ -397,7 +441,7 @@ fn read_history(
 fn resume(take stored: Stored, take file: Journal) -> History {
   proved require stored.marks.suit(stored.tree, stored.undone)
   claim never panics
-  claim result.upgrade is none
+  claim result.upgrade is none and result.other_side is none
   claim every earlier: History {
     if stored.tree.extends(earlier.tree)
         and earlier.tree.extends(stored.tree)

@@ -54,6 +54,7 @@ pub unique type History {
   claim @next_id > @tree.last_id()
   claim saves.is_ascending(@bookmarks) and every id in @bookmarks { @tree.has(id) }
   claim @tree.leads_up(@undone, @current)
+  claim if @other_side is some(id) { @tree.has(id) }
   // What a save takes to be in the file is there.
   claim if @saved is some(saved) and @journal.size is not none {
     saves.spell(@journal.payloads, @logged)
@@ -64,6 +65,7 @@ pub unique type History {
   claim every pub method except [save] { @tree.extends(old @tree) }
   claim every pub method except [save] { identical(@journal, old @journal) }
   claim every pub method except [bookmark, remove_bookmark] { @bookmarks == old @bookmarks }
+  claim every pub method except [jump, switch, save] { @other_side == old @other_side }
   claim every pub method {
     @journal.max_size == old @journal.max_size and @next_id >= old @next_id
   }
@@ -82,6 +84,20 @@ spec fn History.has_ended_drag_of(self, earlier: History) -> Bool {
   @dragged is none
     and @tree.bytes_of(earlier.landing()) == earlier.parameters
     and if earlier.has_moved() { @tree.parent_of(earlier.next_id) == earlier.current }
+}
+
+// Whether this is an earlier history after a jump to one of its steps.
+spec fn History.has_jumped(self, earlier: History, id: StepId) -> Bool {
+  @has_ended_drag_of(earlier)
+    and @tree.steps.size == earlier.step_count()
+    and @current == id
+    and @parameters == earlier.tree.bytes_of(id)
+    and @undone.is_empty()
+    and if id == earlier.landing() {
+      @other_side == earlier.other_side
+    } else {
+      @other_side == earlier.landing()
+    }
 }
 
 // How many steps there are once the drag has ended.
@@ -219,11 +235,7 @@ pub fn History.redo(edit self) -> ignorable Bool {
 pub fn History.jump(edit self, id: StepId) fails NoSuchStep {
   claim never panics except [no_more_ids]
   claim if (old @tree).has(id) { succeeds } else { fails and identical(self, old self) }
-  claim if succeeds {
-    @has_ended_drag_of(old self) and @tree.steps.size == (old self).step_count()
-  }
-
-  claim if succeeds { @current == id and @parameters == (old @tree).bytes_of(id) }
+  claim if succeeds { @has_jumped(old self, id) }
   claim Tree.restore.calls.size <= 1
 
   index = @index_of(id)
@@ -236,6 +248,15 @@ pub fn History.jump(edit self, id: StepId) fails NoSuchStep {
 // Jumps to the other side, as an A/B button does. Returns false if there's none, and then doesn't
 // even end a drag.
 pub fn History.switch(edit self) -> ignorable Bool {
+  claim never panics except [no_more_ids]
+  claim if old @other_side is some(id) {
+    result and @has_jumped(old self, id)
+  } else {
+    not result and identical(self, old self)
+  }
+
+  claim Tree.restore.calls.size <= 1
+
   id = @other_side else return false
   @jump(id) catch _ { panic("the other side is a step") }
   true

@@ -84,6 +84,7 @@ spec fn is_converted(steps: Tree, source: Tree, route: [Conversion]) -> Bool {
 spec fn History.is_upgrade_of(self, older: History, route: [Conversion]) -> Bool {
   is_converted(@tree, older.tree, route)
     and @dragged is none
+    and @other_side is none
     and @current == older.current
     and @bookmarks == older.bookmarks
     and @next_id == older.next_id
