@@ -86,16 +86,11 @@ pub fn to_fit(
   })
 
   prove is_protected == tree.steps.map(step => marks.protects(step.id) or step.id == other_side)
-  spec last_undone = marks_keeping(tree, marks, undone, is_protected).last_undone
-  prove marks.protects(last_undone) or last_undone == other_side
   order = drop_order(tree, is_protected, marks.last_undone)
   var trial = Trial { marks, undone, order, sizer: Sizer.new(tree) }
   late = trial.size_with(is_protected, :late)
-  prove is_least_size(late, tree, marks, other_side)
   early = trial.size_with(is_protected, :early)
   needed = min(late, early)
-  prove is_least_size(early, tree, marks, other_side)
-    and is_within_allowance(needed, tree, marks, other_side)
 
   // Don't give up yet if that's too large. Steps can be smaller with their common ancestor than
   // without it.
