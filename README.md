@@ -42,6 +42,24 @@ You can save a history to any disk, as for "Save As". If the file there isn't as
 save left it, the save replaces it with the whole history, even if nothing is new. So where two
 histories share a disk, the last to save wins. Let one of those saves end before the other begins.
 
+## Comparing two sounds
+
+The step that a jump leaves becomes the other side, and `switch()` jumps back to it. So an A/B
+button only has to call `switch()`, and can be grayed out while `other_side` is none.
+
+```stet
+history.jump(history.bookmarks[0])  // The sound that you were hearing is now the other side.
+history.set(2, [64])                // Edits, drags, undo and redo leave it there.
+history.switch()                    // You're back at that sound,
+history.switch()                    // and now at the edited bookmark again.
+```
+
+- A save prunes other steps rather than the other side. But it's never refused for its sake, so if
+  that step doesn't fit with the current and bookmarked ones, it may go. `other_side` is then none,
+  so read it again after a save.
+- The file doesn't record it, so there's none after `open`, `salvage` or `start_over`. Bookmark a
+  sound that has to last.
+
 ## Updating your plugin
 
 Number each way that you lay out the parameters, from 0 to 65,535. A plugin that gives no number is
@@ -118,6 +136,7 @@ fn main() {
 | `set(at, bytes)` | Makes an edit as one step. |
 | `drag(at, bytes)`, `end_drag()` | All the moves up to `end_drag` become one step. |
 | `undo()`, `redo()`, `jump(id)` | Go to another step. Editing there starts a new branch. |
+| `other_side`, `switch()` | The step that a jump last left, if any, and a jump to it. `switch` returns false if there's none. |
 | `bookmark(id)`, `remove_bookmark(id)` | Protect a step from pruning, or stop protecting it. |
 | `steps()`, `parent(id)`, `parameters_at(id)` | Describe the tree, to draw it or preview a step. |
 | `save()` | Makes it all durable, even during a drag. Returns how many steps it pruned. |
@@ -144,14 +163,15 @@ thread, since most calls allocate and `save` waits for the disk.
 ## Choosing a limit
 
 **`(bookmarks + 3) * (size + 32)` bytes is always enough,** where `size` is that of your parameters.
-For 4 KiB and 20 bookmarks, that's 94,944. Whatever the protected steps don't need goes to undo.
+For 4 KiB and 20 bookmarks, that's 94,944. With `bookmarks + 4`, a save always keeps the other side
+too. Whatever those steps don't need goes to undo.
 
 Bookmarks that differ a little need far less. Count the first of the current and bookmarked steps as
 a whole copy. Count each of the others as a patch on its nearest ancestor among them, or on the one
 before it if it has none. A save is never refused if there's room for that copy, three times those
 patches, any drag, and the file's header and marks. A patch takes about 6 bytes more than it
 changes, the header and marks about 35, and each bookmark's mark 1 or 2. A layout other than 0 adds
-2 to 4.
+2 to 4. The other side is kept if there's still room when you count it among those steps.
 
 ## Writing a provider
 
@@ -179,7 +199,7 @@ file. A copy holds the whole history as one save, so damage to it leaves nothing
 
 Pruning a short history takes up to a few milliseconds, since it measures each place where it could
 stop. It takes longer with many bookmarks and large parameters: about 5 s for 2,000 bookmarks and
-1 MiB.
+1 MiB. A save that finds no room for the other side measures again without it.
 
 These times are from bench/main.stet, with 4 KiB of parameters and a simulated disk, so add your
 disk's syncs. `set` includes an undo before every tenth edit.
@@ -209,6 +229,17 @@ These hold for calls that return. Indexes and sums that aren't proved safe are c
   Straight after an undo, `redo` goes back to the step that was left.
 - However long the history is, a jump, undo or redo restores one step, which reads at most two
   snapshots' worth of stored parameter data. How long that takes is only measured.
+
+**Switching**
+- A jump makes the step that it leaves the other side, once any drag has ended, unless it fails or
+  goes to that same step. No call but `jump`, `switch` and `save` changes the other side.
+- The other side is always a step that's there. `switch` does what a jump to it does, and returns
+  true. With no other side, it returns false and changes nothing.
+- Switching twice in a row brings back exactly the sound that you had, even during a drag.
+- There's no other side after `open`, `salvage` or `start_over`, and there's none until a jump.
+- A save leaves the other side as it was, unless it prunes that step, and then there's none. It only
+  does that if a file of just the current and bookmarked steps, the other side and any drag would be
+  over the limit, and never if there's room for one whole copy and three times their patches.
 
 **Saving**
 - After a save that succeeds, the bytes that have been written and synced are a file that holds the
@@ -266,7 +297,10 @@ itself how large a file is.
 - That nothing is pruned until the file is full, which steps go then, that pruning stops as soon as
   it may, and where undo and redo lead after it. A long history is only tested to stop where one
   step fewer wouldn't do.
-- Where snapshots go, how large patches are, and that `(bookmarks + 3) * (size + 32)` is enough.
+- That the steps which lead to the other side aren't abandoned, that the free quarter allows for it,
+  and that a save with no room for it prunes as if there were none.
+- Where snapshots go, how large patches are, and that the limits in "Choosing a limit" which go by
+  the number of bookmarks are enough.
 - That no file makes an upgrade panic, and none which opens makes `save` panic. Files are forged
   with the right checksums.
 - That a crash or damage leaves a file which upgrades rightly, and that no conversion runs at the
