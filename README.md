@@ -169,9 +169,12 @@ too. Whatever those steps don't need goes to undo.
 Bookmarks that differ a little need far less. Count the first of the current and bookmarked steps as
 a whole copy. Count each of the others as a patch on its nearest ancestor among them, or on the one
 before it if it has none. A save is never refused if there's room for that copy, three times those
-patches, any drag, and the file's header and marks. A patch takes about 6 bytes more than it
-changes, the header and marks about 35, and each bookmark's mark 1 or 2. A layout other than 0 adds
-2 to 4. The other side is kept if there's still room when you count it among those steps.
+patches, any drag, and the file's header and marks. The other side is kept if there's still room
+when you count it among those steps.
+- A patch takes the bytes that it changes, about 3 more for each separate run of them, and about 4
+  besides. So one four-byte knob takes about 11, and 20 scattered one-byte knobs about 84.
+- The header and marks take about 35, and each bookmark's mark 1 or 2. A layout other than 0 adds 2
+  to 4.
 
 ## Writing a provider
 
@@ -237,9 +240,7 @@ These hold for calls that return. Indexes and sums that aren't proved safe are c
   true. With no other side, it returns false and changes nothing.
 - Switching twice in a row brings back exactly the sound that you had, even during a drag.
 - There's no other side after `open`, `salvage` or `start_over`, and there's none until a jump.
-- A save leaves the other side as it was, unless it prunes that step, and then there's none. It only
-  does that if a file of just the current and bookmarked steps, the other side and any drag would be
-  over the limit, and never if there's room for one whole copy and three times their patches.
+- A save leaves the other side as it was, unless it prunes that step, and then there's none.
 
 **Saving**
 - After a save that succeeds, the bytes that have been written and synced are a file that holds the
@@ -251,20 +252,29 @@ These hold for calls that return. Indexes and sums that aren't proved safe are c
   the stamp and the version that the last save left. It never appends to any other file.
 - A save never removes the current step or a bookmarked one, never changes the bytes of a step that
   stays, and never changes the sound. One that fails removes no step.
-- A save fails with `Full` only if a file of just the current and bookmarked steps, and any drag
-  that's under way, would be over the limit. That refusal writes nothing and changes nothing.
-- Whatever the tree's shape, it never fails with `Full` if there's room for one whole copy and three
-  times the patches, as "Choosing a limit" counts them. That a patch is small is only tested.
-- A pruned history is as large as it was measured to be, and isn't built in memory unless it fits.
-- A save fails with `OutOfIds` just when the next id is over 2^56, and writes and changes nothing.
+- A save that fails with `Full` or `OutOfIds` writes nothing and changes nothing. It fails with
+  `OutOfIds` just when the next id is over 2^56.
+- Pruning measures the steps that it would keep exactly, and only copies them if they fit.
 - No write takes the file or its copy past the limit, going by the bytes that have been written.
 - A copy is written and synced before it's renamed, and a write only counts as done once it has
   been synced. After opening, or a write that fails, nothing is appended until the file has been
   replaced. Opening writes nothing.
-- If a file ends partway through a save that was being appended, the parser finds just the saves
-  before it, and reports no damage.
+- If a file ends partway through a save that was being appended, the code that splits it into saves
+  finds just the earlier ones, and reports no damage.
 - No file, however damaged, makes the code that parses it and restores its current step panic.
   Nor does any later call but `save` panic, unless ids reach 2^63. A file's ids stop at 2^56.
+
+**Running out of room**
+
+A save should only fail with `Full` if the current and bookmarked steps, and any drag, don't fit. It
+should only prune the other side if that doesn't fit with them. This much is proved, for any tree:
+- A save never fails with `Full` if there's room for one whole copy, three times the patches, any
+  drag, and the header and marks, as "Choosing a limit" counts them.
+- It keeps the other side if there's still that much room with that step counted too.
+
+With less room, it's only proved that one way of storing those steps is too large. Another way may
+fit, so a save can be refused, or prune the other side, when it needn't. REVIEWS.md has a case of
+each. The sizes in bytes that "Choosing a limit" gives aren't proved.
 
 **Updates**
 
