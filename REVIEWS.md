@@ -84,3 +84,65 @@ These all follow README.md and NOTES.md, but could hurt a user. Each was seen.
   it becomes a plain file, and the one that it led to stays at the old save. A linked folder works.
 - **An upgrade is up to 20 times slower if every edit follows a switch.** With 64 KiB of parameters
   and a 1 MiB file, opening took 5.2 s, against 0.25 s for steps in a line.
+
+## 2027-01-07, a second review, at bdb3a9f
+
+The code hasn't changed since the review above, so its bugs 1 and 2 are still open. This one looked
+elsewhere, through callers that aren't committed, and found nothing wrong but what's below:
+- Using the package as README.md says, from a new project: its two whole examples, the real-file
+  provider and a C library, each as far as `stet release`.
+- Older versions from this repository. 300 sessions with no jumps went just as they did before
+  switching was added. Four older versions read today's files alike, and today's reads the files of
+  the three from before layouts. The two of those that were given a numbered layout refused it.
+- 95,000 files that were cut short, or overwritten in up to three places with noise, their own bytes
+  or another history's. The parameters held pieces of the file itself.
+- Real folders: an error in each sync, write, rename and removal in turn, a limit on a file's size,
+  two folders that share a hard link, and a folder or a link in place of the file or its copy.
+- 48 long sessions of comparing sounds, to see how much pruning leaves and how long it takes.
+- Parameters of 0 bytes to 2 MiB, limits of 0 and 4 GiB less a byte, an upgrade to layout 65,535 by
+  way of an empty block, and the least and greatest offsets and ids.
+
+### Bugs
+
+**1. A program that calls `save` can't be released, not even README.md's first example.**
+
+With stet 20270105-b000e3838:
+1. Run `stet new app tool`, and in it remove src/rules.stet, src/main.tests and test/run.sh.
+2. Run `stet add DIR audio/undohistory`, and put `may use Random` below its entry in package.stet.
+3. Copy README.md's first example to src/main.stet, and run `stet release`.
+
+It should write out/main. SPEC.md asks for a package that other programs import, and this program
+follows README.md and has no claims of its own. Instead nothing is built:
+
+```
+release: FAILED: the claim at deps/audio.undohistory/proofs/prune.stet:35 isn't proved.
+```
+
+It says that it couldn't prove `is_kept.size <= 1 << 48`, and that 35 more claims are held up. It
+failed every time, also with `--thorough`, and so did `stet prove` of that program. So did releases
+of README.md's example of an update, a program with demo/real_file.stet, and a C library that saves.
+So a plugin can be written and tried with this package, but not shipped.
+
+Programs that only edit, or only open, are released, and `stet run` and `stet build` work for those
+that save. The gate doesn't notice: `stet prove --thorough` and `stet release` pass in this folder,
+and `stet prove deps` passes in the program's. The version at 53646f3 fails in the same way.
+
+### For the owner to decide
+
+These follow README.md and NOTES.md, but could hurt a user. Each was seen.
+- **Every save can rewrite the whole file.** With 4,096 zero bytes and a limit of 65,536, bookmark
+  step 1, and make four-byte edits until a save prunes. Set every byte to 7, and bookmark 20
+  four-byte variations of that step, but not the step itself. Go on from the last until a save
+  prunes again. It leaves no free quarter, and the next 300 saves, of one edit each, all copy the
+  file. They write 20 MB, against 9 KB if the shared step is bookmarked. With 1 MiB of parameters
+  and a limit of 16 MiB, they write 5 GB and take 83 s, against 1 ms.
+- **An update can cost nearly all of the undo steps, though it declines none.** With 4 KiB of
+  parameters and a limit of 1 MiB, fill the file with small edits, of which every fourth changes
+  byte 0. Upgrade with a conversion that adds byte 0 to every byte, as folding a master gain into a
+  table would. The first save keeps 760 of the 60,475 steps. With a limit of 16 MiB, opening and
+  saving take 1.1 GB of memory.
+- **Just listening to old steps can prune some.** With 800 zero bytes and a limit of 65,536, make
+  4,500 edits as in TICKET.md's case 8, and save, which takes 59,638 bytes. Undo and redo in turn,
+  and save after each. The 311th save prunes 787 steps, though none was added and they all fit.
+- **A file whose start is overwritten by another history's can open as that one, with no error,**
+  since it looks like that history after a crash. An interrupted copy over the file could leave it.
