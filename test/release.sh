@@ -62,3 +62,63 @@ stet needs --fix
 stet release
 prints 1
 prints 2
+
+# A release only proves what its program reaches, so this one makes every call, and has claims of
+# its own about them.
+new_plugin every_call
+cat > src/plugin.stet <<'END'
+import audio/undohistory { Conversion, History }
+import audio/undohistory/simulated { SimulatedDisk }
+import audio/undohistory/storage { Storage }
+
+fn widen(block: [u8]) -> List<u8>? { block + [9] }
+
+fn compare(edit history: History) {
+  history.bookmark(history.current)
+  history.drag(0, [2])
+  history.end_drag()
+  history.undo()
+  history.redo()
+  history.jump(history.steps()[0])
+  history.switch()
+  history.remove_bookmark(history.bookmarks[0])
+}
+
+fn set_and_save(edit history: History, value: u8) {
+  claim if succeeds { history.parameters.first() == value }
+
+  history.set(0, [value])
+  history.save()
+}
+
+fn reopen() -> History {
+  claim if succeeds { result.parameters.size == 2 and result.other_side is none }
+
+  conversions = [Conversion { from: 0, size: 1, convert: widen }]
+  History.open([0, 0], 4096, 1, conversions) catch _ {
+    History.salvage([0, 0], 4096, 1, conversions)
+  }
+}
+
+export fn session() waits -> Text {
+  var disk = SimulatedDisk.new(), history = History.start_over([0], 4096)
+  {
+    compare(edit history)
+    with Storage = edit disk { set_and_save(edit history, 3) }
+    disk.schedule(:crash, 0)
+    disk.restart()
+    disk.cut_power()
+    reopened = with Storage = SimulatedDisk.new(disk.contents()) { reopen() }
+    before = reopened.parameters_at(reopened.parent(reopened.current) else reopened.current)
+    "{before[0]} {reopened.parameters[0]} {reopened.parameters[1]}"
+  } catch e { "{e}" }
+}
+END
+printf 'import ./plugin\n\nfn main() { Console.print(plugin.session()) }\n' > src/main.stet
+for call in $(sed -En 's/^pub fn (History|SimulatedDisk)\.([a-z_]+).*/\2/p' "$package"/*.stet); do
+  grep -qF ".$call(" src/plugin.stet || { echo "this plugin should call $call too"; exit 1; }
+done
+
+stet release
+prints '2 3 9'
+stet release src/plugin.stet --lib c -o dist
