@@ -25,6 +25,7 @@
 11. An update never costs me my sound or a bookmark, even if it fails or the host crashes during it.
 12. Switching twice in a row brings back exactly the sound that I had.
 13. A history that never jumps has no other side, so nothing about it depends on one.
+14. A plugin that follows README.md can be released.
 
 ## Other rules
 - The parameters are one block of bytes, which the plugin lays out as it likes. Each layout has a

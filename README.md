@@ -317,6 +317,8 @@ itself how large a file is.
   plugin's own layout. The sessions include updates.
 - That a version from before layouts refuses a file at any layout but 0. The test has the first
   steps of that version's reader.
+- That a plugin can be released. test/release.sh releases the two whole examples above, a program
+  with the real-file provider, and one that makes every call, which it also releases as a C library.
 - That redo retraces a whole series of undos, and that an edit or a jump makes it forget them.
 - That damage is reported if a whole save follows it, that `salvage` finds the saves before it, and
   that a deleted file's saves are ignored. Damage that runs to the end of the file may look like a

@@ -30,6 +30,7 @@ pub proof fn still_leads_up(tree: Tree, kept: Tree, is_kept: [Bool], ids: [StepI
 }
 
 proof fn first_to_stay(tree: Tree, kept: Tree, is_kept: [Bool], ids: [StepId]) {
+  require is_kept.size == tree.steps.size  // `stays` is code, so it can't take a list of any size.
   require every id in ids { kept.has(id) == stays(tree, id, is_kept) }
   decreases ids.size
   claim ids.filter(id => kept.has(id)).first() == ids.first_where(id => stays(tree, id, is_kept))
