@@ -26,6 +26,8 @@
 12. Switching twice in a row brings back exactly the sound that I had.
 13. A history that never jumps has no other side, so nothing about it depends on one.
 14. A plugin that follows README.md can be released.
+15. A byte that's lost from my file or added to it is reported if a whole save follows it, and a
+    crash is never called damage.
 
 ## Other rules
 - The parameters are one block of bytes, which the plugin lays out as it likes. Each layout has a

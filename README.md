@@ -147,10 +147,14 @@ fn main() {
 
 | `BadFile` | Why |
 |-|-|
-| `foreign`, `damaged` | The file isn't a history, or has lost data. |
+| `foreign`, `damaged` | The file isn't a history, or has bytes that are wrong, missing or added. |
 | `other_layout(layout)` | The file's layout is newer, or a conversion from it is missing. |
 | `other_size(size)` | The file's parameters aren't the size that you gave for its layout. |
 | `declined(id)`, `wrong_size(id)` | The oldest step that's declined though current or bookmarked, or that came out the wrong size. |
+
+Damage is reported if a whole save follows it. That includes bytes that a faulty copy has dropped or
+added, up to 16 in all, in one place or several. With more than that, or with no whole save after
+it, damage may look like a crash, and then you get the last save before it, with no error.
 
 `save` fails with `Full` if the current and bookmarked steps don't fit, so remove a bookmark and
 save again. It fails with `OutOfIds` after 2^56 steps, which only a forged file comes near, and then
@@ -320,6 +324,6 @@ itself how large a file is.
 - That a plugin can be released. test/release.sh releases the two whole examples above, a program
   with the real-file provider, and one that makes every call, which it also releases as a C library.
 - That redo retraces a whole series of undos, and that an edit or a jump makes it forget them.
-- That damage is reported if a whole save follows it, that `salvage` finds the saves before it, and
-  that a deleted file's saves are ignored. Damage that runs to the end of the file may look like a
-  crash, and then you get the last save before it, with no error.
+- That damage is reported if a whole save follows it, even one that has moved by up to 16 bytes,
+  that `salvage` finds the saves before it, and that a deleted file's saves are ignored. These rest
+  on 32-bit checksums and stamps, which can match by chance.

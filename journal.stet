@@ -16,6 +16,10 @@ const magic = "UNDOLOG1"
 const header_size = 12
 const frame_header_size = 12
 
+// How far a frame is looked for from where it was written, in case bytes were lost or added before
+// it. A save's frame can be just 17 bytes, so losing more may leave exactly what a crash would.
+const max_shift = 16
+
 // What a file of one payload has besides that payload.
 pub const overhead = header_size + frame_header_size
 
@@ -262,22 +266,31 @@ pub fn parse(file: [u8]) -> Contents? {
   Contents { payloads, is_damaged: payloads.is_empty() or has_frame_after(file, stamp, at) }
 }
 
-// Whether another frame was begun after the one at `broken_at`.
+// Whether another frame was begun after the one at `broken_at`, or that one is whole but has moved.
 fn has_frame_after(file: [u8], stamp: u32, broken_at: Size) -> Bool {
   claim if is_cut_short(file, broken_at) and file.le32(magic.size) == stamp { not result }
   claim if broken_at == file.size { not result }
 
-  var at = broken_at + frame_header_size
-  if header_at(file, stamp, broken_at) is some(broken) { return at + broken.size < file.size }
+  start = broken_at + frame_header_size
+  if start > file.size { return false }
+  if header_at(file, stamp, broken_at) is some(broken) { return start + broken.size < file.size }
 
   // Among millions of torn bytes, some may pass as a header by chance. So only a whole frame
-  // counts, and not an empty one, which a run of zeros would be.
-  while at < file.size {
+  // counts, and not an empty one, which a run of zeros would be. Nor does an earlier one, since the
+  // torn payload may have held a piece of this file.
+  var at: Size = max(broken_at - max_shift, 0)
+  while at < file.size - frame_header_size {
     decreases file.size - at
 
-    if header_at(file, stamp, at) is some(header) {
-      if header.size > 0 and payload_at(file, stamp, at) is not none { return true }
-      at += header.size  // Otherwise a forged file could have us checksum each byte many times.
+    header = FrameHeader { size: file.load_le32(at), checksum: file.load_le32(at + 4) }
+    if header.size > 0 and file[at + frame_header_size..].slice(0, header.size) is some(payload) {
+      written_at = header.position(stamp, file.load_le32(at + 8))
+      if written_at >= broken_at and (written_at - at).abs() <= max_shift {
+        if crc.crc32c(0, payload) == header.checksum { return true }
+
+        // Otherwise a forged file could have us checksum each byte many times.
+        at += max(payload.size - max_shift, 0)
+      }
     }
 
     at += 1
@@ -317,6 +330,15 @@ fn FrameHeader.check(self, stamp: u32, at: Size) -> u32 {
   covered.store_le32(8, @size)
   covered.store_le32(12, @checksum)
   crc.crc32c(stamp, covered)
+}
+
+// Undoes CRC-32C's steps. This is its polynomial, reflected and then moved up by a bit.
+const crc_backward = crc.HighCrc.of(0x05ec_76f1, 32)
+
+// Returns the position at which this header has this check. A CRC is linear, so there's just one,
+// and running the difference back through the 16 bytes gives it without a search.
+fn FrameHeader.position(self, stamp: u32, check: u32) -> Int {
+  crc_backward.update_raw(check ^ @check(stamp, 0), [0; 16])
 }
 
 fn inspect() -> Status fails DiskFailed {

@@ -63,6 +63,19 @@ test "frames from an older copy, or from another position, are ignored" {
   expect found(older + older[27..]) == "one two three"
 }
 
+test "a header's check gives its position" (header: FrameHeader, stamp: u32, at: u32) {
+  expect header.position(stamp, header.check(stamp, at)) == at
+}
+
+test "a frame that has moved is found, though the one before it ends as it begins" {
+  var file = copy sample()[..27]
+  stamp = file.load_le32(magic.size)
+  put_frame(edit file, stamp, file.size, [4])
+  put_frame(edit file, stamp, file.size, "four")
+  _ = file.remove(39)
+  expect found(file) == "one \u{4} damaged"
+}
+
 // For each stamp, there's one position where twelve zeros pass as a frame's header.
 test "zeros that a power cut leaves aren't taken for a later frame" {
   stamp: u32 = 0x111c206a
