@@ -1,0 +1,80 @@
+// Saves whose protected steps only fit if they're stored well.
+
+import undohistory { History, StepId }
+import undohistory/simulated { SimulatedDisk }
+import undohistory/storage { Storage }
+
+with Storage = SimulatedDisk.new()
+
+const defaults = [u8(0); 4096]
+
+fn ids(last: Int) -> List<StepId> { List.filled_by(last, i => StepId(i + 1)) }
+
+fn bookmark_variations(edit history: History, count: Size) {
+  preset = history.current
+  for k in 0..count {
+    history.jump(preset)
+    history.set(4 * k, [1, 2, 3, 4])
+    history.bookmark(history.current)
+  }
+}
+
+// Makes edits 1 to `count`, and saves after each. Returns how many bytes that wrote.
+fn edit_and_save(edit history: History, count: u16) -> Int {
+  before = Storage.bytes_written
+  for n in 1..=count {
+    history.set(100, u16(n).le_bytes())
+    history.save()
+  }
+
+  Storage.bytes_written - before
+}
+
+// Step 2's snapshot is early and step 24's is late, and moving either would cost too much. Steps 1
+// to 23 are bookmarked.
+fn mixed_snapshots() -> History {
+  var history = History.open(defaults, 16_384)
+  history.bookmark(1)
+  history.set(0, [7; 4090])
+  history.bookmark(2)
+  bookmark_variations(edit history, 20)
+  history.save()
+  history.jump(1)
+  history.set(0, [1; 100])
+  history.bookmark(23)
+  history.set(0, [2; 4000])
+  history
+}
+
+fn listen_and_save(edit history: History) {
+  for call in 0..1000 {
+    expect if call % 2 == 0 { history.undo() } else { history.redo() }
+    expect history.save() == 0
+  }
+}
+
+test "undos and redos don't get a history refused, when all of it fits" {
+  var history = mixed_snapshots()
+  history.bookmark(24)
+  history.save()
+  listen_and_save(edit history)
+
+  Storage.cut_power()
+  reopened = History.open(defaults, 16_384)
+  expect reopened.current == 24 and reopened.steps() == ids(24)
+}
+
+test "nor do they cost it the other side" {
+  var history = mixed_snapshots()
+  history.jump(22)
+  history.save()
+  listen_and_save(edit history)
+  expect history.switch() and history.current == 24 and history.parameters[..4000] == [2; 4000]
+}
+
+test "the free quarter is reckoned from snapshots that stay where they are" {
+  var history = mixed_snapshots()
+  history.bookmark(24)
+  history.save()
+  expect edit_and_save(edit history, 1000) < 2_000_000 and history.bookmarks == ids(24)
+}
