@@ -262,6 +262,11 @@ pub fn History.save(edit self) -> ignorable Int fails Full | OutOfIds | DiskFail
     prune.is_within_allowance(full.needed - journal.overhead, @tree, @marks(), none)
   }
 
+  // However full the file is, a history that fits as it stands is saved, and keeps its other side.
+  claim if fails Full(_) or @other_side != old @other_side {
+    saves.whole_bytes(old @tree, old @marks()).size > @journal.room()
+  }
+
   // Each step that's left has the bytes that it had.
   claim @tree.is_part_of(old @tree)
 

@@ -117,3 +117,8 @@ test "a refused call doesn't end a drag" {
   expect history.jump(9) fails NoSuchStep { id: 9 }
   expect history.steps() == [1] and history.parameters == "a..."
 }
+
+// Lists the steps that are stored whole, for tests/model.tests.
+pub fn snapshots(history: History) -> Set<StepId> {
+  Set.of(history.tree.steps.filter(step => step.replay == 0).map(step => step.id))
+}

@@ -5,6 +5,7 @@ import random
 import undohistory { BadFile, Conversion, DiskFailed, Full, History, NoSuchStep, OutOfIds, StepId }
 import undohistory/simulated { Fault, SimulatedDisk }
 import undohistory/storage { Storage }
+import ../undohistory { snapshots }
 
 data ModelStep { parent: StepId?, bytes: List<u8> }
 
@@ -17,6 +18,7 @@ data Model {
   bookmarks: Set<StepId> = Set(),
   other_side: StepId? = none,
   layout: u16 = 0,
+  snapshots: Set<StepId> = Set(),  // the steps that the history had stored whole as a save began
 }
 
 fn Model.new(sound: [u8]) -> Model {
@@ -202,12 +204,14 @@ fn Model.records(self) -> List<ModelRecord> {
 }
 
 // A snapshot goes on the step whose replay would be too long, or else as far above it as will do.
-type Placement = late | early
+// If they're unmoved, it's also on each step that has one already.
+type Placement = late | early | unmoved
 
 // The size of a file with just this in it.
 fn Model.file_size(self, placement: Placement) -> Int {
   records = @records()
-  var is_whole = records.map(record => record.base is none)
+  var is_whole = @steps.keys().map(id => placement is :unmoved and @snapshots.has(id))
+  is_whole[0] = true
 
   // Early placement starts from the newest step, and goes up from each until the cost is too high.
   if placement is :early {
@@ -253,25 +257,30 @@ fn Model.promised_limit(self) -> Int {
   least.fixed_size() + records[0].as_snapshot + 3 * rest
 }
 
+fn Model.moved_file_size(self) -> Int { min(@file_size(:late), @file_size(:early)) }
+
 // The size of a file with just the protected steps.
 fn Model.least_file_size(self) -> Int {
   least = @without(@drop_order())
-  min(least.file_size(:late), least.file_size(:early))
+  min(least.moved_file_size(), least.file_size(:unmoved))
 }
 
 // How many steps have to go for a quarter of the room that protected steps don't need to be free,
-// and the size of the file then. It takes the placement that suits those steps better, if it can.
+// and the size of the file then. It takes the placement that suits those steps best, if it can.
+// If they don't fit, other steps may help, and the last resort is the whole history as it stands.
 fn Model.pruning(self, limit: Int) -> (Int, Int)? {
   order = @drop_order()
-  target = limit - max(limit - @least_file_size(), 0) / 4
-  for placement in Placement.all.sorted_by(placement => @without(order).file_size(placement)) {
+  spare = limit - @least_file_size()
+  target = limit - max(spare, 0) / 4
+  placements = Placement.all.filter(placement => spare >= 0 or placement is not :unmoved)
+  for placement in placements.sorted_by(placement => @without(order).file_size(placement)) {
     for count in 0..=order.size {
       size = @without(order[..count]).file_size(placement)
       if size <= target { return (count, size) }
     }
   }
 
-  none
+  if @file_size(:unmoved) <= limit { (0, @file_size(:unmoved)) } else { none }
 }
 
 fn Model.matches(self, history: History) -> Bool {
@@ -312,6 +321,7 @@ type World {
   refusals: Int = 0,
   sides_kept: Int = 0,  // by a save that pruned, though neither current nor bookmarked
   sides_lost: Int = 0,
+  left_unmoved: Int = 0,  // saves that pruned, and where moving the snapshots would have cost more
   left_out: Int = 0,
   failed_updates: Int = 0,
 }
@@ -395,7 +405,13 @@ fn World.act(edit self, action: Action) {
 
 fn World.pick(self, pick: u8) -> StepId { @model.steps.keys()[Int(pick) % @model.steps.size] }
 
+fn World.bookmark_current(edit self) {
+  @history.bookmark(@model.current)
+  @model.bookmarks.add(@model.current)
+}
+
 fn World.save(edit self, can_fail: Bool) {
+  @model.snapshots = snapshots(@history)
   written = @disk.bytes_written
   count = with Storage = edit @disk { @history.save() } catch e {
     match e {
@@ -408,6 +424,7 @@ fn World.save(edit self, can_fail: Bool) {
         expect full.needed <= @model.promised_limit() and @model.pruning(@limit) is none
         expect @model.one_sided().pruning(@limit) is none
         expect @disk.bytes_written == written
+        with Storage = SimulatedDisk.new() { expect @history.save() fails Full { .. } }
         @refusals += 1
       }
       OutOfIds(_) => panic("it has made few steps")
@@ -419,7 +436,11 @@ fn World.save(edit self, can_fail: Bool) {
 
   expect count == @model.steps.size - @history.steps().size
   if count > 0 {
-    expect @model.as_pruned(@limit).pruning(@limit) == (count, @disk.contents().size)
+    model = @model.as_pruned(@limit)
+    expect model.pruning(@limit) == (count, @disk.contents().size)
+    if model.least_file_size() < model.without(model.drop_order()).moved_file_size() {
+      @left_unmoved += 1
+    }
   }
 
   @pruned += count
@@ -598,11 +619,7 @@ fn grown_world(shape: Shape, limit: u16, seed: u64) -> World {
   bookmarked = rng.choice([1.0, 1.0, 0.9, 0.3]) else panic("there are four")
   large = rng.choice([196, 98, 64, 20]) else panic("there are four")
   for count in 1..rng.between(2, 60) {
-    if rng.chance(bookmarked) {
-      world.history.bookmark(world.model.current)
-      world.model.bookmarks.add(world.model.current)
-    }
-
+    if rng.chance(bookmarked) { world.bookmark_current() }
     parent = match shape {
       :line => count - 1
       :fan => min(count - 1, 200 / (large + 3))
@@ -628,4 +645,51 @@ test "a tree of any shape is saved if there's room for three times its patches" 
   world.act(:save)
   expect world.refusals == 0
   world.act(:reopen(true))
+}
+
+// A user who collects presets loads each in a step or two, bookmarks variations of some, and saves
+// all the time. So the file is crowded, and it matters where its snapshots are.
+fn collecting_world(limit: u16, count: Size, seed: u64) -> World {
+  var world = World.new(60, limit, seed), rng = random.new(seed)
+  world.bookmark_current()
+  for _ in 0..count {
+    value = u8(rng.below(256))
+    match rng.below(10) {
+      0..=1 => {
+        world.act(:jump(if rng.chance(0.7) { 0 } else { value }))
+        first = rng.choice([0, 0, 20]) else panic("there are three")
+        for size in [first, 57 - first / 2 - rng.below(3)] {
+          world.act(:set(0, u8(size), value +% u8(size)))
+          if rng.chance(0.6) { world.bookmark_current() }
+        }
+
+        for knob in 0..if first == 0 { rng.below(5) } else { 0 } {
+          if knob > 0 { world.act(:undo) }
+          world.act(:set(u8(4 * knob), 1, value))
+          world.bookmark_current()
+        }
+      }
+      2..=4 => world.act(:set(u8(rng.below(60)), 1, value))
+      5..=8 => world.act(if rng.chance(0.5) { :undo } else { :redo })
+      else => world.act(:jump(value))
+    }
+
+    refusals = world.refusals
+    world.act(:save)
+    while world.refusals > refusals and world.model.bookmarks.size > rng.between(1, 7) {
+      world.act(:toggle_bookmark(u8(rng.between(1, min(world.model.bookmarks.size - 1, 7)))))
+    }
+  }
+
+  world
+}
+
+test "it agrees through a session of collecting presets" (seed: u64) {
+  world = collecting_world(each(240, 330), 60, seed)
+  expect world.model.matches(world.history)
+}
+
+test "such a session is often best left with its snapshots where they are" {
+  world = collecting_world(330, 2000, 1)
+  expect world.left_unmoved > 20 and world.refusals > 10
 }
