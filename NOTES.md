@@ -1,9 +1,7 @@
 # Notes
 
 ## Open questions about the spec
-- **What if the current and bookmarked steps fit, but not along with the other side?** Rule 4 rules
-  out a refusal, so the save prunes as if there were no other side, and there's none once its step
-  has gone. The alternative is to refuse the save, which would leave the sound unsaved.
+None.
 
 ## Rules that must always hold
 1. Going back to a step gives me exactly the bytes that it had, and does so quickly.
@@ -28,6 +26,9 @@
 14. A plugin that follows README.md can be released.
 15. A byte that's lost from my file or added to it is reported if a whole save follows it, and a
     crash is never called damage.
+16. A full file never stops me from saving a history that would save to an empty disk.
+17. A save isn't refused, and doesn't give up the other side, if the steps that have to stay would
+    fit with their snapshots left where they are.
 
 ## Other rules
 - The parameters are one block of bytes, which the plugin lays out as it likes. Each layout has a
@@ -56,15 +57,17 @@
 - Only the latest other side counts. It isn't a bookmark and isn't in the file, so a history has
   none when it opens, is salvaged or starts over.
 - Redo retraces the undos since the last edit or jump, and after that takes the newest child.
-- Pruning protects the current step, the bookmarks and, if it fits with those, the other side.
+- Pruning protects the current step, the bookmarks and, if it fits with those, the other side. A
+  save is never refused for the other side's sake, and prunes as if there were none instead.
 - A step is abandoned if neither undo nor redo can reach it and it doesn't lead to a protected step.
 - Abandoned branches are pruned from their tips, starting with the one that was extended least
   recently. The oldest unprotected steps go after them.
 - Pruning stops once a quarter of the room that protected steps don't need is free. Past about 1,000
   steps, or 240 with 4 KiB of parameters, it may stop wherever one step fewer wouldn't do.
 - An upgrade places snapshots afresh. Otherwise they move only when a save runs out of room. They
-  then go as near the root as will do, if that makes the protected steps smaller or is the only way
-  to fit.
+  then go as far from the root as will do, or as near it, or stay where they are. The save takes the
+  first of those that makes the protected steps smallest, unless another is the only way to fit.
+  That smallest size is what they need, both for the free quarter and in a refusal.
 - If a step's parent is pruned, undo goes to its nearest ancestor that's left.
 - A saved step's id is never reused. Ids of steps that a crash or damage lost may be.
 - A history that has run out of ids can still be edited, but not saved, even after an undo.

@@ -196,7 +196,9 @@ A provider implements the port in storage.stet, which says what each call has to
 
 A step is stored as a patch on its parent. Where the patches since the last snapshot would outweigh
 a snapshot, it's stored whole, so a jump reads at most two snapshots' worth of parameter data.
-A copy that's made for lack of room can move snapshots up the tree, for a step's children to share.
+A copy that's made for lack of room places snapshots in one of three ways, whichever makes the
+protected steps smallest: by that rule, further up the tree for a step's children to share, or where
+they already are.
 
 A save appends one checksummed frame and syncs it. When the file is full, the save drops abandoned
 branches and then, if it must, the oldest other steps. It writes the rest to a copy, syncs that,
@@ -275,10 +277,11 @@ should only prune the other side if that doesn't fit with them. This much is pro
 - A save never fails with `Full` if there's room for one whole copy, three times the patches, any
   drag, and the header and marks, as "Choosing a limit" counts them.
 - It keeps the other side if there's still that much room with that step counted too.
+- However full the file is, a save never fails with `Full`, or prunes the other side, if the whole
+  history fits as it stands.
 
-With less room, it's only proved that one way of storing those steps is too large. Another way may
-fit, so a save can be refused, or prune the other side, when it needn't. REVIEWS.md has a case of
-each. The sizes in bytes that "Choosing a limit" gives aren't proved.
+With less room, it's only proved that one way of storing those steps is too large. That a save tries
+the others is only tested. The sizes in bytes that "Choosing a limit" gives aren't proved.
 
 **Updates**
 
@@ -313,6 +316,8 @@ itself how large a file is.
   step fewer wouldn't do.
 - That the steps which lead to the other side aren't abandoned, that the free quarter allows for it,
   and that a save with no room for it prunes as if there were none.
+- That a save isn't refused, and keeps the other side, if the protected steps fit with their
+  snapshots where they are, and that a history which is refused would be on an empty disk too.
 - Where snapshots go, how large patches are, and that the limits in "Choosing a limit" which go by
   the number of bookmarks are enough.
 - That no file makes an upgrade panic, and none which opens makes `save` panic. Files are forged

@@ -4,10 +4,11 @@ part proofs/layout
 
 import leb128
 
-// Where the snapshots go. Either may make the smaller copy.
+// Where the snapshots go. Any of these may make the smallest copy.
 pub type Placement =
-  | late   // on each step whose own replay would be too long, as when steps are first added
-  | early  // as near the root as will do, so that a step's children can share one
+  | late     // on each step whose own replay would be too long, as when steps are first added
+  | early    // as near the root as will do, so that a step's children can share one
+  | unmoved  // on each step that has one now, and otherwise late
 
 // A step that stays. Its base is its parent, or the step before it if it has none.
 pub data Placed {
@@ -54,14 +55,21 @@ pub spec fn has_parents_first(placed: [Placed]) -> Bool {
   }
 }
 
-// Adds a step, as a snapshot if its own replay would be too long. Returns the size of its record.
-pub inline fn add(edit placed: List<Placed>, step: Placed, parameter_size: Size) -> Int {
+// Adds a step, as a snapshot if it has to stay whole or its own replay would be too long. Returns
+// the size of its record.
+pub inline fn add(
+  edit placed: List<Placed>,
+  step: Placed,
+  stays_whole: Bool,
+  parameter_size: Size,
+) -> Int {
   proved require is_sound(placed, parameter_size) and (step.parent else -1) < placed.size
   claim placed == old placed + [Placed { ..step, replay: placed[placed.size - 1].replay }]
   claim is_sound(placed, parameter_size)
   claim size_of(placed, parameter_size) == size_of(old placed, parameter_size) + result
 
-  added = Placed { ..step, replay: step.replay_after(placed, step.cost(), parameter_size) }
+  replay = if stays_whole { 0 } else { step.replay_after(placed, step.cost(), parameter_size) }
+  added = Placed { ..step, replay }
   placed.push(added)
   added.record_size(parameter_size)
 }

@@ -77,6 +77,8 @@ pub fn to_fit(
     is_within_allowance(too_large.needed, tree, marks, other_side)
   }
 
+  claim if fails { saves.whole_bytes(tree, marks).size > room }
+
   // A small file may hold steps that would be huge on their own, so only a copy that fits is made.
   claim before Tree.keeping(_, _, placed) { layout.size_of(placed, tree.parameter_size) <= room }
 
@@ -90,19 +92,24 @@ pub fn to_fit(
   var trial = Trial { marks, undone, order, sizer: Sizer.new(tree) }
   late = trial.size_with(is_protected, :late)
   early = trial.size_with(is_protected, :early)
-  needed = min(late, early)
+  unmoved = trial.size_with(is_protected, :unmoved)
+  needed = min(min(late, early), unmoved)
 
   // Don't give up yet if that's too large. Steps can be smaller with their common ancestor than
   // without it.
   target = if needed > room { room } else { room - (room - needed) / 4 }
 
-  // The placement that suits the protected steps better is enough whenever those fit.
+  // The placement that suits the protected steps best is enough whenever those fit.
   var placement: Placement = if early < late { :early } else { :late }
+  if unmoved < min(late, early) and unmoved <= room { placement = :unmoved }
   var found = trial.count_to_drop(placement, target)
   if found is none and needed > room {
     placement = if placement is :early { :late } else { :early }
     found = trial.count_to_drop(placement, target)
-    if found is none { fail TooLarge { needed } }
+    if found is none {
+      if saves.whole_size(tree, marks) > room { fail TooLarge { needed } }
+      return Stored { tree, marks, undone }  // It only fits as it stands.
+    }
   }
 
   is_kept = all_but(order[..found else order.size], tree.steps.size)

@@ -262,10 +262,8 @@ pub fn History.save(edit self) -> ignorable Int fails Full | OutOfIds | DiskFail
     prune.is_within_allowance(full.needed - journal.overhead, @tree, @marks(), none)
   }
 
-  // However full the file is, a history that fits as it stands is saved, and keeps its other side.
-  claim if fails Full(_) or @other_side != old @other_side {
-    saves.whole_bytes(old @tree, old @marks()).size > @journal.room()
-  }
+  // However full the file is, it's never refused if the history fits as it stands.
+  claim if fails Full(_) { saves.whole_bytes(@tree, @marks()).size > @journal.room() }
 
   // Each step that's left has the bytes that it had.
   claim @tree.is_part_of(old @tree)
@@ -346,6 +344,7 @@ fn History.pruned(self, marks: Marks) -> Stored fails prune.TooLarge {
     too_large.needed > @journal.room()
       and prune.is_least_size(too_large.needed, @tree, marks, none)
       and prune.is_within_allowance(too_large.needed, @tree, marks, none)
+      and saves.whole_bytes(@tree, marks).size > @journal.room()
   }
 
   prune.to_fit(@tree, marks, @undone, @journal.room(), @other_side) catch too_large {
@@ -357,9 +356,9 @@ fn History.pruned(self, marks: Marks) -> Stored fails prune.TooLarge {
 
 // Whether a file of just the current step, the bookmarks, the other side and any drag would be too
 // large, and there's no room for the first of those steps whole and three times the others'
-// patches.
+// patches, nor for the whole history as it stands.
 spec fn History.lacks_room_for_other_side(self, marks: Marks) -> Bool {
-  any needed: Size {
+  saves.whole_bytes(@tree, marks).size > @journal.room() and any needed: Size {
     needed > @journal.room()
       and prune.is_least_size(needed, @tree, marks, @other_side)
       and prune.is_within_allowance(needed, @tree, marks, @other_side)

@@ -25,15 +25,15 @@ pub fn Sizer.lay_out(edit self, is_kept: [Bool], placement: Placement) -> Int {
   claim result == layout.size_of(@placed, @tree.parameter_size)
   claim if placement is :early { result <= layout.allowance(@placed, @tree.parameter_size) }
 
-  size = @list(is_kept)
+  size = @list(is_kept, keeps_snapshots: placement is :unmoved)
   match placement {
-    :late => size
+    :late | :unmoved => size
     :early => layout.move_snapshots_up(edit @placed, @tree.parameter_size)
   }
 }
 
-// Lays them out with late snapshots, which takes just one pass.
-fn Sizer.list(edit self, is_kept: [Bool]) -> Int {
+// Lays them out with any new snapshots late, which takes just one pass.
+fn Sizer.list(edit self, is_kept: [Bool], keeps_snapshots: Bool) -> Int {
   require is_kept.size == @tree.steps.size
   claim identical(@tree, old @tree) and @tree.is_listed_in(@placed, is_kept)
   claim layout.is_sound(@placed, @tree.parameter_size)
@@ -83,7 +83,8 @@ fn Sizer.list(edit self, is_kept: [Bool]) -> Int {
     last_id = step.id
     @nearest.push(at)
     added = Placed { index, parent, head_size, patch_size }
-    size += layout.add(edit @placed, added, @tree.parameter_size)
+    stays_whole = keeps_snapshots and step.replay == 0
+    size += layout.add(edit @placed, added, stays_whole, @tree.parameter_size)
   }
 
   size

@@ -78,3 +78,22 @@ test "the free quarter is reckoned from snapshots that stay where they are" {
   history.save()
   expect edit_and_save(edit history, 1000) < 2_000_000 and history.bookmarks == ids(24)
 }
+
+// The variations of step 3 share a snapshot on step 2, which isn't protected.
+test "a history that only fits as it stands is still saved" {
+  var history = History.open(defaults, 16_384)
+  history.bookmark(1)
+  history.set(0, [7; 4080])
+  history.set(4084, [7; 6])
+  history.bookmark(3)
+  bookmark_variations(edit history, 20)
+  history.save()
+  history.jump(1)
+  for (size, value) in [(100, u8(1)), (4000, u8(2))] {
+    history.set(0, List.filled(size, value))
+    history.bookmark(history.current)
+  }
+
+  listen_and_save(edit history)
+  expect History.open(defaults, 16_384).steps() == ids(25)
+}

@@ -690,6 +690,6 @@ test "it agrees through a session of collecting presets" (seed: u64) {
 }
 
 test "such a session is often best left with its snapshots where they are" {
-  world = collecting_world(330, 2000, 1)
+  world = collecting_world(330, 4000, 1)
   expect world.left_unmoved > 20 and world.refusals > 10
 }
