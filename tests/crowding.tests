@@ -1,6 +1,6 @@
 // Saves whose protected steps only fit if they're stored well.
 
-import undohistory { History, StepId }
+import undohistory { Full, History, StepId }
 import undohistory/simulated { SimulatedDisk }
 import undohistory/storage { Storage }
 
@@ -96,4 +96,38 @@ test "a history that only fits as it stands is still saved" {
 
   listen_and_save(edit history)
   expect History.open(defaults, 16_384).steps() == ids(25)
+}
+
+// Steps 3, 4 and 5 are bookmarked variations of step 2, which isn't bookmarked.
+fn three_variations(limit: u16) -> History {
+  var history = History.open(defaults, limit)
+  history.bookmark(1)
+  history.set(0, [7; 2000])
+  bookmark_variations(edit history, 3)
+  history
+}
+
+test "a preset stays without a bookmark, if its variations only fit along with it" {
+  var history = three_variations(8192)
+  history.save()
+  _ = edit_and_save(edit history, 1000)
+  if each(false, true) { history = History.open(defaults, 8192) }
+  expect history.bookmarks == [1, 3, 4, 5]
+  for id in 3..=5 { expect history.parent(StepId(id)) == 2 }
+}
+
+test "the saves that keep it still leave a quarter free" {
+  var history = History.open(defaults, 65_536)
+  history.bookmark(1)
+  for n in 1..=4000 { history.set(100, u16(n).le_bytes()) }
+  history.set(0, [7; 4096])
+  bookmark_variations(edit history, 20)
+  history.save()
+  expect edit_and_save(edit history, 10_000) < 2_000_000 and history.steps().has(4002)
+}
+
+test "variations that don't fit even with their preset are refused, and nothing is lost" {
+  var history = three_variations(6000)
+  expect history.save() fails Full { max_file_size: 6000, .. }
+  expect Storage.bytes_written == 0 and history.steps() == ids(5)
 }
