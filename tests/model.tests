@@ -19,6 +19,7 @@ data Model {
   other_side: StepId? = none,
   layout: u16 = 0,
   snapshots: Set<StepId> = Set(),  // the steps that the history had stored whole as a save began
+  forks: Set<StepId> = Set(),      // those that one save protects
 }
 
 fn Model.new(sound: [u8]) -> Model {
@@ -58,17 +59,37 @@ fn Model.newest_child(self, id: StepId) -> StepId? {
 }
 
 fn Model.protected(self) -> Set<StepId> {
-  @bookmarks.union(Set.of([@current, @other_side else @current]))
+  @bookmarks.union(Set.of([@current, @other_side else @current])).union(@forks)
+}
+
+// Lists a step, its parent, and so on.
+fn Model.lineage(self, id: StepId) -> List<StepId> {
+  var ids: List<StepId> = [id]
+  while @steps[ids[ids.size - 1]].parent is some(parent) { ids.push(parent) }
+  ids
+}
+
+// Protects the nearest common ancestor of each two protected steps, if that's what makes them fit.
+fn Model.forked(self, limit: Int) -> Model {
+  if @least_file_size() <= limit { return self }
+  lineages = @protected().keys().map(id => @lineage(id))
+  forks = lineages.flat_map(one => {
+    lineages.filter_map(other => one.filter(id => other.has(id)).max())
+  })
+
+  forked = Model { ..self, forks: Set.of(forks) }
+  if forked.least_file_size() <= limit { forked } else { self }
 }
 
 fn Model.one_sided(self) -> Model { Model { ..self, other_side: none } }
 
 // Returns the model that pruning goes by, which only has the other side if there's room for that.
 fn Model.as_pruned(self, limit: Int) -> Model {
-  if @other_side is none or @least_file_size() <= limit or @pruning(limit) is not none {
-    self
+  both = @forked(limit)
+  if @other_side is none or both.least_file_size() <= limit or both.pruning(limit) is not none {
+    both
   } else {
-    @one_sided()
+    @one_sided().forked(limit)
   }
 }
 
@@ -78,11 +99,7 @@ fn Model.abandoned(self) -> Set<StepId> {
 
   var abandoned = Set.of(@steps.keys())
   for start in @protected().keys() + [tip] {
-    var at: StepId? = start
-    while at is some(id) {
-      _ = abandoned.swap_remove(id)
-      at = @steps[id].parent
-    }
+    for id in @lineage(start) { _ = abandoned.swap_remove(id) }
   }
 
   abandoned
@@ -322,6 +339,8 @@ type World {
   sides_kept: Int = 0,  // by a save that pruned, though neither current nor bookmarked
   sides_lost: Int = 0,
   left_unmoved: Int = 0,  // saves that pruned, and where moving the snapshots would have cost more
+  forks_kept: Int = 0,  // saves that pruned, and had to protect forks
+  forks_kept_for_side: Int = 0,  // those of them that had an other side to keep too
   left_out: Int = 0,
   failed_updates: Int = 0,
 }
@@ -421,8 +440,8 @@ fn World.save(edit self, can_fail: Bool) {
       }
       Full(full) => {
         expect full.needed == @model.one_sided().least_file_size() and full.needed > @limit
-        expect full.needed <= @model.promised_limit() and @model.pruning(@limit) is none
-        expect @model.one_sided().pruning(@limit) is none
+        expect full.needed <= @model.promised_limit()
+        expect @model.as_pruned(@limit).pruning(@limit) is none
         expect @disk.bytes_written == written
         with Storage = SimulatedDisk.new() { expect @history.save() fails Full { .. } }
         @refusals += 1
@@ -440,6 +459,11 @@ fn World.save(edit self, can_fail: Bool) {
     expect model.pruning(@limit) == (count, @disk.contents().size)
     if model.least_file_size() < model.without(model.drop_order()).moved_file_size() {
       @left_unmoved += 1
+    }
+
+    if not model.forks.is_empty() {
+      @forks_kept += 1
+      if model.other_side is not none { @forks_kept_for_side += 1 }
     }
   }
 
@@ -689,7 +713,8 @@ test "it agrees through a session of collecting presets" (seed: u64) {
   expect world.model.matches(world.history)
 }
 
-test "such a session is often best left with its snapshots where they are" {
+test "such a session often needs its forks, or its snapshots left where they are" {
   world = collecting_world(330, 4000, 1)
   expect world.left_unmoved > 20 and world.refusals > 10
+  expect world.forks_kept_for_side > 20 and world.forks_kept > world.forks_kept_for_side + 10
 }
