@@ -59,6 +59,8 @@ None.
 - Redo retraces the undos since the last edit or jump, and after that takes the newest child.
 - Pruning protects the current step, the bookmarks and, if it fits with those, the other side. A
   save is never refused for the other side's sake, and prunes as if there were none instead.
+- Forks are tried before the other side is given up, and again without it. They count as protected
+  steps in that save alone. A refusal gives the size without them.
 - A step is abandoned if neither undo nor redo can reach it and it doesn't lead to a protected step.
 - Abandoned branches are pruned from their tips, starting with the one that was extended least
   recently. The oldest unprotected steps go after them.

@@ -180,6 +180,23 @@ when you count it among those steps.
 - The header and marks take about 35, and each bookmark's mark 1 or 2. A layout other than 0 adds 2
   to 4.
 
+Variations of a preset can be much smaller with the preset than without it, even if it has no
+bookmark. A *fork* is the nearest common ancestor of two protected steps, which are the current
+step, the bookmarks and the other side. If those don't fit by themselves, but do along with all
+their forks, that save protects the forks too, and leaves the free room that it would if they were
+bookmarks. Any other save may prune a fork, so bookmark a preset that has to last.
+
+A save doesn't look for the smallest possible file. It's refused if none of these fits:
+- the current and bookmarked steps, either alone or with all their forks, and with their snapshots
+  placed in any of the three ways in "How it works"
+- what's left as the other steps are pruned in their usual order, with snapshots placed afresh. A
+  long history only tries some of the places to stop.
+- the whole history as it stands
+
+So a save can still be refused when only some of the forks, a step that isn't one, or another mix of
+snapshots would have made it fit. The other side can be lost in the same way. `Full.needed` is the
+size without any forks, so a lower limit than that may do.
+
 ## Writing a provider
 
 A provider implements the port in storage.stet, which says what each call has to do. A save calls
@@ -317,7 +334,10 @@ itself how large a file is.
 - That the steps which lead to the other side aren't abandoned, that the free quarter allows for it,
   and that a save with no room for it prunes as if there were none.
 - That a save isn't refused, and keeps the other side, if the protected steps fit with their
-  snapshots where they are, and that a history which is refused would be on an empty disk too.
+  snapshots where they are or along with their forks. Nor is it refused if it would succeed on an
+  empty disk.
+- Which steps are forks, that they're only protected when that's needed, and that the free quarter
+  then allows for them.
 - Where snapshots go, how large patches are, and that the limits in "Choosing a limit" which go by
   the number of bookmarks are enough.
 - That no file makes an upgrade panic, and none which opens makes `save` panic. Files are forged

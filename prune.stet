@@ -45,8 +45,8 @@ pub spec fn is_within_allowance(size: Int, tree: Tree, marks: Marks, other_side:
 }
 
 // Returns a history whose payload fits in `room`. It protects the current step, the bookmarks and
-// any other side. Of the room that those don't need, it leaves a quarter free, so that the next
-// save doesn't have to copy the file again.
+// any other side, and their forks too if that's what makes them fit. Of the room that those don't
+// need, it leaves a quarter free, so that the next save doesn't have to copy the file again.
 pub fn to_fit(
   tree: Tree,
   marks: Marks,
@@ -90,20 +90,22 @@ pub fn to_fit(
   prove is_protected == tree.steps.map(step => marks.protects(step.id) or step.id == other_side)
   order = drop_order(tree, is_protected, marks.last_undone)
   var trial = Trial { marks, undone, order, sizer: Sizer.new(tree) }
-  late = trial.size_with(is_protected, :late)
-  early = trial.size_with(is_protected, :early)
-  unmoved = trial.size_with(is_protected, :unmoved)
-  needed = min(min(late, early), unmoved)
+  alone = trial.sizes_with(is_protected)
+  needed = alone.least()
+  prove is_least_size(needed, tree, marks, other_side)
+  prove is_within_allowance(needed, tree, marks, other_side)
+  sizes = if needed > room { trial.protect_forks(is_protected, room) else alone } else { alone }
+  prove every index in trial.order { index < is_protected.size and not is_protected[index] }
 
-  // Don't give up yet if that's too large. Steps can be smaller with their common ancestor than
-  // without it.
-  target = if needed > room { room } else { room - (room - needed) / 4 }
+  // Don't give up yet if that's too large. Other steps may make them smaller still.
+  spare = room - sizes.least()
+  target = room - max(spare, 0) / 4
 
   // The placement that suits the protected steps best is enough whenever those fit.
-  var placement: Placement = if early < late { :early } else { :late }
-  if unmoved < min(late, early) and unmoved <= room { placement = :unmoved }
+  var placement: Placement = if sizes.early < sizes.late { :early } else { :late }
+  if spare >= 0 and sizes.unmoved < min(sizes.late, sizes.early) { placement = :unmoved }
   var found = trial.count_to_drop(placement, target)
-  if found is none and needed > room {
+  if found is none and spare < 0 {
     placement = if placement is :early { :late } else { :early }
     found = trial.count_to_drop(placement, target)
     if found is none {
@@ -112,14 +114,32 @@ pub fn to_fit(
     }
   }
 
-  is_kept = all_but(order[..found else order.size], tree.steps.size)
+  is_kept = all_but(trial.order[..found else trial.order.size], tree.steps.size)
   if trial.size_with(is_kept, placement) > target { panic("it was measured to fit") }
   keeping(tree, marks, undone, is_kept, trial.sizer.placed)
 }
 
+// The size of a payload with each placement.
+data Sizes { late: Int, early: Int, unmoved: Int }
+
+fn Sizes.least(self) -> Int { min(min(@late, @early), @unmoved) }
+
 // Finds out how many steps from the start of `order` have to go to bring the payload down to a
 // target. Dropping one more can make the payload larger, since the steps that stay may grow.
-type Trial { marks: read Marks, undone: [StepId], order: [Index], sizer: Sizer }
+type Trial { marks: read Marks, undone: [StepId], order: List<Index>, sizer: Sizer }
+
+// If the protected steps fit along with their forks, takes those out of `order` and returns the
+// sizes with them.
+fn Trial.protect_forks(edit self, is_protected: [Bool], room: Int) -> Sizes? {
+  claim identical(@sizer.tree, old @sizer.tree)
+  claim every index in @order { (old @order).has(index) }
+
+  is_kept = with_forks(@sizer.tree, is_protected)
+  sizes = @sizes_with(is_kept)
+  if sizes.least() > room { return none }
+  @order.retain(index => not is_kept[index])
+  sizes
+}
 
 fn Trial.count_to_drop(edit self, placement: Placement, target: Int) -> Size? {
   work_per_count = @sizer.tree.steps.size + @sizer.tree.parameter_size
@@ -171,6 +191,14 @@ fn Trial.size_without(edit self, count: Size, placement: Placement) -> Int {
   @size_with(all_but(@order[..count], @sizer.tree.steps.size), placement)
 }
 
+fn Trial.sizes_with(edit self, is_kept: [Bool]) -> Sizes {
+  Sizes {
+    late: @size_with(is_kept, :late),
+    early: @size_with(is_kept, :early),
+    unmoved: @size_with(is_kept, :unmoved),
+  }
+}
+
 fn Trial.size_with(edit self, is_kept: [Bool], placement: Placement) -> Int {
   marks = marks_keeping(@sizer.tree, @marks, @undone, is_kept)
   saves.head_size(@sizer.tree.parameter_size, marks) + @sizer.lay_out(is_kept, placement)
@@ -193,6 +221,20 @@ fn all_but(dropped: [Index], count: Size) -> List<Bool> {
   var is_kept = List.filled(count, true)
   for index in dropped { is_kept[index] = false }
   is_kept
+}
+
+// Marks the protected steps and their forks. A fork is the nearest common ancestor of two of them,
+// so it has two children that lead to one.
+fn with_forks(tree: Tree, is_protected: [Bool]) -> List<Bool> {
+  var is_marked = copy is_protected, leads_to_one = copy is_protected
+  for index, step in reverse tree.steps {
+    if leads_to_one[index] and step.parent is some(parent) {
+      if leads_to_one[parent] { is_marked[parent] = true }
+      leads_to_one[parent] = true
+    }
+  }
+
+  is_marked
 }
 
 // Lists the steps that may go. First come the abandoned branches, starting with the one that was

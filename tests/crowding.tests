@@ -126,6 +126,21 @@ test "the saves that keep it still leave a quarter free" {
   expect edit_and_save(edit history, 10_000) < 2_000_000 and history.steps().has(4002)
 }
 
+test "a save that has room without the preset prunes it like any other step" {
+  var history = three_variations(12_000)
+  _ = edit_and_save(edit history, 1000)
+  expect not history.steps().has(2) and history.parent(3) == 1
+}
+
+test "the preset is kept rather than the other side given up" {
+  var history = three_variations(8192)
+  history.remove_bookmark(4)
+  history.jump(4)
+  history.jump(5)
+  _ = edit_and_save(edit history, 1000)
+  expect history.switch() and history.current == 4 and history.parent(4) == 2
+}
+
 test "variations that don't fit even with their preset are refused, and nothing is lost" {
   var history = three_variations(6000)
   expect history.save() fails Full { max_file_size: 6000, .. }
