@@ -92,8 +92,11 @@ pub fn to_fit(
   var trial = Trial { marks, undone, order, sizer: Sizer.new(tree) }
   alone = trial.sizes_with(is_protected)
   needed = alone.least()
+
+  // A refusal is about this size, whatever is measured after it.
   prove is_least_size(needed, tree, marks, other_side)
   prove is_within_allowance(needed, tree, marks, other_side)
+
   sizes = if needed > room { trial.protect_forks(is_protected, room) else alone } else { alone }
   prove every index in trial.order { index < is_protected.size and not is_protected[index] }
 
