@@ -5,30 +5,27 @@ None.
 
 ## Rules that must always hold
 1. Going back to a step gives me exactly the bytes that it had, and does so quickly.
-2. After a crash or a power cut, I get my last save, or the one that was under way, and never a mix.
+2. When a save succeeds, the disk that I saved to reopens at that save, until something else writes
+   there. After a crash or a power cut, I get that save or the one under way, and never a mix.
 3. Pruning never takes the step that I'm on, or one that I bookmarked.
-4. The file never outgrows its limit. A save is refused as full only if my current and bookmarked
-   steps alone don't fit, along with a drag that's under way, and a refusal costs me nothing.
-5. Editing after an undo keeps the branch that I left.
-6. One drag of a knob is one step.
-7. When a save succeeds, the disk that I saved to reopens at that save, until something else writes
-   there.
-8. Bookmarks that differ a little take little room. A save is never refused as full if the limit has
-   room for the first current or bookmarked step stored whole, three times the others and any drag
-   stored as patches, and the file's fixed parts and marks. Each is a patch on its nearest current
-   or bookmarked ancestor, or else on the one of those steps before it.
-9. No file can make the package panic.
-10. After an update, each step has exactly what the conversions give for its old bytes. It's never
-    converted twice, or read as another layout.
-11. An update never costs me my sound or a bookmark, even if it fails or the host crashes during it.
-12. Switching twice in a row brings back exactly the sound that I had.
-13. A history that never jumps has no other side, so nothing about it depends on one.
-14. A plugin that follows README.md can be released.
-15. A byte that's lost from my file or added to it is reported if a whole save follows it, and a
-    crash is never called damage.
-16. A full file never stops me from saving a history that would save to an empty disk.
-17. A save isn't refused, and doesn't give up the other side, if the steps that have to stay would
-    fit with their snapshots left where they are.
+4. The file never outgrows its limit.
+5. A save is refused as full only if my current and bookmarked steps alone don't fit, along with
+   any drag, and a refusal costs me nothing. It's never refused if any of these is so:
+   - The limit has room for the first of those steps stored whole, three times the others and any
+     drag stored as patches, and the file's header and marks, as README.md counts them.
+   - Those steps would fit with their snapshots left where they are. If the other side would fit
+     with them that way, it stays too.
+   - The history would save to an empty disk.
+6. Editing after an undo keeps the branch that I left.
+7. One drag of a knob is one step.
+8. Switching twice in a row brings back exactly the sound that I had.
+9. An update never costs me my sound or a bookmark, even if it fails or the host crashes during it.
+   Afterward each step has exactly what the conversions give for its old bytes. It's never converted
+   twice, or read as another layout.
+10. Bytes that are lost from my file or added to it, up to 16 in all, are reported if a whole save
+    follows them. A crash is never called damage.
+11. No file can make the package panic.
+12. A plugin that follows README.md can be released.
 
 ## Other rules
 - The parameters are one block of bytes, which the plugin lays out as it likes. Each layout has a
