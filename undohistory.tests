@@ -118,6 +118,21 @@ test "a refused call doesn't end a drag" {
   expect history.steps() == [1] and history.parameters == "a..."
 }
 
+test "adding a bookmark, or removing one that isn't there, doesn't end a drag" {
+  var history = History.start_over([0], 4096)
+  history.set(0, [10])
+  history.drag(0, [20])
+  history.bookmark(history.current)
+  history.remove_bookmark(1)
+  history.remove_bookmark(99)
+  expect history.steps() == [1, 2]
+
+  history.drag(0, [30])
+  history.end_drag()
+  expect history.steps() == [1, 2, 3] and history.current == 3 and history.parameters == [30]
+  expect history.bookmarks == [2] and history.parameters_at(2) == [10]
+}
+
 // Lists the steps that are stored whole, for tests/model.tests.
 pub fn snapshots(history: History) -> Set<StepId> {
   Set.of(history.tree.steps.filter(step => step.replay == 0).map(step => step.id))

@@ -146,3 +146,35 @@ test "variations that don't fit even with their preset are refused, and nothing 
   expect history.save() fails Full { max_file_size: 6000, .. }
   expect Storage.bytes_written == 0 and history.steps() == ids(5)
 }
+
+test "a refusal gives the size without the fork, though one more byte would do with it" {
+  var refused = three_variations(6168)
+  expect refused.save() fails Full { needed: 10_156, max_file_size: 6168 }
+
+  var history = three_variations(6169)
+  expect history.save() == 0 and Storage.contents().size == 6169
+}
+
+test "a fork is still protected once the other side has been given up" {
+  var history = three_variations(8192)
+  history.set(0, [9; 4096])
+  history.jump(5)
+  expect history.other_side == 6
+  expect history.save() == 1 and history.steps() == ids(5) and history.other_side is none
+  for id in 3..=5 { expect history.parent(StepId(id)) == 2 }
+}
+
+test "two presets both stay, if their variations only fit along with them" {
+  var history = three_variations(12_000)
+  history.jump(1)
+  history.set(2048, [8; 2000])
+  bookmark_variations(edit history, 3)
+  _ = edit_and_save(edit history, 1000)
+
+  Storage.cut_power()
+  reopened = History.open(defaults, 12_000)
+  expect reopened.bookmarks == [1, 3, 4, 5, 7, 8, 9]
+  for id in 3..=5 { expect reopened.parent(StepId(id)) == 2 }
+  for id in 7..=9 { expect reopened.parent(StepId(id)) == 6 }
+  expect reopened.parent(2) == 1 and reopened.parent(6) == 1
+}

@@ -42,6 +42,20 @@ test "a file without its last byte opens at the save before, as after a crash" {
   }
 }
 
+test "someone else's file can't be salvaged" with Storage = SimulatedDisk.new("RIFF....WAVEfmt ") {
+  expect History.salvage([0; 4], 4096) fails BadFile.foreign
+  expect "{BadFile.foreign}" == "the file isn't an undo history"
+}
+
+test "a file with a header and no save is damaged" {
+  with Storage = SimulatedDisk.new("UNDOLOG1\0\0\0\0") {
+    expect open() fails BadFile.damaged
+    expect History.salvage([0; 4], 4096) fails BadFile.damaged
+  }
+
+  expect "{BadFile.damaged}" == "the undo history is damaged"
+}
+
 const defaults = [u8(0); 200]
 const limit = 1 << 16
 

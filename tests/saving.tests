@@ -154,6 +154,21 @@ test "saves from another instance's old file aren't mixed in, though both began 
   }
 }
 
+test "a file with a layout, a bookmark and a drag has just these bytes" {
+  var history = History.open([0; 8], 4096, layout: 300)
+  history.set(2, [5])
+  history.bookmark(history.current)
+  history.drag(7, [9])
+  history.save()
+  expect Storage.contents().size == 54
+  expect Storage.contents()[24..40] == [8, 3, 2, 0, 2, 2, 3, 7, 1, 9, 0, 172, 2, 1, 0, 8]
+  expect Storage.contents()[40..48] == [0; 8] and Storage.contents()[48..] == [1, 1, 3, 2, 1, 5]
+
+  reopened = History.open([0; 8], 4096, layout: 300)
+  expect reopened.current == 3 and reopened.parent(3) == 2 and reopened.bookmarks == [2]
+  expect reopened.parameters == [0, 0, 5, 0, 0, 0, 0, 9]
+}
+
 // Users have files like this one, so a change to the format has to go on reading it.
 const version1: [u8] = embed "version1.undo"
 

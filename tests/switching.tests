@@ -58,6 +58,18 @@ test "a jump to the step that a drag began from leaves the drag's step, if it ma
   expect history.other_side == 4 and history.switch() and history.parameters == [30]
 }
 
+test "a switch forgets the undos, as a jump does" {
+  var history = History.open([0], 4096)
+  history.set(0, [10])
+  history.undo()
+  history.set(0, [20])
+  history.jump(2)
+  history.undo()
+  expect history.switch() and history.switch() and history.current == 1
+  expect history.redo() and history.current == 3 and history.parameters == [20]
+  expect history.other_side == 3
+}
+
 test "a save leaves the other side, but it doesn't reopen, and then a switch does nothing" {
   var history = three_steps()
   history.jump(2)
