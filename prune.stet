@@ -3,6 +3,7 @@
 part proofs/prune
 
 import ./layout { Placed, Placement }
+import ./protection { pins, protected_steps, protects, with_forks }
 import ./saves { Marks, Stored }
 import ./sizer { Sizer }
 import ./tree { Index, StepId, Tree }
@@ -14,15 +15,15 @@ const max_trial_work = 1 << 20
 // The protected steps alone need a payload of this size.
 pub data TooLarge { needed: Size }
 
-// Whether this is the size of a payload that has a tree's protected steps and no others, and adds
-// nothing to its marks.
-pub spec fn is_least_size(size: Int, tree: Tree, marks: Marks, other_side: StepId?) -> Bool {
-  is_protected = tree.steps.map(step => marks.protects(step.id) or step.id == other_side)
+// Whether some way of storing a tree's protected steps and no others, which adds nothing to its
+// marks, gives a payload of this size. Another way may give a smaller one.
+pub spec fn is_size_of_protected(size: Int, tree: Tree, marks: Marks, other_side: StepId?) -> Bool {
+  is_protected = tree.steps.map(step => protects(marks, other_side, step.id))
   any placed: List<Placed> {
     tree.is_listed_in(placed, is_protected)
       and layout.is_sound(placed, tree.parameter_size)
       and any last_undone: StepId {
-        (marks.protects(last_undone) or last_undone == other_side)
+        protects(marks, other_side, last_undone)
           and size
             == saves.head_bytes(tree.parameter_size, Marks { ..marks, last_undone }).size
               + layout.size_of(placed, tree.parameter_size)
@@ -33,10 +34,10 @@ pub spec fn is_least_size(size: Int, tree: Tree, marks: Marks, other_side: StepI
 // Whether this is no more than the size of the marks, the first protected step stored whole, and
 // three times the other protected steps stored as patches.
 pub spec fn is_within_allowance(size: Int, tree: Tree, marks: Marks, other_side: StepId?) -> Bool {
-  is_protected = tree.steps.map(step => marks.protects(step.id) or step.id == other_side)
+  is_protected = tree.steps.map(step => protects(marks, other_side, step.id))
   any placed: List<Placed> {
     tree.is_listed_in(placed, is_protected) and any last_undone: StepId {
-      (marks.protects(last_undone) or last_undone == other_side)
+      protects(marks, other_side, last_undone)
         and size
           <= saves.head_bytes(tree.parameter_size, Marks { ..marks, last_undone }).size
             + layout.allowance(placed, tree.parameter_size)
@@ -62,7 +63,7 @@ pub fn to_fit(
 
   claim if succeeds {
     every step in tree.steps {
-      if step.id == marks.current or marks.bookmarks.has(step.id) { result.tree.has(step.id) }
+      if pins(marks.current, marks.bookmarks, step.id) { result.tree.has(step.id) }
     }
   }
 
@@ -70,7 +71,7 @@ pub fn to_fit(
   claim if succeeds { result.tree.is_part_of(tree) }
   claim if succeeds { saves.whole_bytes(result.tree, result.marks).size <= room }
   claim if fails too_large {
-    too_large.needed > room and is_least_size(too_large.needed, tree, marks, other_side)
+    too_large.needed > room and is_size_of_protected(too_large.needed, tree, marks, other_side)
   }
 
   claim if fails too_large {
@@ -82,19 +83,14 @@ pub fn to_fit(
   // A small file may hold steps that would be huge on their own, so only a copy that fits is made.
   claim before Tree.keeping(_, _, placed) { layout.size_of(placed, tree.parameter_size) <= room }
 
-  bookmarks = Set.of(marks.bookmarks)
-  is_protected = tree.steps.map(step => {
-    step.id == marks.current or bookmarks.has(step.id) or step.id == other_side
-  })
-
-  prove is_protected == tree.steps.map(step => marks.protects(step.id) or step.id == other_side)
+  is_protected = protected_steps(tree, marks, other_side)
   order = drop_order(tree, is_protected, marks.last_undone)
   var trial = Trial { marks, undone, order, sizer: Sizer.new(tree) }
   alone = trial.sizes_with(is_protected)
   needed = alone.least()
 
   // A refusal is about this size, whatever is measured after it.
-  prove is_least_size(needed, tree, marks, other_side)
+  prove is_size_of_protected(needed, tree, marks, other_side)
   prove is_within_allowance(needed, tree, marks, other_side)
 
   sizes = if needed > room { trial.protect_forks(is_protected, room) else alone } else { alone }
@@ -226,20 +222,6 @@ fn all_but(dropped: [Index], count: Size) -> List<Bool> {
   is_kept
 }
 
-// Marks the protected steps and their forks. A fork is the nearest common ancestor of two of them,
-// so it has two children that lead to one.
-fn with_forks(tree: Tree, is_protected: [Bool]) -> List<Bool> {
-  var is_marked = copy is_protected, leads_to_one = copy is_protected
-  for index, step in reverse tree.steps {
-    if leads_to_one[index] and step.parent is some(parent) {
-      if leads_to_one[parent] { is_marked[parent] = true }
-      leads_to_one[parent] = true
-    }
-  }
-
-  is_marked
-}
-
 // Lists the steps that may go. First come the abandoned branches, starting with the one that was
 // last added to longest ago, and each from its tip down. Then come the others, oldest first.
 fn drop_order(tree: Tree, is_protected: [Bool], last_undone: StepId) -> List<Index> {
@@ -295,7 +277,7 @@ fn keeping(
   proved require tree.is_listed_in(placed, is_kept) and layout.is_sound(placed, tree.parameter_size)
   proved require marks.suit(tree, undone)
   proved require every index, step in tree.steps {
-    if step.id == marks.current or marks.bookmarks.has(step.id) { is_kept[index] }
+    if pins(marks.current, marks.bookmarks, step.id) { is_kept[index] }
   }
 
   claim result.marks.suit(result.tree, result.undone)

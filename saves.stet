@@ -46,9 +46,6 @@ pub spec fn Marks.suit(self, tree: Tree, undone: [StepId]) -> Bool {
     and every id in @bookmarks { tree.has(id) }
 }
 
-// Whether pruning has to keep this step.
-pub spec fn Marks.protects(self, id: StepId) -> Bool { id == @current or @bookmarks.has(id) }
-
 pub spec fn is_ascending(ids: [StepId]) -> Bool {
   every later, id in ids {
     every earlier in 0..later { ids[earlier] < id }

@@ -253,7 +253,7 @@ pub fn History.save(edit self) -> ignorable Int fails Full | OutOfIds | DiskFail
   // way, would be too large.
   claim if fails Full(full) {
     full.needed > full.max_file_size == @journal.max_size
-      and prune.is_least_size(full.needed - journal.overhead, @tree, @marks(), none)
+      and prune.is_size_of_protected(full.needed - journal.overhead, @tree, @marks(), none)
   }
 
   // It's never refused if there's room for the first of those steps stored whole, three times the
@@ -342,14 +342,14 @@ fn History.pruned(self, marks: Marks) -> Stored fails prune.TooLarge {
 
   claim if fails too_large {
     too_large.needed > @journal.room()
-      and prune.is_least_size(too_large.needed, @tree, marks, none)
+      and prune.is_size_of_protected(too_large.needed, @tree, marks, none)
       and prune.is_within_allowance(too_large.needed, @tree, marks, none)
       and saves.whole_bytes(@tree, marks).size > @journal.room()
   }
 
   prune.to_fit(@tree, marks, @undone, @journal.room(), @other_side) catch too_large {
     id = @other_side else fail too_large
-    if id == @current or @bookmarks.has(id) { fail too_large }
+    if protection.pinned_ids(@current, @bookmarks).has(id) { fail too_large }
     prune.to_fit(@tree, marks, @undone, @journal.room())
   }
 }
@@ -360,7 +360,7 @@ fn History.pruned(self, marks: Marks) -> Stored fails prune.TooLarge {
 spec fn History.lacks_room_for_other_side(self, marks: Marks) -> Bool {
   saves.whole_bytes(@tree, marks).size > @journal.room() and any needed: Size {
     needed > @journal.room()
-      and prune.is_least_size(needed, @tree, marks, @other_side)
+      and prune.is_size_of_protected(needed, @tree, marks, @other_side)
       and prune.is_within_allowance(needed, @tree, marks, @other_side)
   }
 }

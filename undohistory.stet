@@ -6,6 +6,7 @@ part saving, upgrading
 
 import ./journal { Journal }
 import ./patch { Span }
+import ./protection
 import ./prune
 import ./saves { Stored, Marks }
 import ./storage { Storage }

@@ -47,7 +47,7 @@ spec fn History.objection(self, index: Int, route: [Conversion], size: Int) -> B
   id = try @tree.steps.get(index)?.id
   match outcome(try @tree.sounds.get(index), route, size) {
     :block(_) => none
-    :declined => if id == @current or @bookmarks.has(id) { :declined(id) } else { none }
+    :declined => if protection.pins(@current, @bookmarks, id) { :declined(id) } else { none }
     :wrong_size => :wrong_size(id)
   }
 }
@@ -191,7 +191,7 @@ fn History.convert_steps(self, route: [Conversion], size: Size) -> Tree fails Ba
     result.parameter_size == size and is_converted(result, @tree, route)
   }
 
-  protected = Set.of(@bookmarks + [@current])
+  pinned = Set.of(protection.pinned_ids(@current, @bookmarks))
   child_counts = @tree.child_counts()
   var steps = Tree.new(size)
 
@@ -230,7 +230,7 @@ fn History.convert_steps(self, route: [Conversion], size: Size) -> Tree fails Ba
     parent: Index? = if step.parent is some(above) { nearest[above] } else { none }
     @tree.restore_after(Index.of(index - 1), index, edit was)
     block = convert(was, route, size, step.id) else {
-      if protected.has(step.id) { fail :declined(step.id) }
+      if pinned.has(step.id) { fail :declined(step.id) }
       nearest.push(parent)
       continue
     }
