@@ -3,7 +3,7 @@
 part proofs/prune
 
 import ./layout { Placed, Placement }
-import ./protection { pins, protected_steps, protects, with_forks }
+import ./protection { pinned_ids, pins, protected_steps, protects, with_forks }
 import ./saves { Marks, Stored }
 import ./sizer { Sizer }
 import ./tree { Index, StepId, Tree }
@@ -45,9 +45,33 @@ pub spec fn is_within_allowance(size: Int, tree: Tree, marks: Marks, other_side:
   }
 }
 
-// Returns a history whose payload fits in `room`. It protects the current step, the bookmarks and
-// any other side, and their forks too if that's what makes them fit. Of the room that those don't
-// need, it leaves a quarter free, so that the next save doesn't have to copy the file again.
+// Whether this is a true reason to say that the protected steps don't fit in `room`.
+pub spec fn is_too_large(
+  needed: Int,
+  tree: Tree,
+  marks: Marks,
+  room: Int,
+  other_side: StepId?,
+) -> Bool {
+  needed > room
+    and is_size_of_protected(needed, tree, marks, other_side)
+    and is_within_allowance(needed, tree, marks, other_side)
+    and saves.whole_bytes(tree, marks).size > room
+}
+
+// Whether this is a history that fits in `room`, and has lost nothing but unpinned steps.
+pub spec fn is_pruned(pruned: Stored, tree: Tree, marks: Marks, room: Int) -> Bool {
+  pruned.marks.suit(pruned.tree, pruned.undone)
+    and pruned.marks == Marks { ..marks, last_undone: pruned.marks.last_undone }
+    and pruned.tree.is_part_of(tree)
+    and saves.whole_bytes(pruned.tree, pruned.marks).size <= room
+    and every step in tree.steps {
+      if pins(marks.current, marks.bookmarks, step.id) { pruned.tree.has(step.id) }
+    }
+}
+
+// Returns a history whose payload fits in `room`. It tries every way to keep the other side, and
+// then every way again with that treated like any other step, so it's never a reason to refuse.
 pub fn to_fit(
   tree: Tree,
   marks: Marks,
@@ -56,100 +80,117 @@ pub fn to_fit(
   other_side: StepId? = none,
 ) -> Stored fails TooLarge {
   proved require marks.suit(tree, undone)
-  claim if succeeds { result.marks.suit(result.tree, result.undone) }
-  claim if succeeds {
-    result.marks == Marks { ..marks, last_undone: result.marks.last_undone }
+  claim if succeeds { is_pruned(result, tree, marks, room) }
+  claim if succeeds and other_side is some(id) and tree.has(id) {
+    result.tree.has(id) or any needed: Size { is_too_large(needed, tree, marks, room, other_side) }
   }
 
-  claim if succeeds {
-    every step in tree.steps {
-      if pins(marks.current, marks.bookmarks, step.id) { result.tree.has(step.id) }
-    }
-  }
+  claim if fails too_large { is_too_large(too_large.needed, tree, marks, room, none) }
 
+  try_each_way(tree, marks, undone, room, other_side) catch too_large {
+    id = other_side else fail too_large
+    if pinned_ids(marks.current, marks.bookmarks).has(id) { fail too_large }  // It's no different.
+    try_each_way(tree, marks, undone, room, other_side: none)
+  }
+}
+
+// Takes the first of four ways to keep the protected steps that fits in `room`.
+fn try_each_way(
+  tree: Tree,
+  marks: Marks,
+  undone: [StepId],
+  room: Int,
+  other_side: StepId?,
+) -> Stored fails TooLarge {
+  proved require marks.suit(tree, undone)
+  claim if succeeds { is_pruned(result, tree, marks, room) }
   claim if succeeds and other_side is some(id) and tree.has(id) { result.tree.has(id) }
-  claim if succeeds { result.tree.is_part_of(tree) }
-  claim if succeeds { saves.whole_bytes(result.tree, result.marks).size <= room }
   claim if fails too_large {
-    too_large.needed > room and is_size_of_protected(too_large.needed, tree, marks, other_side)
+    is_too_large(too_large.needed, tree, marks, room, other_side)
   }
-
-  claim if fails too_large {
-    is_within_allowance(too_large.needed, tree, marks, other_side)
-  }
-
-  claim if fails { saves.whole_bytes(tree, marks).size > room }
 
   // A small file may hold steps that would be huge on their own, so only a copy that fits is made.
   claim before Tree.keeping(_, _, placed) { layout.size_of(placed, tree.parameter_size) <= room }
 
+  var trial = Trial.new(tree, marks, undone)
+
+  // 1. They fit by themselves.
   is_protected = protected_steps(tree, marks, other_side)
+  alone = trial.smallest_first(is_protected)
+  if alone[0].size <= room { return trial.prune_around(is_protected, alone[0], room) }
+
+  // 2. They fit along with their forks.
+  is_forked = with_forks(tree, is_protected)
+  forked = trial.smallest_first(is_forked)
+  if forked[0].size <= room { return trial.prune_around(is_forked, forked[0], room) }
+
+  // 3. They fit partway through pruning, with snapshots placed afresh, because the other steps that
+  // are left make them smaller.
   order = drop_order(tree, is_protected, marks.last_undone)
-  var trial = Trial { marks, undone, order, sizer: Sizer.new(tree) }
-  alone = trial.sizes_with(is_protected)
-  needed = alone.least()
-
-  // A refusal is about this size, whatever is measured after it.
-  prove is_size_of_protected(needed, tree, marks, other_side)
-  prove is_within_allowance(needed, tree, marks, other_side)
-
-  sizes = if needed > room { trial.protect_forks(is_protected, room) else alone } else { alone }
-  prove every index in trial.order { index < is_protected.size and not is_protected[index] }
-
-  // Don't give up yet if that's too large. Other steps may make them smaller still.
-  spare = room - sizes.least()
-  target = room - max(spare, 0) / 4
-
-  // The placement that suits the protected steps best is enough whenever those fit.
-  var placement: Placement = if sizes.early < sizes.late { :early } else { :late }
-  if spare >= 0 and sizes.unmoved < min(sizes.late, sizes.early) { placement = :unmoved }
-  var found = trial.count_to_drop(placement, target)
-  if found is none and spare < 0 {
-    placement = if placement is :early { :late } else { :early }
-    found = trial.count_to_drop(placement, target)
-    if found is none {
-      if saves.whole_size(tree, marks) > room { fail TooLarge { needed } }
-      return Stored { tree, marks, undone }  // It only fits as it stands.
-    }
+  for measure in alone {
+    if measure.placement is :unmoved { continue }
+    count = trial.count_to_drop(order, measure.placement, room) else continue
+    return trial.copy_without(order[..count], measure.placement, room)
   }
 
-  is_kept = all_but(trial.order[..found else trial.order.size], tree.steps.size)
-  if trial.size_with(is_kept, placement) > target { panic("it was measured to fit") }
-  keeping(tree, marks, undone, is_kept, trial.sizer.placed)
+  // 4. The whole history fits as it stands.
+  if saves.whole_size(tree, marks) <= room { return Stored { tree, marks, undone } }
+
+  fail TooLarge { needed: alone[0].size }
 }
 
-// The size of a payload with each placement.
-data Sizes { late: Int, early: Int, unmoved: Int }
+// The size of a payload that has some of the steps, with their snapshots placed in this way.
+data Measure { placement: Placement, size: Int }
 
-fn Sizes.least(self) -> Int { min(min(@late, @early), @unmoved) }
+// Measures copies of a history that have some of its steps, and makes the one that's chosen.
+type Trial { marks: read Marks, undone: [StepId], sizer: Sizer }
+
+fn Trial.new(tree: Tree, marks: Marks, undone: [StepId]) -> Trial {
+  Trial { marks, undone, sizer: Sizer.new(tree) }
+}
+
+// Measures these steps with each placement. A tie goes to the one that `Placement` lists first.
+fn Trial.smallest_first(edit self, is_kept: [Bool]) -> List<Measure> {
+  var measures = List<Measure>()
+  for placement in Placement.all {
+    measures.push(Measure { placement, size: @size_with(is_kept, placement) })
+  }
+
+  measures.sorted_by(measure => measure.size)
+}
+
+// Prunes other steps than these, which have been measured to fit. Of the room that these don't
+// need, it leaves a quarter free, so that the next save doesn't have to copy the file again.
+fn Trial.prune_around(edit self, is_kept: [Bool], measure: Measure, room: Int) -> Stored {
+  order = drop_order(@sizer.tree, is_kept, @marks.last_undone)
+  target = room - (room - measure.size) / 4
+  count = @count_to_drop(order, measure.placement, target) else panic("they fit by themselves")
+  @copy_without(order[..count], measure.placement, target)
+}
+
+// Returns the history without these steps, which has been measured to fit in `room`.
+fn Trial.copy_without(edit self, dropped: [Index], placement: Placement, room: Int) -> Stored {
+  is_kept = all_but(dropped, @sizer.tree.steps.size)
+  if @size_with(is_kept, placement) > room { panic("it was measured to fit") }
+  keeping(@sizer.tree, @marks, @undone, is_kept, @sizer.placed)
+}
 
 // Finds out how many steps from the start of `order` have to go to bring the payload down to a
 // target. Dropping one more can make the payload larger, since the steps that stay may grow.
-type Trial { marks: read Marks, undone: [StepId], order: List<Index>, sizer: Sizer }
-
-// If the protected steps fit along with their forks, takes those out of `order` and returns the
-// sizes with them.
-fn Trial.protect_forks(edit self, is_protected: [Bool], room: Int) -> Sizes? {
-  claim identical(@sizer.tree, old @sizer.tree)
-  claim every index in @order { (old @order).has(index) }
-
-  is_kept = with_forks(@sizer.tree, is_protected)
-  sizes = @sizes_with(is_kept)
-  if sizes.least() > room { return none }
-  @order.retain(index => not is_kept[index])
-  sizes
-}
-
-fn Trial.count_to_drop(edit self, placement: Placement, target: Int) -> Size? {
+fn Trial.count_to_drop(edit self, order: [Index], placement: Placement, target: Int) -> Size? {
   work_per_count = @sizer.tree.steps.size + @sizer.tree.parameter_size
-  is_cheap = @order.size <= max_trial_work / work_per_count
-  if is_cheap { @try_each(placement, target) } else { @search(placement, target) }
+  is_cheap = order.size <= max_trial_work / work_per_count
+  if is_cheap {
+    @try_each_count(order, placement, target)
+  } else {
+    @search(order, placement, target)
+  }
 }
 
 // Returns the least count that's enough, or none if none is.
-fn Trial.try_each(edit self, placement: Placement, target: Int) -> Size? {
-  for count in 0..=@order.size {
-    if @size_without(count, placement) <= target { return count }
+fn Trial.try_each_count(edit self, order: [Index], placement: Placement, target: Int) -> Size? {
+  for count in 0..=order.size {
+    if @size_without(order[..count], placement) <= target { return count }
   }
 
   none
@@ -157,20 +198,20 @@ fn Trial.try_each(edit self, placement: Placement, target: Int) -> Size? {
 
 // Returns a count that's enough where one fewer isn't, in a few rounds. It may pass over an earlier
 // one.
-fn Trial.search(edit self, placement: Placement, target: Int) -> Size? {
-  var excess = @size_without(0, placement) - target, too_few = 0, enough = 0, batch = 0
+fn Trial.search(edit self, order: [Index], placement: Placement, target: Int) -> Size? {
+  var excess = @size_without([], placement) - target, too_few = 0, enough = 0, batch = 0
   while excess > 0 {
-    if enough == @order.size { return none }
+    if enough == order.size { return none }
 
     // A step's record is only an estimate of what dropping it frees. So measure, and go round
     // again. The batches grow to keep the rounds few.
     too_few = enough
-    while enough < @order.size and (excess > 0 or enough < too_few + batch) {
-      excess -= @sizer.tree.record_size(@order[enough])
+    while enough < order.size and (excess > 0 or enough < too_few + batch) {
+      excess -= @sizer.tree.record_size(order[enough])
       enough += 1
     }
 
-    excess = @size_without(enough, placement) - target
+    excess = @size_without(order[..enough], placement) - target
     batch = 2 * batch + 1
   }
 
@@ -178,24 +219,20 @@ fn Trial.search(edit self, placement: Placement, target: Int) -> Size? {
   var reach = 8
   while too_few + 1 < enough {
     count = max(enough - reach, (too_few + enough) / 2)
-    if @size_without(count, placement) <= target { enough = count } else { too_few = count }
+    if @size_without(order[..count], placement) <= target {
+      enough = count
+    } else {
+      too_few = count
+    }
+
     reach = min(8 * reach, enough)
   }
 
   enough
 }
 
-// The size of the payload without the first `count` steps.
-fn Trial.size_without(edit self, count: Size, placement: Placement) -> Int {
-  @size_with(all_but(@order[..count], @sizer.tree.steps.size), placement)
-}
-
-fn Trial.sizes_with(edit self, is_kept: [Bool]) -> Sizes {
-  Sizes {
-    late: @size_with(is_kept, :late),
-    early: @size_with(is_kept, :early),
-    unmoved: @size_with(is_kept, :unmoved),
-  }
+fn Trial.size_without(edit self, dropped: [Index], placement: Placement) -> Int {
+  @size_with(all_but(dropped, @sizer.tree.steps.size), placement)
 }
 
 fn Trial.size_with(edit self, is_kept: [Bool], placement: Placement) -> Int {

@@ -78,11 +78,12 @@ test "a trial gives the size of the payload, as undone steps go too" (seed: u64)
   (marks, undone) = random_marks(tree, edit rng)
   is_protected = tree.steps.map(step => step.id == marks.current or marks.bookmarks.has(step.id))
   order = drop_order(tree, is_protected, marks.last_undone)
-  var trial = Trial { marks, undone, order, sizer: Sizer.new(tree) }
+  var trial = Trial.new(tree, marks, undone)
   placement = each(Placement.all)
   for count in 0..=order.size {
     pruned = copy_of(tree, marks, undone, all_but(order[..count], tree.steps.size), placement)
-    expect trial.size_without(count, placement) == saves.whole(pruned.tree, pruned.marks).size
+    expect trial.size_without(order[..count], placement)
+      == saves.whole(pruned.tree, pruned.marks).size
   }
 }
 
@@ -174,8 +175,8 @@ test "any tree that loads is measured as it would be copied" (seed: u64) {
   is_protected = tree.steps.map(step => step.id == marks.current or marks.bookmarks.has(step.id))
   order = drop_order(tree, is_protected, marks.last_undone)
   target = saves.whole_size(tree, marks) - rng.below(2) * rng.below(100)
-  var trial = Trial { marks, undone, order, sizer: Sizer.new(tree) }
-  count = trial.search(placement, target) else panic("the protected steps fit")
+  var trial = Trial.new(tree, marks, undone)
+  count = trial.search(order, placement, target) else panic("the protected steps fit")
   pruned = copy_of(tree, marks, undone, all_but(order[..count], tree.steps.size), placement)
   expect saves.whole_size(pruned.tree, pruned.marks) <= target
 }

@@ -311,7 +311,7 @@ pub fn History.save(edit self) -> ignorable Int fails Full | OutOfIds | DiskFail
 fn History.save_pruned(edit self, marks: Marks) -> Int {
   proved require @has_marks(marks)
 
-  pruned = @pruned(marks) catch too_large {
+  pruned = prune.to_fit(@tree, marks, @undone, @journal.room(), @other_side) catch too_large {
     fail Full { needed: journal.overhead + too_large.needed, max_file_size: @journal.max_size }
   }
 
@@ -325,43 +325,12 @@ fn History.save_pruned(edit self, marks: Marks) -> Int {
   count
 }
 
-// The other side is never a reason to refuse a save. If it doesn't fit with the current and
-// bookmarked steps, it's treated like any other step.
-fn History.pruned(self, marks: Marks) -> Stored fails prune.TooLarge {
-  proved require @has_marks(marks)
-  claim if succeeds {
-    result.marks.suit(result.tree, result.undone)
-      and result.marks == Marks { ..marks, last_undone: result.marks.last_undone }
-      and result.tree.is_part_of(@tree)
-      and saves.whole_bytes(result.tree, result.marks).size <= @journal.room()
-  }
-
-  claim if succeeds and @other_side is some(id) {
-    result.tree.has(id) or @lacks_room_for_other_side(marks)
-  }
-
-  claim if fails too_large {
-    too_large.needed > @journal.room()
-      and prune.is_size_of_protected(too_large.needed, @tree, marks, none)
-      and prune.is_within_allowance(too_large.needed, @tree, marks, none)
-      and saves.whole_bytes(@tree, marks).size > @journal.room()
-  }
-
-  prune.to_fit(@tree, marks, @undone, @journal.room(), @other_side) catch too_large {
-    id = @other_side else fail too_large
-    if protection.pinned_ids(@current, @bookmarks).has(id) { fail too_large }
-    prune.to_fit(@tree, marks, @undone, @journal.room())
-  }
-}
-
 // Whether a file of just the current step, the bookmarks, the other side and any drag would be too
 // large, and there's no room for the first of those steps whole and three times the others'
 // patches, nor for the whole history as it stands.
 spec fn History.lacks_room_for_other_side(self, marks: Marks) -> Bool {
-  saves.whole_bytes(@tree, marks).size > @journal.room() and any needed: Size {
-    needed > @journal.room()
-      and prune.is_size_of_protected(needed, @tree, marks, @other_side)
-      and prune.is_within_allowance(needed, @tree, marks, @other_side)
+  any needed: Size {
+    prune.is_too_large(needed, @tree, marks, @journal.room(), @other_side)
   }
 }
 
