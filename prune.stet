@@ -2,7 +2,7 @@
 
 part proofs/prune
 
-import ./layout { Placed, Placement }
+import ./placing { Placed, Placement }
 import ./protection { pinned_ids, pins, protected_steps, protects, with_forks }
 import ./saves { Marks, Stored }
 import ./sizer { Sizer }
@@ -21,12 +21,12 @@ pub spec fn is_size_of_protected(size: Int, tree: Tree, marks: Marks, other_side
   is_protected = tree.steps.map(step => protects(marks, other_side, step.id))
   any placed: List<Placed> {
     tree.is_listed_in(placed, is_protected)
-      and layout.is_sound(placed, tree.parameter_size)
+      and placing.is_sound(placed, tree.parameter_size)
       and any last_undone: StepId {
         protects(marks, other_side, last_undone)
           and size
             == saves.head_bytes(tree.parameter_size, Marks { ..marks, last_undone }).size
-              + layout.size_of(placed, tree.parameter_size)
+              + placing.size_of(placed, tree.parameter_size)
       }
   }
 }
@@ -40,7 +40,7 @@ pub spec fn is_within_allowance(size: Int, tree: Tree, marks: Marks, other_side:
       protects(marks, other_side, last_undone)
         and size
           <= saves.head_bytes(tree.parameter_size, Marks { ..marks, last_undone }).size
-            + layout.allowance(placed, tree.parameter_size)
+            + placing.allowance(placed, tree.parameter_size)
     }
   }
 }
@@ -110,7 +110,7 @@ fn try_each_way(
   }
 
   // A small file may hold steps that would be huge on their own, so only a copy that fits is made.
-  claim before Tree.keeping(_, _, placed) { layout.size_of(placed, tree.parameter_size) <= room }
+  claim before Tree.keeping(_, _, placed) { placing.size_of(placed, tree.parameter_size) <= room }
 
   var trial = Trial.new(tree, marks, undone)
 
@@ -237,7 +237,7 @@ fn Trial.size_without(edit self, dropped: [Index], placement: Placement) -> Int 
 
 fn Trial.size_with(edit self, is_kept: [Bool], placement: Placement) -> Int {
   marks = marks_keeping(@sizer.tree, @marks, @undone, is_kept)
-  saves.head_size(@sizer.tree.parameter_size, marks) + @sizer.lay_out(is_kept, placement)
+  saves.head_size(@sizer.tree.parameter_size, marks) + @sizer.place(is_kept, placement)
 }
 
 // Redo can only retrace the undos whose steps stay.
@@ -311,7 +311,8 @@ fn keeping(
   placed: [Placed],
 ) -> Stored {
   require is_kept.size == tree.steps.size
-  proved require tree.is_listed_in(placed, is_kept) and layout.is_sound(placed, tree.parameter_size)
+  proved require tree.is_listed_in(placed, is_kept)
+    and placing.is_sound(placed, tree.parameter_size)
   proved require marks.suit(tree, undone)
   proved require every index, step in tree.steps {
     if pins(marks.current, marks.bookmarks, step.id) { is_kept[index] }
@@ -320,7 +321,7 @@ fn keeping(
   claim result.marks.suit(result.tree, result.undone)
   claim result.marks == marks_keeping(tree, marks, undone, is_kept)
   claim result.tree.is_part_of(tree)
-  claim result.tree.records.size == layout.size_of(placed, tree.parameter_size)
+  claim result.tree.records.size == placing.size_of(placed, tree.parameter_size)
   claim every index, step in tree.steps { result.tree.has(step.id) == is_kept[index] }
 
   kept = tree.keeping(is_kept, placed)

@@ -56,7 +56,7 @@ fn copy_of(
   placement: Placement,
 ) -> Stored {
   var sizer = Sizer.new(tree)
-  _ = sizer.lay_out(is_kept, placement)
+  _ = sizer.place(is_kept, placement)
   keeping(tree, marks, undone, is_kept, sizer.placed)
 }
 
@@ -67,7 +67,7 @@ test "a copy is as large as it was measured to be" (seed: u64) {
   placement = each(Placement.all)
   for share in [1.0, 0.95, 0.5, 0.05, 0.0] {
     is_kept = tree.steps.map(_ => rng.chance(share))
-    size = sizer.lay_out(is_kept, placement)
+    size = sizer.place(is_kept, placement)
     expect size == tree.keeping(is_kept, sizer.placed).records.size
   }
 }
@@ -102,7 +102,7 @@ test "a long history is pruned until the quarter is free, and not a step further
 
   placement = Placement.all.min_by(placement => {
     copy_of(tree, marks, undone, is_protected, placement).tree.records.size
-  }) else panic("there are two")
+  }) else panic("there's a placement")
 
   least = copy_of(tree, marks, undone, is_protected, placement)
   needed = saves.whole_size(least.tree, least.marks)
@@ -167,7 +167,7 @@ test "any tree that loads is measured as it would be copied" (seed: u64) {
   placement = each(Placement.all)
   for share in [1.0, 0.9, 0.5] {
     is_kept = tree.steps.map(_ => rng.chance(share))
-    size = sizer.lay_out(is_kept, placement)
+    size = sizer.place(is_kept, placement)
     expect size == tree.keeping(is_kept, sizer.placed).records.size
   }
 

@@ -1,11 +1,11 @@
-// Lays out a copy of some of a tree's steps, which gives its size much sooner than making it would.
+// Plans a copy of some of a tree's steps, which gives its size much sooner than making it would.
 
-import ./layout { Placed, Placement, number_size }
+import ./placing { Placed, Placement, number_size }
 import ./tree { Index, StepId, Tree, base_of }
 
 pub type Sizer {
   pub readonly tree: read Tree,
-  pub readonly placed: List<Placed>,  // the latest layout
+  pub readonly placed: List<Placed>,  // the steps of the latest plan
   patch_sizes: Map<(Index, Index), Size>,
   nearest: List<Index?>,  // for each step, where it or else its nearest ancestor is in `placed`
 }
@@ -17,27 +17,27 @@ pub fn Sizer.new(tree: Tree) -> Sizer {
   Sizer { tree, placed: [], patch_sizes: Map(), nearest: [] }
 }
 
-// Lays out the steps that `is_kept` marks, and returns the size of their records.
-pub fn Sizer.lay_out(edit self, is_kept: [Bool], placement: Placement) -> Int {
+// Places the steps that `is_kept` marks, and returns the size of their records.
+pub fn Sizer.place(edit self, is_kept: [Bool], placement: Placement) -> Int {
   require is_kept.size == @tree.steps.size
   claim identical(@tree, old @tree)
-  claim @tree.is_listed_in(@placed, is_kept) and layout.is_sound(@placed, @tree.parameter_size)
-  claim result == layout.size_of(@placed, @tree.parameter_size)
-  claim if placement is :early { result <= layout.allowance(@placed, @tree.parameter_size) }
+  claim @tree.is_listed_in(@placed, is_kept) and placing.is_sound(@placed, @tree.parameter_size)
+  claim result == placing.size_of(@placed, @tree.parameter_size)
+  claim if placement is :early { result <= placing.allowance(@placed, @tree.parameter_size) }
 
-  size = @list(is_kept, keeps_snapshots: placement is :unmoved)
+  size = @list(is_kept, placement)
   match placement {
     :late | :unmoved => size
-    :early => layout.move_snapshots_up(edit @placed, @tree.parameter_size)
+    :early => placing.move_snapshots_up(edit @placed, @tree.parameter_size)
   }
 }
 
-// Lays them out with any new snapshots late, which takes just one pass.
-fn Sizer.list(edit self, is_kept: [Bool], keeps_snapshots: Bool) -> Int {
+// Places them in one pass, which leaves any new snapshots late.
+fn Sizer.list(edit self, is_kept: [Bool], placement: Placement) -> Int {
   require is_kept.size == @tree.steps.size
   claim identical(@tree, old @tree) and @tree.is_listed_in(@placed, is_kept)
-  claim layout.is_sound(@placed, @tree.parameter_size)
-  claim result == layout.size_of(@placed, @tree.parameter_size)
+  claim placing.is_sound(@placed, @tree.parameter_size)
+  claim result == placing.size_of(@placed, @tree.parameter_size)
 
   @placed.clear()
   @nearest.clear()
@@ -82,9 +82,8 @@ fn Sizer.list(edit self, is_kept: [Bool], keeps_snapshots: Bool) -> Int {
     head_size = number_size(Int(step.id - last_id)) + number_size(at - (parent else at))
     last_id = step.id
     @nearest.push(at)
-    added = Placed { index, parent, head_size, patch_size }
-    stays_whole = keeps_snapshots and step.replay == 0
-    size += layout.add(edit @placed, added, stays_whole, @tree.parameter_size)
+    added = Placed { index, parent, head_size, patch_size, replay: step.replay }
+    size += placing.add(edit @placed, added, placement, @tree.parameter_size)
   }
 
   size

@@ -10,7 +10,7 @@
 part proofs/tree
 
 import leb128
-import ./layout { Placed }
+import ./placing { Placed }
 import ./patch
 
 // Names a step for good. Later steps have greater ids, and the first is 1.
@@ -360,7 +360,7 @@ fn Tree.push(edit self, id: StepId, parent: Index?, body: [u8], replay: Size) ->
   index
 }
 
-// Whether a layout has just the steps that `is_kept` marks, in order. Each has its nearest ancestor
+// Whether `placed` has just the steps that `is_kept` marks, in order. Each has its nearest ancestor
 // that's left as its parent, and has been measured rightly.
 pub spec fn Tree.is_listed_in(self, placed: [Placed], is_kept: [Bool]) -> Bool {
   opaque
@@ -387,8 +387,8 @@ pub spec fn Tree.is_placed(self, placed: [Placed], at: Int, is_kept: [Bool]) -> 
       @nearest_kept(source.parent, is_kept) is none
     })
     and step.head_size
-      == layout.encoded_size(Int(source.id) - Int(last_id))
-        + layout.encoded_size(at - (step.parent else at))
+      == placing.encoded_size(Int(source.id) - Int(last_id))
+        + placing.encoded_size(at - (step.parent else at))
     and if placed.get(step.parent else (at - 1)) is some(base) {
       @patch_size(base.index, step.index) == step.patch_size
     }
@@ -417,13 +417,13 @@ pub fn Tree.difference(self, from: Index, to: Index) -> List<u8> {
   patch.between(before, after, patch.Span { from: 0, to: @parameter_size })
 }
 
-// Returns a copy with just the steps that `is_kept` marks, stored as the layout says. Each has the
+// Returns a copy with just the steps that `is_kept` marks, stored as `placed` says. Each has the
 // id and the bytes that it had, and its parent is its nearest ancestor that's left.
 pub fn Tree.keeping(self, is_kept: [Bool], placed: [Placed]) -> Tree {
   require is_kept.size == @steps.size
-  proved require @is_listed_in(placed, is_kept) and layout.is_sound(placed, @parameter_size)
+  proved require @is_listed_in(placed, is_kept) and placing.is_sound(placed, @parameter_size)
   claim result.is_part_of(self)
-  claim result.records.size == layout.size_of(placed, @parameter_size)
+  claim result.records.size == placing.size_of(placed, @parameter_size)
   claim every index, step in @steps { result.has(step.id) == is_kept[index] }
 
   claim every index, step in @steps {
@@ -436,7 +436,7 @@ pub fn Tree.keeping(self, is_kept: [Bool], placed: [Placed]) -> Tree {
   var kept = Tree.new(@parameter_size), parameters = List.filled(@parameter_size, u8(0))
   for at, step in placed {
     invariant kept.parameter_size == @parameter_size and kept.steps.size == at
-    invariant kept.records.size == layout.size_of(placed[..at], @parameter_size)
+    invariant kept.records.size == placing.size_of(placed[..at], @parameter_size)
     invariant every i in 0..at {
       kept.steps[i].id == @steps[placed[i].index].id
         and kept.sounds[i] == @sounds[placed[i].index]

@@ -1,4 +1,4 @@
-import ./layout { Placement }
+import ./placing { Placement }
 import ./patch
 import ./sizer { Sizer }
 
@@ -98,7 +98,7 @@ test "the first step has to be a snapshot" {
 
 fn copy_of(tree: Tree, is_kept: [Bool], placement: Placement = :late) -> Tree {
   var sizer = Sizer.new(tree)
-  _ = sizer.lay_out(is_kept, placement)
+  _ = sizer.place(is_kept, placement)
   tree.keeping(is_kept, sizer.placed)
 }
 

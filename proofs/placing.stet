@@ -1,6 +1,6 @@
 // Why early snapshots take no more than twice what the patches would.
 
-part of layout
+part of placing
 
 // What a step with this reach is charged for its snapshot, if it has one.
 spec fn toll(reach: Int, parameter_size: Int) -> Int {

@@ -1,6 +1,6 @@
 // Decides which steps a copy stores whole, from nothing but the sizes of their patches.
 
-part proofs/layout
+part proofs/placing
 
 import leb128
 
@@ -16,7 +16,7 @@ pub data Placed {
   parent: Size?,     // where its parent is in the copy
   head_size: Size,   // of the numbers that give its id and its parent
   patch_size: Size,  // of the patch from its base, even if it's stored whole
-  replay: Size = 0,  // the cost of the patches since the last snapshot, which is 0 for a snapshot
+  replay: Size,      // the cost of the patches since the last snapshot, which is 0 for a snapshot
 }
 
 pub spec fn encoded_size(number: Int) -> Int { leb128.encoding(max(number, 0)).size }
@@ -55,12 +55,13 @@ pub spec fn has_parents_first(placed: [Placed]) -> Bool {
   }
 }
 
-// Adds a step, as a snapshot if it has to stay whole or its own replay would be too long. Returns
-// the size of its record.
+// Adds a step, which comes with the replay that it has in the whole tree. It's a snapshot if it's
+// one that stays unmoved, or if its replay in the copy would be too long. Returns the size of its
+// record.
 pub inline fn add(
   edit placed: List<Placed>,
   step: Placed,
-  stays_whole: Bool,
+  placement: Placement,
   parameter_size: Size,
 ) -> Int {
   proved require is_sound(placed, parameter_size) and (step.parent else -1) < placed.size
@@ -68,7 +69,11 @@ pub inline fn add(
   claim is_sound(placed, parameter_size)
   claim size_of(placed, parameter_size) == size_of(old placed, parameter_size) + result
 
-  replay = if stays_whole { 0 } else { step.replay_after(placed, step.cost(), parameter_size) }
+  replay = match placement {
+    :unmoved if step.replay == 0 => 0
+    :unmoved | :late | :early => step.replay_after(placed, step.cost(), parameter_size)
+  }
+
   added = Placed { ..step, replay }
   placed.push(added)
   added.record_size(parameter_size)
