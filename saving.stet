@@ -1,33 +1,6 @@
-// Opening a history from its file, and saving it there.
+// Saving a history to its file.
 
 part of undohistory
-
-import ./storage
-
-pub type FileSize = journal.FileSize
-pub type DiskFailed = journal.DiskFailed
-
-// Why a file can't be opened. It's left as it was.
-pub type BadFile =
-  | foreign  // It isn't a history, or it's from another version of this package.
-  | damaged  // It has lost data in a way that no crash would cause. `salvage` may still open it.
-  | other_size(Size)  // Its parameters have this many bytes, and the plugin expects otherwise.
-  | other_layout(u16)  // It's at this layout, which the plugin can't read.
-  | declined(StepId)  // A conversion declined this step, which is current or bookmarked.
-  | wrong_size(StepId)  // A conversion returned a block of the wrong size for this step.
-
-BadFile is Shown {
-  fn text(self) -> Text {
-    match self {
-      :foreign => "the file isn't an undo history"
-      :damaged => "the undo history is damaged"
-      :other_size(size) => "the undo history is for {size} bytes of parameters"
-      :other_layout(layout) => "the undo history is for layout {layout} of the parameters"
-      :declined(id) => "step {id} is current or bookmarked, but a conversion declined it"
-      :wrong_size(id) => "step {id} came out of a conversion the wrong size"
-    }
-  }
-}
 
 // A save was refused, since the file would have to be `needed` bytes long.
 pub data Full { needed: Size, max_file_size: FileSize }
@@ -70,29 +43,6 @@ spec fn History.is_saved_in(self, file: [u8]) -> Bool {
     and @has_marks(last.marks)
 }
 
-// Whether it has this limit, and its next save will replace the file, whatever that has in it.
-spec fn History.is_unwritten(self, max_file_size: FileSize) -> Bool {
-  @journal.size is none and @journal.max_size == max_file_size
-}
-
-// Whether this is an earlier history over again, except that any drag has ended.
-spec fn History.resumes(self, earlier: History) -> Bool {
-  @parameters == earlier.parameters
-    and @current == earlier.landing()
-    and @bookmarks == earlier.bookmarks
-    and @layout == earlier.layout
-    and @tree.extends(earlier.tree)
-    and @tree.steps.size == earlier.step_count()
-    and @has_ended_drag_of(earlier)
-    and @next_id == earlier.next_id + StepId(Int(earlier.has_moved()))
-    and @undone == if earlier.has_moved() { [] } else { earlier.undone }
-}
-
-// Whether the file that was read is one that this history had saved.
-spec fn has_read_save_of(earlier: History) -> Bool {
-  last Storage.read returned :found(file) and earlier.is_saved_in(file)
-}
-
 // Whether the calls so far have durably replaced the file with these bytes.
 spec fn has_installed(file: [u8]) -> Bool {
   last Storage.write_copy(bytes) returned :done
@@ -112,100 +62,6 @@ spec fn has_appended(was: [u8], file: [u8]) -> Bool {
     and (after Storage.append(_) returned _ { Storage.sync(:file) returned :done })
     and ((not Storage.append called and file == was)
       or (last Storage.append(bytes) returned :done and file == was + bytes))
-}
-
-// Opens the history as it was last saved. If there's no file, it starts with `defaults` as its only
-// step. A drag that was under way is ended. Nothing is written until the first save.
-//
-// `layout` is the plugin's number for how it lays out its parameters. A file at an earlier layout
-// is upgraded, if there's a conversion from that one and from each one since.
-pub fn History.open(
-  defaults: [u8],
-  max_file_size: FileSize,
-  layout: u16 = 0,
-  conversions: [Conversion] = [],
-) -> History fails BadFile | DiskFailed uses Storage {
-  claim never uses Storage except [Storage.read]
-  claim Storage.read.calls.size == 1
-  claim if succeeds {
-    result.is_unwritten(max_file_size) and result.other_side is none
-  }
-
-  claim if succeeds {
-    result.layout == layout and result.parameters.size == defaults.size
-  }
-
-  claim if succeeds { Int(result.next_id) <= saves.max_next_id + 1 }  // A drag may have ended.
-  claim every earlier: History {
-    if has_read_save_of(earlier)
-        and earlier.layout == layout
-        and earlier.parameters.size == defaults.size {
-      succeeds and result.resumes(earlier) and result.upgrade is none
-    }
-  }
-
-  claim every earlier: History {
-    if has_read_save_of(earlier) {
-      if succeeds {
-        earlier.layout == layout or result.upgrades(earlier, conversions)
-      } else {
-        fails BadFile(refusal) and is_fair(refusal, earlier, layout, defaults.size, conversions)
-      }
-    }
-  }
-
-  read_history(defaults, max_file_size, layout, conversions, accepts_damage: false)
-}
-
-// Like `open`, but goes back to the last save before any damage. The next save discards the rest.
-pub fn History.salvage(
-  defaults: [u8],
-  max_file_size: FileSize,
-  layout: u16 = 0,
-  conversions: [Conversion] = [],
-) -> History fails BadFile | DiskFailed uses Storage {
-  claim never uses Storage except [Storage.read]
-  claim Storage.read.calls.size == 1
-  claim if succeeds {
-    result.is_unwritten(max_file_size) and result.other_side is none
-  }
-
-  claim if succeeds {
-    result.layout == layout and result.parameters.size == defaults.size
-  }
-
-  claim if succeeds { Int(result.next_id) <= saves.max_next_id + 1 }  // A drag may have ended.
-  claim every earlier: History {
-    if has_read_save_of(earlier)
-        and earlier.layout == layout
-        and earlier.parameters.size == defaults.size {
-      succeeds and result.resumes(earlier) and result.upgrade is none
-    }
-  }
-
-  claim every earlier: History {
-    if has_read_save_of(earlier) {
-      if succeeds {
-        earlier.layout == layout or result.upgrades(earlier, conversions)
-      } else {
-        fails BadFile(refusal) and is_fair(refusal, earlier, layout, defaults.size, conversions)
-      }
-    }
-  }
-
-  read_history(defaults, max_file_size, layout, conversions, accepts_damage: true)
-}
-
-// Starts a history without reading the file. Its first save replaces whatever is there.
-pub fn History.start_over(parameters: [u8], max_file_size: FileSize, layout: u16 = 0) -> History {
-  claim result.is_unwritten(max_file_size) and result.parameters == parameters
-  claim result.tree.steps.size == 1 and result.dragged is none and result.layout == layout
-  claim result.other_side is none
-
-  var steps = Tree.new(parameters.size)
-  _ = steps.add(1, none, [], parameters)
-  marks = Marks { next_id: 2, current: 1, last_undone: 1, bookmarks: [], drag: [], layout }
-  resume(Stored { tree: steps, marks, undone: [] }, Journal.new(max_file_size))
 }
 
 // Makes the history durable, along with any drag that's under way, which carries on afterward.
@@ -358,96 +214,4 @@ fn History.marks(self) -> Marks {
     drag: if @dragged is some(span) { patch.between(@settled, @parameters, span) } else { [] },
     layout: @layout,
   }
-}
-
-fn read_history(
-  defaults: [u8],
-  max_file_size: FileSize,
-  layout: u16,
-  conversions: [Conversion],
-  accepts_damage: Bool,
-) -> History {
-  claim every earlier: History {
-    if has_read_save_of(earlier)
-        and earlier.layout == layout
-        and earlier.parameters.size == defaults.size {
-      succeeds and result.resumes(earlier) and result.upgrade is none
-    }
-  }
-
-  claim every earlier: History {
-    if has_read_save_of(earlier) {
-      if succeeds {
-        earlier.layout == layout or result.upgrades(earlier, conversions)
-      } else {
-        fails BadFile(refusal) and is_fair(refusal, earlier, layout, defaults.size, conversions)
-      }
-    }
-  }
-
-  file = journal.read_file()
-  if file.is_empty() { return History.start_over(defaults, max_file_size, layout) }
-
-  contents = journal.parse(file) else fail BadFile.foreign
-  if contents.is_damaged and not accepts_damage { fail BadFile.damaged }
-  stored = saves.load(contents.payloads) else fail BadFile.damaged
-  prove every earlier: History {
-    if earlier.is_saved_in(file) {
-      stored.is_same_as(earlier.logged[earlier.logged.size - 1])
-        and stored.tree.extends(earlier.tree)
-        and earlier.tree.extends(stored.tree)
-    }
-  } by {
-    prove contents.payloads == earlier.journal.payloads
-    prove stored.is_same_as(earlier.logged[earlier.logged.size - 1])
-    tree.records_settle_steps(stored.tree, earlier.tree)
-    tree.records_settle_steps(earlier.tree, stored.tree)
-  }
-
-  (from, size) = (stored.marks.layout, stored.tree.parameter_size)
-  route = find_route(conversions, from, layout) else fail BadFile.other_layout(from)
-  if size != (route.first()?.size else defaults.size) { fail BadFile.other_size(size) }
-  history = resume(stored, Journal.new(max_file_size))
-  if from == layout { history } else { history.upgraded(route, layout, defaults.size) }
-}
-
-fn resume(take stored: Stored, take file: Journal) -> History {
-  proved require stored.marks.suit(stored.tree, stored.undone)
-  claim never panics
-  claim result.upgrade is none and result.other_side is none
-  claim every earlier: History {
-    if stored.tree.extends(earlier.tree)
-        and earlier.tree.extends(stored.tree)
-        and stored.undone == earlier.undone
-        and earlier.has_marks(stored.marks) {
-      result.resumes(earlier)
-    }
-  }
-
-  Stored { tree: steps, marks, undone } = take stored
-  size = steps.parameter_size
-  var settled = List.filled(size, u8(0))
-  steps.restore(steps.find(marks.current) else panic("the current step is kept"), edit settled)
-  var parameters = copy settled
-  patch.apply(marks.drag, edit parameters)
-
-  var history = History {
-    parameters,
-    current: marks.current,
-    bookmarks: marks.bookmarks,
-    other_side: none,
-    upgrade: none,
-    layout: marks.layout,
-    tree: steps,
-    next_id: marks.next_id,
-    undone,
-    settled,
-    dragged: Span { from: 0, to: size },
-    journal: file,
-    saved: none,
-    logged: proof_only([]),
-  }
-
-  history.end_drag()
-  history
 }

@@ -2,7 +2,7 @@
 
 pub module
 
-part saving, upgrading
+part opening, saving, upgrading
 
 import ./journal { Journal }
 import ./patch { Span }
@@ -13,6 +13,8 @@ import ./storage { Storage }
 import ./tree { Index, Tree }
 
 pub type StepId = tree.StepId
+pub type FileSize = journal.FileSize
+pub type DiskFailed = journal.DiskFailed
 
 // An edit reached outside the parameters.
 pub data OutOfRange { at: Int, size: Size }
