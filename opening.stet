@@ -47,6 +47,42 @@ spec fn has_read_save_of(earlier: History) -> Bool {
   last Storage.read returned :found(file) and earlier.is_saved_in(file)
 }
 
+// Whether a plugin with this size and layout of parameters can use a history with no upgrade.
+spec fn History.suits(self, size: Int, layout: u16) -> Bool {
+  @layout == layout and @parameters.size == size
+}
+
+// Whether this is what such a plugin should get from the file that was read. If that's a save, it's
+// the same history again, or else its upgrade.
+spec fn History.is_opened_for(
+  self,
+  size: Int,
+  max_file_size: FileSize,
+  layout: u16,
+  conversions: [Conversion],
+) -> Bool {
+  @suits(size, layout)
+    and @is_unwritten(max_file_size)
+    and @other_side is none
+    and Int(@next_id) <= saves.max_next_id + 1  // A drag may have ended.
+    and every earlier: History {
+      if has_read_save_of(earlier) {
+        (if earlier.suits(size, layout) { @resumes(earlier) and @upgrade is none })
+          and (earlier.layout == layout or @upgrades(earlier, conversions))
+      }
+    }
+}
+
+// Whether such a plugin may refuse the file that was read. If that's a save, it has to be one that
+// doesn't suit the plugin, and the reason has to be true.
+spec fn may_refuse(refusal: BadFile, size: Int, layout: u16, conversions: [Conversion]) -> Bool {
+  every earlier: History {
+    if has_read_save_of(earlier) {
+      not earlier.suits(size, layout) and is_fair(refusal, earlier, layout, size, conversions)
+    }
+  }
+}
+
 // Opens the history as it was last saved. If there's no file, it starts with `defaults` as its only
 // step. A drag that was under way is ended. Nothing is written until the first save.
 //
@@ -61,31 +97,11 @@ pub fn History.open(
   claim never uses Storage except [Storage.read]
   claim Storage.read.calls.size == 1
   claim if succeeds {
-    result.is_unwritten(max_file_size) and result.other_side is none
+    result.is_opened_for(defaults.size, max_file_size, layout, conversions)
   }
 
-  claim if succeeds {
-    result.layout == layout and result.parameters.size == defaults.size
-  }
-
-  claim if succeeds { Int(result.next_id) <= saves.max_next_id + 1 }  // A drag may have ended.
-  claim every earlier: History {
-    if has_read_save_of(earlier)
-        and earlier.layout == layout
-        and earlier.parameters.size == defaults.size {
-      succeeds and result.resumes(earlier) and result.upgrade is none
-    }
-  }
-
-  claim every earlier: History {
-    if has_read_save_of(earlier) {
-      if succeeds {
-        earlier.layout == layout or result.upgrades(earlier, conversions)
-      } else {
-        fails BadFile(refusal) and is_fair(refusal, earlier, layout, defaults.size, conversions)
-      }
-    }
-  }
+  claim if fails BadFile(refusal) { may_refuse(refusal, defaults.size, layout, conversions) }
+  claim if fails DiskFailed(_) { Storage.read never returned :found(_) }
 
   read_history(defaults, max_file_size, layout, conversions, accepts_damage: false)
 }
@@ -100,31 +116,11 @@ pub fn History.salvage(
   claim never uses Storage except [Storage.read]
   claim Storage.read.calls.size == 1
   claim if succeeds {
-    result.is_unwritten(max_file_size) and result.other_side is none
+    result.is_opened_for(defaults.size, max_file_size, layout, conversions)
   }
 
-  claim if succeeds {
-    result.layout == layout and result.parameters.size == defaults.size
-  }
-
-  claim if succeeds { Int(result.next_id) <= saves.max_next_id + 1 }  // A drag may have ended.
-  claim every earlier: History {
-    if has_read_save_of(earlier)
-        and earlier.layout == layout
-        and earlier.parameters.size == defaults.size {
-      succeeds and result.resumes(earlier) and result.upgrade is none
-    }
-  }
-
-  claim every earlier: History {
-    if has_read_save_of(earlier) {
-      if succeeds {
-        earlier.layout == layout or result.upgrades(earlier, conversions)
-      } else {
-        fails BadFile(refusal) and is_fair(refusal, earlier, layout, defaults.size, conversions)
-      }
-    }
-  }
+  claim if fails BadFile(refusal) { may_refuse(refusal, defaults.size, layout, conversions) }
+  claim if fails DiskFailed(_) { Storage.read never returned :found(_) }
 
   read_history(defaults, max_file_size, layout, conversions, accepts_damage: true)
 }
@@ -148,23 +144,12 @@ fn read_history(
   conversions: [Conversion],
   accepts_damage: Bool,
 ) -> History {
-  claim every earlier: History {
-    if has_read_save_of(earlier)
-        and earlier.layout == layout
-        and earlier.parameters.size == defaults.size {
-      succeeds and result.resumes(earlier) and result.upgrade is none
-    }
+  claim if succeeds {
+    result.is_opened_for(defaults.size, max_file_size, layout, conversions)
   }
 
-  claim every earlier: History {
-    if has_read_save_of(earlier) {
-      if succeeds {
-        earlier.layout == layout or result.upgrades(earlier, conversions)
-      } else {
-        fails BadFile(refusal) and is_fair(refusal, earlier, layout, defaults.size, conversions)
-      }
-    }
-  }
+  claim if fails BadFile(refusal) { may_refuse(refusal, defaults.size, layout, conversions) }
+  claim if fails DiskFailed(_) { Storage.read never returned :found(_) }
 
   file = journal.read_file()
   if file.is_empty() { return History.start_over(defaults, max_file_size, layout) }

@@ -43,6 +43,11 @@ spec fn History.is_saved_in(self, file: [u8]) -> Bool {
     and @has_marks(last.marks)
 }
 
+// Whether the calls so far have left the disk alone.
+spec fn has_written_nothing() -> Bool {
+  not Storage.append called and not Storage.write_copy called and not Storage.install_copy called
+}
+
 // Whether the calls so far have durably replaced the file with these bytes.
 spec fn has_installed(file: [u8]) -> Bool {
   last Storage.write_copy(bytes) returned :done
@@ -77,20 +82,11 @@ pub fn History.save(edit self) -> ignorable Int fails Full | OutOfIds | DiskFail
   claim never uses Storage except [Journal.is_as_left, Journal.append, Journal.replace]
   claim if fails { identical(@tree, old @tree) and @undone == old @undone }
   claim if fails DiskFailed(_) { @journal.size is none }
-  claim if fails Full(_) { identical(self, old self) }
-  claim if fails Full {
-    Storage.append never called
-      and Storage.write_copy never called
-      and Storage.install_copy never called
+  claim if fails Full(_) or fails OutOfIds(_) {
+    identical(self, old self) and has_written_nothing()
   }
 
   claim (fails OutOfIds) == (Int(old @next_id) > saves.max_next_id)
-  claim if fails OutOfIds(_) {
-    identical(self, old self)
-      and Storage.append never called
-      and Storage.write_copy never called
-      and Storage.install_copy never called
-  }
 
   // After a save that succeeds, the file has this history, and has been synced. That file is the
   // copy that it installed, or else the one from before, which it found there, with whatever it
