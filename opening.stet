@@ -134,7 +134,7 @@ pub fn History.start_over(parameters: [u8], max_file_size: FileSize, layout: u16
   var steps = Tree.new(parameters.size)
   _ = steps.add(1, none, [], parameters)
   marks = Marks { next_id: 2, current: 1, last_undone: 1, bookmarks: [], drag: [], layout }
-  resume(Stored { tree: steps, marks, undone: [] }, Journal.new(max_file_size))
+  resume(Stored { tree: steps, marks, undone: [] }, max_file_size)
 }
 
 fn read_history(
@@ -173,11 +173,12 @@ fn read_history(
   (from, size) = (stored.marks.layout, stored.tree.parameter_size)
   route = find_route(conversions, from, layout) else fail BadFile.other_layout(from)
   if size != (route.first()?.size else defaults.size) { fail BadFile.other_size(size) }
-  history = resume(stored, Journal.new(max_file_size))
+  history = resume(stored, max_file_size)
   if from == layout { history } else { history.upgraded(route, layout, defaults.size) }
 }
 
-fn resume(take stored: Stored, take file: Journal) -> History {
+// Returns the history that a file held, with any drag ended.
+fn resume(take stored: Stored, max_file_size: FileSize) -> History {
   proved require stored.marks.suit(stored.tree, stored.undone)
   claim never panics
   claim result.upgrade is none and result.other_side is none
@@ -191,29 +192,51 @@ fn resume(take stored: Stored, take file: Journal) -> History {
   }
 
   Stored { tree: steps, marks, undone } = take stored
-  size = steps.parameter_size
-  var settled = List.filled(size, u8(0))
-  steps.restore(steps.find(marks.current) else panic("the current step is kept"), edit settled)
-  var parameters = copy settled
-  patch.apply(marks.drag, edit parameters)
+  var history = History.assemble(
+    steps, marks.current, marks.next_id, marks.bookmarks, undone, marks.layout, max_file_size,
+  )
 
-  var history = History {
-    parameters,
-    current: marks.current,
-    bookmarks: marks.bookmarks,
+  // The file has what a drag changed, but not the span that it wrote to. So the span has to cover
+  // every byte, and ending the drag finds those that differ.
+  history.dragged = Span { from: 0, to: history.settled.size }
+  patch.apply(marks.drag, edit history.parameters)
+  history.end_drag()
+  history
+}
+
+// Returns a history that has the sound of its current step, with no drag and no other side. Its
+// first save will replace the file.
+fn History.assemble(
+  take steps: Tree,
+  current: StepId,
+  next_id: StepId,
+  take bookmarks: List<StepId>,
+  take undone: List<StepId>,
+  layout: u16,
+  max_file_size: FileSize,
+  upgrade: Upgrade? = none,
+) -> History {
+  proved require steps.has(current)
+    and next_id > steps.last_id()
+    and steps.leads_up(undone, current)
+  proved require saves.is_ascending(bookmarks) and every id in bookmarks { steps.has(id) }
+
+  var settled = List.filled(steps.parameter_size, u8(0))
+  steps.restore(steps.find(current) else panic("the current step is kept"), edit settled)
+  History {
+    parameters: settled,
+    current,
+    bookmarks,
     other_side: none,
-    upgrade: none,
-    layout: marks.layout,
+    upgrade,
+    layout,
     tree: steps,
-    next_id: marks.next_id,
+    next_id,
     undone,
     settled,
-    dragged: Span { from: 0, to: size },
-    journal: file,
+    dragged: none,
+    journal: Journal.new(max_file_size),
     saved: none,
     logged: proof_only([]),
   }
-
-  history.end_drag()
-  history
 }

@@ -157,27 +157,13 @@ fn History.upgraded(self, route: [Conversion], layout: u16, size: Size) -> Histo
   }
 
   steps = @convert_steps(route, size)
-  var settled = List.filled(size, u8(0))
-  steps.restore(steps.find(@current) else panic("the current step is kept"), edit settled)
   undone = @undone.filter(id => steps.find(id) is not none)
   proof prune.still_leads_up(@tree, steps, survivors(@tree, route, size), @undone, @current)
 
-  History {
-    parameters: settled,
-    current: @current,
-    bookmarks: @bookmarks,
-    other_side: none,
-    upgrade: Upgrade { from: @layout, left_out: @tree.steps.size - steps.steps.size },
-    layout,
-    tree: steps,
-    next_id: @next_id,
-    undone,
-    settled,
-    dragged: none,
-    journal: Journal.new(@journal.max_size),
-    saved: none,
-    logged: proof_only([]),
-  }
+  upgrade = Upgrade { from: @layout, left_out: @tree.steps.size - steps.steps.size }
+  History.assemble(
+    steps, @current, @next_id, @bookmarks, undone, layout, @journal.max_size, upgrade,
+  )
 }
 
 // Returns the steps that no conversion declines, each below its nearest ancestor that's left. Any
