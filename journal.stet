@@ -156,12 +156,7 @@ pub fn Journal.append(edit self, payload: [u8]) fails DiskFailed {
   size = @size.take() else panic("can_append checks this")
   var frame = List<u8>()
   put_frame(edit frame, @stamp, size, payload)
-  match Storage.append(frame) {
-    :done => {}
-    :failed(reason) => fail DiskFailed { reason }
-    :timed_out | :canceled | :malformed => fail no_answer()
-  }
-
+  require_done(:append(Storage.append(frame)))
   sync(:file)
   @version = inspect().version
   @size = size + frame.size
@@ -198,19 +193,9 @@ pub fn Journal.replace(edit self, payload: [u8]) fails DiskFailed {
   file.put_le32(@stamp)
   proof frame_reads_back(file, @stamp, payload)
   put_frame(edit file, @stamp, header_size, payload)
-  match Storage.write_copy(file) {
-    :done => {}
-    :failed(reason) => fail DiskFailed { reason }
-    :timed_out | :canceled | :malformed => fail no_answer()
-  }
-
+  require_done(:write_copy(Storage.write_copy(file)))
   sync(:copy_of_file)
-  match Storage.install_copy() {
-    :done => {}
-    :failed(reason) => fail DiskFailed { reason }
-    :timed_out | :canceled | :malformed => fail no_answer()
-  }
-
+  require_done(:install_copy(Storage.install_copy()))
   sync(:folder)
   @version = inspect().version
   @size = file.size
@@ -220,8 +205,7 @@ pub fn Journal.replace(edit self, payload: [u8]) fails DiskFailed {
 pub fn read_file() -> List<u8> fails DiskFailed {
   match Storage.read() {
     :found(bytes) => bytes
-    :failed(reason) => fail DiskFailed { reason }
-    :timed_out | :canceled | :malformed => fail no_answer()
+    other => fail failure(:read(other))
   }
 }
 
@@ -344,17 +328,37 @@ fn FrameHeader.position(self, stamp: u32, check: u32) -> Int {
 fn inspect() -> Status fails DiskFailed {
   match Storage.inspect(header_size) {
     :found(status) => status
-    :failed(reason) => fail DiskFailed { reason }
-    :timed_out | :canceled | :malformed => fail no_answer()
+    other => fail failure(:inspect(other))
   }
 }
 
-fn sync(target: Target) fails DiskFailed {
-  match Storage.sync(target) {
-    :done => {}
-    :failed(reason) => fail DiskFailed { reason }
-    :timed_out | :canceled | :malformed => fail no_answer()
+fn sync(target: Target) fails DiskFailed { require_done(:sync(Storage.sync(target))) }
+
+// Each of the port's operations has its own type of answer. This lets one match take any of them.
+type Answer =
+  | read(Storage.read)
+  | inspect(Storage.inspect)
+  | append(Storage.append)
+  | write_copy(Storage.write_copy)
+  | install_copy(Storage.install_copy)
+  | sync(Storage.sync)
+
+fn require_done(answer: Answer) fails DiskFailed {
+  match answer {
+    :append(:done) | :write_copy(:done) | :install_copy(:done) | :sync(:done) => {}
+    else => fail failure(answer)
   }
 }
 
-fn no_answer() -> DiskFailed { DiskFailed { reason: "it gave no answer" } }
+// Explains an answer that isn't a success.
+fn failure(answer: Answer) -> DiskFailed {
+  match answer {
+    :read(:failed(reason))
+      | :inspect(:failed(reason))
+      | :append(:failed(reason))
+      | :write_copy(:failed(reason))
+      | :install_copy(:failed(reason))
+      | :sync(:failed(reason)) => DiskFailed { reason }
+    else => DiskFailed { reason: "it gave no answer" }  // It timed out, was canceled or broke.
+  }
+}

@@ -84,6 +84,13 @@ test "a file that can't be read isn't taken for a missing one" {
   expect open() fails DiskFailed { .. }
 }
 
+test "a read that fails gives the provider's reason, or says that there was no answer" {
+  Storage.read.answer_next(:failed("it's unplugged"))
+  expect open() fails DiskFailed { reason: "it's unplugged" }
+  Storage.read.answer_next(each(:timed_out, :canceled, :malformed))
+  expect open() fails DiskFailed { reason: "it gave no answer" }
+}
+
 test "someone else's file is refused" with Storage = SimulatedDisk.new("RIFF....WAVEfmt ") {
   expect open() fails BadFile.foreign
 }
