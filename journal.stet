@@ -247,34 +247,31 @@ pub fn parse(file: [u8]) -> Contents? {
 
   // A crash can only tear the last frame, since each is synced before the next is begun. Nor can
   // it tear the first, which is synced before the file gets its name.
-  Contents { payloads, is_damaged: payloads.is_empty() or has_frame_after(file, stamp, at) }
+  Contents { payloads, is_damaged: payloads.is_empty() or shows_damage(file, stamp, at) }
 }
 
-// Whether another frame was begun after the one at `broken_at`, or that one is whole but has moved.
-fn has_frame_after(file: [u8], stamp: u32, broken_at: Size) -> Bool {
+// Whether the frame at `broken_at` is more than a torn last one. It is if another was begun after
+// it, or if it's whole but has moved.
+fn shows_damage(file: [u8], stamp: u32, broken_at: Size) -> Bool {
   claim if is_cut_short(file, broken_at) and file.le32(magic.size) == stamp { not result }
   claim if broken_at == file.size { not result }
 
   start = broken_at + frame_header_size
   if start > file.size { return false }
   if header_at(file, stamp, broken_at) is some(broken) { return start + broken.size < file.size }
+  has_whole_frame_since(file, stamp, broken_at)
+}
 
-  // Among millions of torn bytes, some may pass as a header by chance. So only a whole frame
-  // counts, and not an empty one, which a run of zeros would be. Nor does an earlier one, since the
-  // torn payload may have held a piece of this file.
+// Searches for a frame that was written at `broken_at` or later. Among millions of torn bytes, some
+// may pass as a header by chance, so only a whole frame counts.
+fn has_whole_frame_since(file: [u8], stamp: u32, broken_at: Size) -> Bool {
   var at: Size = max(broken_at - max_shift, 0)
   while at < file.size - frame_header_size {
     decreases file.size - at
 
-    header = FrameHeader { size: file.load_le32(at), checksum: file.load_le32(at + 4) }
-    if header.size > 0 and file[at + frame_header_size..].slice(0, header.size) is some(payload) {
-      written_at = header.position(stamp, file.load_le32(at + 8))
-      if written_at >= broken_at and (written_at - at).abs() <= max_shift {
-        if crc.crc32c(0, payload) == header.checksum { return true }
-
-        // Otherwise a forged file could have us checksum each byte many times.
-        at += max(payload.size - max_shift, 0)
-      }
+    if likely_frame_at(file, stamp, at, broken_at) is some(frame) {
+      if frame.is_whole() { return true }
+      at += frame.bytes_to_skip()
     }
 
     at += 1
@@ -283,18 +280,52 @@ fn has_frame_after(file: [u8], stamp: u32, broken_at: Size) -> Bool {
   false
 }
 
-data FrameHeader { size: u32, checksum: u32 }
-
-fn payload_at(file: [u8], stamp: u32, at: Size) -> [u8]? {
-  header = try header_at(file, stamp, at)
-  start = at + frame_header_size
-  payload = try file.slice(start, start + header.size)
-  if crc.crc32c(0, payload) == header.checksum { payload } else { none }
+// Returns the frame at `at`, if its header was written near there. An empty one doesn't count,
+// since a run of zeros would be that. Nor does one from before `broken_at`, since the torn payload
+// may have held a piece of this file.
+fn likely_frame_at(file: [u8], stamp: u32, at: Size, broken_at: Size) -> Frame? {
+  header = try read_header(file, at)
+  if header.size == 0 { return none }
+  frame = try header.frame_at(file, at)
+  written_at = header.position(stamp, read_check(file, at))
+  if written_at >= broken_at and (written_at - at).abs() <= max_shift { frame } else { none }
 }
 
+data FrameHeader { size: u32, checksum: u32 }
+
+// A header, and the bytes after it that should be its payload.
+type Frame { header: FrameHeader, payload: [u8] }
+
+fn Frame.is_whole(self) -> Bool { crc.crc32c(0, @payload) == @header.checksum }
+
+// How far the search jumps past a frame that isn't whole. If it went through the payload, a forged
+// file could have it checksum each byte many times. The next frame may have moved back a little.
+fn Frame.bytes_to_skip(self) -> Size { max(@payload.size - max_shift, 0) }
+
+// Returns the payload of a whole frame that's where it was written.
+fn payload_at(file: [u8], stamp: u32, at: Size) -> [u8]? {
+  header = try header_at(file, stamp, at)
+  frame = try header.frame_at(file, at)
+  if frame.is_whole() { frame.payload } else { none }
+}
+
+// Returns a header that's where it was written.
 fn header_at(file: [u8], stamp: u32, at: Size) -> FrameHeader? {
-  header = FrameHeader { size: try file.le32(at), checksum: try file.le32(at + 4) }
-  if file.le32(at + 8) == header.check(stamp, at) { header } else { none }
+  header = try read_header(file, at)
+  if read_check(file, at) == header.check(stamp, at) { header } else { none }
+}
+
+// Reads any bytes as a header, if there's room for one and its check.
+fn read_header(file: [u8], at: Size) -> FrameHeader? {
+  if at > file.size - frame_header_size { return none }
+  FrameHeader { size: file.load_le32(at), checksum: file.load_le32(at + 4) }
+}
+
+fn read_check(file: [u8], at: Size) -> u32 { file.load_le32(at + 8) }
+
+// Returns the frame that this header begins at `at`, or none if the file ends too soon.
+fn FrameHeader.frame_at(self, file: [u8], at: Size) -> Frame? {
+  Frame { header: self, payload: try file[at + frame_header_size..].slice(0, @size) }
 }
 
 fn put_frame(edit out: List<u8>, stamp: u32, at: Size, payload: [u8]) {
