@@ -42,6 +42,11 @@ pub fn protected_steps(tree: Tree, marks: Marks, other_side: StepId?) -> List<Bo
 // Adds the protected steps' forks to them. A fork is the nearest common ancestor of two of them, so
 // it has two children that lead to one.
 pub fn with_forks(tree: Tree, is_protected: [Bool]) -> List<Bool> {
+  claim result.size == is_protected.size
+  claim every index in 0..result.size {
+    if is_protected[index] { result[index] }
+  }
+
   var is_marked = copy is_protected, leads_to_one = copy is_protected
   for index, step in reverse tree.steps {
     if leads_to_one[index] and step.parent is some(parent) {

@@ -70,6 +70,13 @@ pub spec fn is_pruned(pruned: Stored, tree: Tree, marks: Marks, room: Int) -> Bo
     }
 }
 
+// Whether `is_kept` marks every pinned step.
+spec fn has_pinned(is_kept: [Bool], tree: Tree, marks: Marks) -> Bool {
+  is_kept.size == tree.steps.size and every index, step in tree.steps {
+    if pins(marks.current, marks.bookmarks, step.id) { is_kept[index] }
+  }
+}
+
 // Returns a history whose payload fits in `room`. It tries every way to keep the other side, and
 // then every way again with that treated like any other step, so it's never a reason to refuse.
 pub fn to_fit(
@@ -144,24 +151,36 @@ data Measure { placement: Placement, size: Int }
 
 // Measures copies of a history that have some of its steps, and makes the one that's chosen.
 type Trial { marks: read Marks, undone: [StepId], sizer: Sizer }
+  claim @marks.suit(@sizer.tree, @undone)
 
 fn Trial.new(tree: Tree, marks: Marks, undone: [StepId]) -> Trial {
+  proved require marks.suit(tree, undone)
+
   Trial { marks, undone, sizer: Sizer.new(tree) }
 }
 
-// Measures these steps with each placement. A tie goes to the one that `Placement` lists first.
+// Measures these steps with each placement. If two tie, the one that's measured first comes first.
 fn Trial.smallest_first(edit self, is_kept: [Bool]) -> List<Measure> {
-  var measures = List<Measure>()
-  for placement in Placement.all {
-    measures.push(Measure { placement, size: @size_with(is_kept, placement) })
+  claim identical(@sizer.tree, old @sizer.tree)
+  claim every other_side: StepId? {
+    if is_kept == @sizer.tree.steps.map(step => protects(@marks, other_side, step.id)) {
+      result.first() is some(least)
+        and is_size_of_protected(least.size, @sizer.tree, @marks, other_side)
+        and is_within_allowance(least.size, @sizer.tree, @marks, other_side)
+    }
   }
 
-  measures.sorted_by(measure => measure.size)
+  late = Measure { placement: :late, size: @size_with(is_kept, :late) }
+  early = Measure { placement: :early, size: @size_with(is_kept, :early) }
+  unmoved = Measure { placement: :unmoved, size: @size_with(is_kept, :unmoved) }
+  [late, early, unmoved].sorted_by(measure => measure.size)
 }
 
 // Prunes other steps than these, which have been measured to fit. Of the room that these don't
 // need, it leaves a quarter free, so that the next save doesn't have to copy the file again.
 fn Trial.prune_around(edit self, is_kept: [Bool], measure: Measure, room: Int) -> Stored {
+  proved require has_pinned(is_kept, @sizer.tree, @marks)
+
   order = drop_order(@sizer.tree, is_kept, @marks.last_undone)
   target = room - (room - measure.size) / 4
   count = @count_to_drop(order, measure.placement, target) else panic("they fit by themselves")
@@ -170,6 +189,10 @@ fn Trial.prune_around(edit self, is_kept: [Bool], measure: Measure, room: Int) -
 
 // Returns the history without these steps, which has been measured to fit in `room`.
 fn Trial.copy_without(edit self, dropped: [Index], placement: Placement, room: Int) -> Stored {
+  proved require every index, step in @sizer.tree.steps {
+    if pins(@marks.current, @marks.bookmarks, step.id) { not dropped.has(index) }
+  }
+
   is_kept = all_but(dropped, @sizer.tree.steps.size)
   if @size_with(is_kept, placement) > room { panic("it was measured to fit") }
   keeping(@sizer.tree, @marks, @undone, is_kept, @sizer.placed)
@@ -314,10 +337,7 @@ fn keeping(
   proved require tree.is_listed_in(placed, is_kept)
     and placing.is_sound(placed, tree.parameter_size)
   proved require marks.suit(tree, undone)
-  proved require every index, step in tree.steps {
-    if pins(marks.current, marks.bookmarks, step.id) { is_kept[index] }
-  }
-
+  proved require has_pinned(is_kept, tree, marks)
   claim result.marks.suit(result.tree, result.undone)
   claim result.marks == marks_keeping(tree, marks, undone, is_kept)
   claim result.tree.is_part_of(tree)
