@@ -52,28 +52,25 @@ spec fn History.suits(self, size: Int, layout: u16) -> Bool {
   @layout == layout and @parameters.size == size
 }
 
-// Whether this is what such a plugin should get from the file that was read. If that's a save, it's
-// the same history again, or else its upgrade.
-spec fn History.is_opened_for(
-  self,
-  size: Int,
-  max_file_size: FileSize,
-  layout: u16,
-  conversions: [Conversion],
-) -> Bool {
+// Whether it's as any history should be when such a plugin has just opened it.
+spec fn History.is_just_opened(self, size: Int, layout: u16, max_file_size: FileSize) -> Bool {
   @suits(size, layout)
     and @is_unwritten(max_file_size)
     and @other_side is none
     and Int(@next_id) <= saves.max_next_id + 1  // A drag may have ended.
-    and every earlier: History {
-      if has_read_save_of(earlier) {
-        (if earlier.suits(size, layout) { @resumes(earlier) and @upgrade is none })
-          and (earlier.layout == layout or @upgrades(earlier, conversions))
-      }
-    }
 }
 
-// Whether such a plugin may refuse the file that was read. If that's a save, it has to be one that
+// If the file that was read is a save, whether this is that history again, or else its upgrade.
+spec fn History.is_what_was_saved(self, conversions: [Conversion]) -> Bool {
+  every earlier: History {
+    if has_read_save_of(earlier) {
+      (if earlier.suits(@parameters.size, @layout) { @resumes(earlier) and @upgrade is none })
+        and (earlier.layout == @layout or @upgrades(earlier, conversions))
+    }
+  }
+}
+
+// Whether a plugin may refuse the file that was read. If that's a save, it has to be one that
 // doesn't suit the plugin, and the reason has to be true.
 spec fn may_refuse(refusal: BadFile, size: Int, layout: u16, conversions: [Conversion]) -> Bool {
   every earlier: History {
@@ -96,10 +93,8 @@ pub fn History.open(
 ) -> History fails BadFile | DiskFailed uses Storage {
   claim never uses Storage except [Storage.read]
   claim Storage.read.calls.size == 1
-  claim if succeeds {
-    result.is_opened_for(defaults.size, max_file_size, layout, conversions)
-  }
-
+  claim if succeeds { result.is_just_opened(defaults.size, layout, max_file_size) }
+  claim if succeeds { result.is_what_was_saved(conversions) }
   claim if fails BadFile(refusal) { may_refuse(refusal, defaults.size, layout, conversions) }
   claim if fails DiskFailed(_) { Storage.read never returned :found(_) }
 
@@ -115,10 +110,8 @@ pub fn History.salvage(
 ) -> History fails BadFile | DiskFailed uses Storage {
   claim never uses Storage except [Storage.read]
   claim Storage.read.calls.size == 1
-  claim if succeeds {
-    result.is_opened_for(defaults.size, max_file_size, layout, conversions)
-  }
-
+  claim if succeeds { result.is_just_opened(defaults.size, layout, max_file_size) }
+  claim if succeeds { result.is_what_was_saved(conversions) }
   claim if fails BadFile(refusal) { may_refuse(refusal, defaults.size, layout, conversions) }
   claim if fails DiskFailed(_) { Storage.read never returned :found(_) }
 
@@ -144,10 +137,8 @@ fn read_history(
   conversions: [Conversion],
   accepts_damage: Bool,
 ) -> History {
-  claim if succeeds {
-    result.is_opened_for(defaults.size, max_file_size, layout, conversions)
-  }
-
+  claim if succeeds { result.is_just_opened(defaults.size, layout, max_file_size) }
+  claim if succeeds { result.is_what_was_saved(conversions) }
   claim if fails BadFile(refusal) { may_refuse(refusal, defaults.size, layout, conversions) }
   claim if fails DiskFailed(_) { Storage.read never returned :found(_) }
 

@@ -96,7 +96,9 @@ pub fn to_fit(
 
   try_each_way(tree, marks, undone, room, other_side) catch too_large {
     id = other_side else fail too_large
-    if pinned_ids(marks.current, marks.bookmarks).has(id) { fail too_large }  // It's no different.
+
+    // A pinned step is protected either way, so a second round would end as the first did.
+    if pinned_ids(marks.current, marks.bookmarks).has(id) { fail too_large }
     try_each_way(tree, marks, undone, room, other_side: none)
   }
 }
