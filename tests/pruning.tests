@@ -1,6 +1,9 @@
-import undohistory { DiskFailed, Full, History, NoSuchStep, StepId }
+// Which steps a save gives up when the file is full, and when.
+
+import undohistory { DiskFailed, Full, History, NoSuchStep }
 import undohistory/simulated { Fault, SimulatedDisk }
 import undohistory/storage { Storage }
+import ./helpers { ids }
 
 with Storage = SimulatedDisk.new()
 
@@ -15,10 +18,6 @@ fn tweak(edit history: History, count: Size) {
 
 // Makes a step that changes every byte, and so takes up a snapshot.
 fn load_preset(edit history: History, preset: u8) { history.set(0, [preset; size]) }
-
-fn ids(first: Int, last: Int) -> List<StepId> {
-  List.filled_by(last - first + 1, i => StepId(first + i))
-}
 
 test "abandoned branches go first, from the oldest, and only as many as have to" {
   var history = open()

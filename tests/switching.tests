@@ -1,8 +1,9 @@
 // Comparing two sounds with an A/B button.
 
-import undohistory { Conversion, DiskFailed, Full, History, NoSuchStep, StepId }
+import undohistory { Conversion, DiskFailed, Full, History, NoSuchStep }
 import undohistory/simulated { Fault, SimulatedDisk }
 import undohistory/storage { Storage }
+import ./helpers { ids }
 
 with Storage = SimulatedDisk.new()
 
@@ -212,7 +213,7 @@ test "a long visit to a bookmark doesn't cost the newest steps of the sound that
     history.save()
   }
 
-  expect history.steps().last_items(2501) == List.filled_by(2501, i => StepId(9501 + i))
+  expect history.steps().last_items(2501) == ids(9501, 12_001)
   expect history.switch() and history.current == 10_001 and history.parameters == left
   expect history.undo() and history.current == 10_000
 }

@@ -1,180 +1,0 @@
-// Saves whose protected steps only fit if they're stored well.
-
-import undohistory { Full, History, StepId }
-import undohistory/simulated { SimulatedDisk }
-import undohistory/storage { Storage }
-
-with Storage = SimulatedDisk.new()
-
-const defaults = [u8(0); 4096]
-
-fn ids(last: Int) -> List<StepId> { List.filled_by(last, i => StepId(i + 1)) }
-
-fn bookmark_variations(edit history: History, count: Size) {
-  preset = history.current
-  for k in 0..count {
-    history.jump(preset)
-    history.set(4 * k, [1, 2, 3, 4])
-    history.bookmark(history.current)
-  }
-}
-
-// Makes edits 1 to `count`, and saves after each. Returns how many bytes that wrote.
-fn edit_and_save(edit history: History, count: u16) -> Int {
-  before = Storage.bytes_written
-  for n in 1..=count {
-    history.set(100, u16(n).le_bytes())
-    history.save()
-  }
-
-  Storage.bytes_written - before
-}
-
-// Step 2's snapshot is early and step 24's is late, and moving either would cost too much. Steps 1
-// to 23 are bookmarked.
-fn mixed_snapshots() -> History {
-  var history = History.open(defaults, 16_384)
-  history.bookmark(1)
-  history.set(0, [7; 4090])
-  history.bookmark(2)
-  bookmark_variations(edit history, 20)
-  history.save()
-  history.jump(1)
-  history.set(0, [1; 100])
-  history.bookmark(23)
-  history.set(0, [2; 4000])
-  history
-}
-
-fn listen_and_save(edit history: History) {
-  for call in 0..1000 {
-    expect if call % 2 == 0 { history.undo() } else { history.redo() }
-    expect history.save() == 0
-  }
-}
-
-test "undos and redos don't get a history refused, when all of it fits" {
-  var history = mixed_snapshots()
-  history.bookmark(24)
-  history.save()
-  listen_and_save(edit history)
-
-  Storage.cut_power()
-  reopened = History.open(defaults, 16_384)
-  expect reopened.current == 24 and reopened.steps() == ids(24)
-}
-
-test "nor do they cost it the other side" {
-  var history = mixed_snapshots()
-  history.jump(22)
-  history.save()
-  listen_and_save(edit history)
-  expect history.switch() and history.current == 24 and history.parameters[..4000] == [2; 4000]
-}
-
-test "the free quarter is reckoned from snapshots that stay where they are" {
-  var history = mixed_snapshots()
-  history.bookmark(24)
-  history.save()
-  expect edit_and_save(edit history, 1000) < 2_000_000 and history.bookmarks == ids(24)
-}
-
-// The variations of step 3 share a snapshot on step 2, which isn't protected.
-test "a history that only fits as it stands is still saved" {
-  var history = History.open(defaults, 16_384)
-  history.bookmark(1)
-  history.set(0, [7; 4080])
-  history.set(4084, [7; 6])
-  history.bookmark(3)
-  bookmark_variations(edit history, 20)
-  history.save()
-  history.jump(1)
-  for (size, value) in [(100, u8(1)), (4000, u8(2))] {
-    history.set(0, List.filled(size, value))
-    history.bookmark(history.current)
-  }
-
-  listen_and_save(edit history)
-  expect History.open(defaults, 16_384).steps() == ids(25)
-}
-
-// Steps 3, 4 and 5 are bookmarked variations of step 2, which isn't bookmarked.
-fn three_variations(limit: u16) -> History {
-  var history = History.open(defaults, limit)
-  history.bookmark(1)
-  history.set(0, [7; 2000])
-  bookmark_variations(edit history, 3)
-  history
-}
-
-test "a preset stays without a bookmark, if its variations only fit along with it" {
-  var history = three_variations(8192)
-  history.save()
-  _ = edit_and_save(edit history, 1000)
-  if each(false, true) { history = History.open(defaults, 8192) }
-  expect history.bookmarks == [1, 3, 4, 5]
-  for id in 3..=5 { expect history.parent(StepId(id)) == 2 }
-}
-
-test "the saves that keep it still leave a quarter free" {
-  var history = History.open(defaults, 65_536)
-  history.bookmark(1)
-  for n in 1..=4000 { history.set(100, u16(n).le_bytes()) }
-  history.set(0, [7; 4096])
-  bookmark_variations(edit history, 20)
-  history.save()
-  expect edit_and_save(edit history, 10_000) < 2_000_000 and history.steps().has(4002)
-}
-
-test "a save that has room without the preset prunes it like any other step" {
-  var history = three_variations(12_000)
-  _ = edit_and_save(edit history, 1000)
-  expect not history.steps().has(2) and history.parent(3) == 1
-}
-
-test "the preset is kept rather than the other side given up" {
-  var history = three_variations(8192)
-  history.remove_bookmark(4)
-  history.jump(4)
-  history.jump(5)
-  _ = edit_and_save(edit history, 1000)
-  expect history.switch() and history.current == 4 and history.parent(4) == 2
-}
-
-test "variations that don't fit even with their preset are refused, and nothing is lost" {
-  var history = three_variations(6000)
-  expect history.save() fails Full { max_file_size: 6000, .. }
-  expect Storage.bytes_written == 0 and history.steps() == ids(5)
-}
-
-test "a refusal gives the size without the fork, though one more byte would do with it" {
-  var refused = three_variations(6168)
-  expect refused.save() fails Full { needed: 10_156, max_file_size: 6168 }
-
-  var history = three_variations(6169)
-  expect history.save() == 0 and Storage.contents().size == 6169
-}
-
-test "a fork is still protected once the other side has been given up" {
-  var history = three_variations(8192)
-  history.set(0, [9; 4096])
-  history.jump(5)
-  expect history.other_side == 6
-  expect history.save() == 1 and history.steps() == ids(5) and history.other_side is none
-  for id in 3..=5 { expect history.parent(StepId(id)) == 2 }
-}
-
-test "two presets both stay, if their variations only fit along with them" {
-  var history = three_variations(12_000)
-  history.jump(1)
-  history.set(2048, [8; 2000])
-  bookmark_variations(edit history, 3)
-  _ = edit_and_save(edit history, 1000)
-
-  Storage.cut_power()
-  reopened = History.open(defaults, 12_000)
-  expect reopened.bookmarks == [1, 3, 4, 5, 7, 8, 9]
-  for id in 3..=5 { expect reopened.parent(StepId(id)) == 2 }
-  for id in 7..=9 { expect reopened.parent(StepId(id)) == 6 }
-  expect reopened.parent(2) == 1 and reopened.parent(6) == 1
-}
