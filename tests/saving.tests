@@ -1,6 +1,9 @@
+// Saving and reopening, disks that fail, and the bytes of a file.
+
 import undohistory { BadFile, DiskFailed, Full, History, NoSuchStep, OutOfIds, OutOfRange }
 import undohistory/simulated { SimulatedDisk }
 import undohistory/storage { Storage }
+import ./helpers { version1 }
 
 with Storage = SimulatedDisk.new()
 
@@ -91,10 +94,6 @@ test "a read that fails gives the provider's reason, or says that there was no a
   expect open() fails DiskFailed { reason: "it gave no answer" }
 }
 
-test "someone else's file is refused" with Storage = SimulatedDisk.new("RIFF....WAVEfmt ") {
-  expect open() fails BadFile.foreign
-}
-
 test "a file for another size of parameters is refused, until the plugin starts over" {
   var small = History.open("ab", 1000)
   small.save()
@@ -102,63 +101,6 @@ test "a file for another size of parameters is refused, until the plugin starts 
   var history = History.start_over("ab......", 1000)
   history.save()
   expect open().parameters == "ab......"
-}
-
-test "damage is reported, and salvage finds the saves before it" {
-  var history = open()
-  for value in "abc".bytes {
-    history.set(0, [value])
-    history.save()
-  }
-
-  var file = copy Storage.contents()
-  file[file.size - 30] ^= 1
-  with Storage = SimulatedDisk.new(file) {
-    expect open() fails BadFile.damaged
-    var salvaged = History.salvage("........", 1000)
-    expect salvaged.parameters == "a......."
-    salvaged.save()
-    expect open().steps() == [1, 2]
-  }
-}
-
-// A power cut can leave an older file's sectors where an append was going.
-test "saves from before a reopening don't come back, even behind an identical first save" {
-  var history = open()
-  history.save()
-  first_size = Storage.contents().size
-  history.set(0, "a")
-  history.save()
-  older = copy Storage.contents()
-
-  with Storage = SimulatedDisk.new(older[..first_size]) {
-    var reopened = if each(false, true) { History.salvage("........", 1000) } else { open() }
-    reopened.save()
-    expect Storage.contents().size == first_size
-    torn = Storage.contents() + older[first_size..]
-    with Storage = SimulatedDisk.new(torn) { expect open().steps() == [1] }
-  }
-}
-
-// Returns the file of a new history that's saved at once, and then after each of these edits.
-fn file_of(edits: Str) -> List<u8> {
-  with Storage = SimulatedDisk.new() {
-    var history = History.open(['.'; 20], 1000)
-    history.save()
-    for at, value in edits.bytes {
-      history.set(at, [value])
-      history.save()
-    }
-
-    copy Storage.contents()
-  }
-}
-
-test "saves from another instance's old file aren't mixed in, though both began at the defaults" {
-  mine = file_of("XY")
-  with Storage = SimulatedDisk.new(mine + file_of("abc")[mine.size..]) {
-    expect History.open(['.'; 20], 1000).parameters[..3] == "XY."
-  }
 }
 
 test "a file with a layout, a bookmark and a drag has just these bytes" {
@@ -175,9 +117,6 @@ test "a file with a layout, a bookmark and a drag has just these bytes" {
   expect reopened.current == 3 and reopened.parent(3) == 2 and reopened.bookmarks == [2]
   expect reopened.parameters == [0, 0, 5, 0, 0, 0, 0, 9]
 }
-
-// Users have files like this one, so a change to the format has to go on reading it.
-const version1: [u8] = embed "version1.undo"
 
 test "the first version's file still opens" with Storage = SimulatedDisk.new(version1) {
   history = open()
@@ -203,14 +142,6 @@ test "a call that gets no answer fails the save, and the next one mends the file
   history.save()
   Storage.cut_power()
   expect open().parameters == "a......."
-}
-
-test "salvage has nothing to offer if the file's first save is damaged" {
-  var file = copy version1
-  file[30] ^= 1
-  with Storage = SimulatedDisk.new(file) {
-    expect History.salvage("........", 1000) fails BadFile.damaged
-  }
 }
 
 test "a plugin may have no parameters" {
