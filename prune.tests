@@ -2,6 +2,7 @@ import leb128
 import random
 import ./patch
 import ./sizer { Sizer }
+import ./tree { copy_of }
 
 // Returns a tree that mostly grows in a line, from small edits and a few large ones. Some of its
 // ids and parents are far enough apart to take two bytes.
@@ -48,16 +49,17 @@ fn random_marks(tree: Tree, edit rng: random.Rng) -> (Marks, List<StepId>) {
   (marks, undone)
 }
 
-fn copy_of(
-  tree: Tree,
-  marks: Marks,
-  undone: [StepId],
-  is_kept: [Bool],
-  placement: Placement,
-) -> Stored {
-  var sizer = Sizer.new(tree)
-  _ = sizer.place(is_kept, placement)
-  keeping(tree, marks, undone, is_kept, sizer.placed)
+// This is spelled out again on purpose, so that it doesn't share a slip with protection.stet.
+fn model_protected(tree: Tree, marks: Marks, other_side: StepId? = none) -> List<Bool> {
+  tree.steps.map(step => {
+    step.id == marks.current or marks.bookmarks.has(step.id) or step.id == other_side
+  })
+}
+
+// The size of the payload that has a copy's steps, and as many of the undos as are left in it.
+fn payload_size(kept: Tree, marks: Marks, undone: [StepId]) -> Size {
+  last_undone = undone.first_where(id => kept.find(id) is not none) else marks.current
+  saves.whole(kept, Marks { ..marks, last_undone }).size
 }
 
 test "a copy is as large as it was measured to be" (seed: u64) {
@@ -76,14 +78,12 @@ test "a trial gives the size of the payload, as undone steps go too" (seed: u64)
   var rng = random.new(seed)
   tree = random_tree(24, 40, edit rng)
   (marks, undone) = random_marks(tree, edit rng)
-  is_protected = tree.steps.map(step => step.id == marks.current or marks.bookmarks.has(step.id))
-  order = drop_order(tree, is_protected, marks.last_undone)
+  order = drop_order(tree, model_protected(tree, marks), marks.last_undone)
   var trial = Trial.new(tree, marks, undone)
   placement = each(Placement.all)
   for count in 0..=order.size {
-    pruned = copy_of(tree, marks, undone, all_but(order[..count], tree.steps.size), placement)
-    expect trial.size_without(order[..count], placement)
-      == saves.whole(pruned.tree, pruned.marks).size
+    pruned = copy_of(tree, all_but(order[..count], tree.steps.size), placement)
+    expect trial.size_without(order[..count], placement) == payload_size(pruned, marks, undone)
   }
 }
 
@@ -93,28 +93,25 @@ test "a long history is pruned until the quarter is free, and not a step further
   tree = random_tree(40, 1200, edit rng)
   (marks, undone) = random_marks(tree, edit rng)
   other_side: StepId? = if rng.chance(0.5) { tree.steps[rng.below(1200)].id } else { none }
-  is_protected = tree.steps.map(step => {
-    step.id == marks.current or marks.bookmarks.has(step.id) or step.id == other_side
-  })
-
+  is_protected = model_protected(tree, marks, other_side)
   order = drop_order(tree, is_protected, marks.last_undone)
   expect order.size * tree.steps.size > max_trial_work
 
   placement = Placement.all.min_by(placement => {
-    copy_of(tree, marks, undone, is_protected, placement).tree.records.size
+    copy_of(tree, is_protected, placement).records.size
   }) else panic("there's a placement")
 
-  least = copy_of(tree, marks, undone, is_protected, placement)
-  needed = saves.whole_size(least.tree, least.marks)
+  least = copy_of(tree, is_protected, placement)
+  needed = payload_size(least, marks, undone)
   room = rng.between(needed, saves.whole_size(tree, marks))
   pruned = to_fit(tree, marks, undone, room, other_side)
   count = tree.steps.size - pruned.tree.steps.size
   expect room - saves.whole_size(pruned.tree, pruned.marks) >= (room - needed) / 4
 
-  planned = copy_of(tree, marks, undone, all_but(order[..count], tree.steps.size), placement)
-  expect pruned.tree.records == planned.tree.records
-  fewer = copy_of(tree, marks, undone, all_but(order[..count - 1], tree.steps.size), placement)
-  expect room - saves.whole_size(fewer.tree, fewer.marks) < (room - needed) / 4
+  planned = copy_of(tree, all_but(order[..count], tree.steps.size), placement)
+  expect pruned.tree.records == planned.records
+  fewer = copy_of(tree, all_but(order[..count - 1], tree.steps.size), placement)
+  expect room - payload_size(fewer, marks, undone) < (room - needed) / 4
 }
 
 test "a long history is refused if its protected steps don't fit" {
@@ -172,11 +169,10 @@ test "any tree that loads is measured as it would be copied" (seed: u64) {
   }
 
   (marks, undone) = random_marks(tree, edit rng)
-  is_protected = tree.steps.map(step => step.id == marks.current or marks.bookmarks.has(step.id))
-  order = drop_order(tree, is_protected, marks.last_undone)
+  order = drop_order(tree, model_protected(tree, marks), marks.last_undone)
   target = saves.whole_size(tree, marks) - rng.below(2) * rng.below(100)
   var trial = Trial.new(tree, marks, undone)
   count = trial.search(order, placement, target) else panic("the protected steps fit")
-  pruned = copy_of(tree, marks, undone, all_but(order[..count], tree.steps.size), placement)
-  expect saves.whole_size(pruned.tree, pruned.marks) <= target
+  pruned = copy_of(tree, all_but(order[..count], tree.steps.size), placement)
+  expect payload_size(pruned, marks, undone) <= target
 }

@@ -96,7 +96,8 @@ test "the first step has to be a snapshot" {
   expect not tree.load([1, 0, 3, 0, 1, 'x'])
 }
 
-fn copy_of(tree: Tree, is_kept: [Bool], placement: Placement = :late) -> Tree {
+// Returns a tree with just the steps that `is_kept` marks.
+pub fn copy_of(tree: Tree, is_kept: [Bool], placement: Placement = :late) -> Tree {
   var sizer = Sizer.new(tree)
   _ = sizer.place(is_kept, placement)
   tree.keeping(is_kept, sizer.placed)

@@ -4,6 +4,7 @@ import io
 import undohistory { History }
 import undohistory/storage { Storage }
 import ../demo/real_file { RealFile }
+import ./checking { check }
 
 fn fresh() -> History { History.start_over([0; 4], 4096) }
 
@@ -11,11 +12,10 @@ fn save(edit history: History, edit file: RealFile) {
   with Storage = edit file { history.save() }
 }
 
-fn check(edit file: RealFile, parameters: [u8], step_count: Size) {
+fn check_reopened(edit file: RealFile, parameters: [u8], step_count: Size) {
   history = with Storage = edit file { History.open([0; 4], 4096) }
-  if history.parameters != parameters or history.steps().size != step_count {
-    panic("it reopened at {history.parameters} with steps {history.steps()}")
-  }
+  check(history.parameters == parameters, "it reopens at {parameters.map(byte => Int(byte))}")
+  check(history.steps().size == step_count, "it reopens with {step_count} steps")
 }
 
 fn save_as(folder: Path) {
@@ -23,15 +23,15 @@ fn save_as(folder: Path) {
   history.set(0, [1])
   save(edit history, edit a)
   save(edit history, edit b)
-  check(edit a, [1, 0, 0, 0], 2)
-  check(edit b, [1, 0, 0, 0], 2)
+  check_reopened(edit a, [1, 0, 0, 0], 2)
+  check_reopened(edit b, [1, 0, 0, 0], 2)
 
   history.set(1, [2])
   save(edit history, edit b)
   history.set(2, [3])
   save(edit history, edit a)
-  check(edit b, [1, 2, 0, 0], 3)
-  check(edit a, [1, 2, 3, 0], 4)
+  check_reopened(edit b, [1, 2, 0, 0], 3)
+  check_reopened(edit a, [1, 2, 3, 0], 4)
 }
 
 fn share(folder: Path) {
@@ -42,9 +42,9 @@ fn share(folder: Path) {
   save(edit g, edit file)
   h.set(1, [2])
   save(edit h, edit file)
-  check(edit file, [1, 2, 0, 0], 3)
+  check_reopened(edit file, [1, 2, 0, 0], 3)
   save(edit g, edit file)
-  check(edit file, [9, 0, 0, 0], 2)
+  check_reopened(edit file, [9, 0, 0, 0], 2)
 }
 
 fn main() {

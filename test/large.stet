@@ -7,14 +7,11 @@ import random
 import undohistory { History, StepId }
 import undohistory/storage { Storage }
 import ../demo/real_file { RealFile }
+import ./checking { check }
 
 const size = 4096
 const limit = 4 << 20
 const step_count = 400_000
-
-fn check(holds: Bool, rule: Str) {
-  if not holds { panic("broken: {rule}") }
-}
 
 fn run(file: Path) {
   var history = History.open([0; size], limit), rng = random.new(1)

@@ -4,14 +4,11 @@ import io
 import undohistory { Conversion, History, StepId, Upgrade }
 import undohistory/storage { Storage }
 import ../demo/real_file { RealFile }
+import ./checking { check }
 
 const size = 4096
 const limit = 1 << 20
 const edit_count = 40_000
-
-fn check(holds: Bool, rule: Str) {
-  if not holds { panic("broken: {rule}") }
-}
 
 fn add_knob(block: [u8]) -> List<u8>? { [9, 9, 9, 9] + block }
 
