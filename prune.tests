@@ -87,7 +87,7 @@ test "a trial gives the size of the payload, as undone steps go too" (seed: u64)
   }
 }
 
-// tests/model.tests checks short histories, which don't need a search.
+// The model in tests/model/ checks short histories, which don't need a search.
 test "a long history is pruned until the quarter is free, and not a step further" (seed: u64) {
   var rng = random.new(seed)
   tree = random_tree(40, 1200, edit rng)

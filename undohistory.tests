@@ -133,7 +133,7 @@ test "adding a bookmark, or removing one that isn't there, doesn't end a drag" {
   expect history.bookmarks == [2] and history.parameters_at(2) == [10]
 }
 
-// Lists the steps that are stored whole, for tests/model.tests.
+// Lists the steps that are stored whole, for the model in tests/model/.
 pub fn snapshots(history: History) -> Set<StepId> {
   Set.of(history.tree.steps.filter(step => step.replay == 0).map(step => step.id))
 }
