@@ -162,15 +162,15 @@ test "no file that opens makes a later call panic" (seed: u64) {
   _ = use_forged_file(each(0, 1, 4, 40), each(1, 3, 30), seed)
 }
 
-test "nor does one that's long enough for pruning to search" {
+test "no file that's long enough for pruning to search makes a later call panic" {
   _ = use_forged_file(40, 1500, u64(each(0..20)))
 }
 
-test "nor does one that's upgraded" (seed: u64) {
+test "no file that's upgraded makes a later call panic" (seed: u64) {
   _ = use_forged_file(each(0, 1, 4, 40), each(1, 3, 10), seed, layout: 1)
 }
 
-test "most of those files do open, and many are saved" {
+test "most forged files do open, and many are saved" {
   results = List.filled_by(100, seed => use_forged_file(40, 30, u64(seed)))
   expect results.count(saves => saves is not none) > 70
   expect results.count(saves => (saves else 0) > 0) > 20

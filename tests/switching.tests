@@ -157,7 +157,7 @@ test "a save gives up the other side rather than be refused" {
   expect History.open(preset(0), limit).parameters == preset(5)
 }
 
-test "it does so to make room for a drag too" {
+test "a save gives up the other side to make room for a drag" {
   var history = two_sides(3100)
   history.drag(0, [6; 100])
   expect history.save() == 3 and history.other_side is none
@@ -177,7 +177,7 @@ test "a refusal doesn't count the other side, and doesn't cost it" {
   expect history.switch() and history.parameters == preset(4)
 }
 
-test "nor does a disk error, in a save that would have given it up" {
+test "a disk error doesn't cost the other side, in a save that would have given it up" {
   var history = two_sides(3000)
   Storage.schedule(each(Fault.all), each(0..5))
   expect history.save() fails DiskFailed { .. }

@@ -127,7 +127,7 @@ test "an older file is upgraded as it opens, and isn't written to" {
   expect is_untouched()
 }
 
-test "a save with no edit replaces the file, which isn't upgraded again" {
+test "an upgrade's save replaces the file even with no edit, and the file isn't upgraded again" {
   var history = open_at_1(add_mix)
   expect history.save() == 0 and history.upgrade is not none
   Storage.cut_power()
@@ -136,7 +136,7 @@ test "a save with no edit replaces the file, which isn't upgraded again" {
   expect_all_at_layout_1(edit reopened)
 }
 
-test "a crash at any call of that save loses nothing, and converts nothing twice" {
+test "a crash at any call of an upgrade's save loses nothing, and converts nothing twice" {
   (calls_before, cuts_power) = (each(0..5), each(false, true))
   for seed in 0..40 {
     with Storage = SimulatedDisk.new(old_file(), u64(seed)) {
@@ -213,7 +213,7 @@ test "a declined step is left out, and undo and redo pass over it" {
   expect history.parameters == [60, 40, 0, 100] and history.undo() and history.current == 4
 }
 
-test "the first step can be left out too" {
+test "an upgrade can leave out the first step" {
   history = open_at_1(declining(_, 10))
   expect history.steps() == [2, 3, 4, 5, 6] and parents(history) == [0, 2, 2, 4, 5]
 }
@@ -273,7 +273,7 @@ test "a history that outgrows its limit opens whole, and is pruned by the next s
   expect History.open([0; 1000], limit, 1).steps() == [2, 4, 6]
 }
 
-test "if its protected steps don't fit, that save is refused, and the older file stays" {
+test "if an upgrade's protected steps don't fit, its save is refused, and the older file stays" {
   var history = History.open([0; 1000], 2000, 1, [from_0(spread(_, 1000))])
   expect history.save() fails Full { .. }
   expect history.steps().size == 6 and is_untouched()

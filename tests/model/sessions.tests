@@ -33,14 +33,14 @@ fn random_action(edit rng: random.Rng) -> Action {
 }
 
 // Generated lists are too short to fill a file many times over.
-test "it agrees through a long session" (seed: u64) {
+test "a history agrees with the model through a long session" (seed: u64) {
   (size, limit) = each((1, 90), (24, 150), (40, 400), (200, 1500))
   var world = World.new(size, u16(limit), seed), rng = random.new(seed)
   for _ in 0..300 { world.act(random_action(edit rng)) }
   expect world.model.matches(world.history)
 }
 
-test "such a session does prune, and is sometimes refused" {
+test "a long session does prune, and is sometimes refused" {
   var world = World.new(24, 150, 1), rng = random.new(1)
   for _ in 0..2000 { world.act(random_action(edit rng)) }
   expect world.pruned > 100 and world.refusals > 10
@@ -58,13 +58,13 @@ fn comparing_world(size: Size, limit: u16, count: Size, seed: u64) -> World {
   world
 }
 
-test "it agrees through a session of comparing sounds" (seed: u64) {
+test "a history agrees with the model through a session of comparing sounds" (seed: u64) {
   (size, limit) = each((24, 90), (24, 130), (40, 300))
   world = comparing_world(size, u16(limit), 200, seed)
   expect world.model.matches(world.history)
 }
 
-test "such a session prunes around the other side, and sometimes has no room for it" {
+test "a session of comparing sounds prunes around the other side, and sometimes loses it" {
   world = comparing_world(24, 110, 2000, 1)
   expect world.sides_kept > 20 and world.sides_lost > 10
 }
@@ -81,12 +81,12 @@ fn updated_world(limit: u16, count: Size, seed: u64) -> World {
   world
 }
 
-test "it agrees through a session with many updates" (seed: u64) {
+test "a history agrees with the model through a session with many updates" (seed: u64) {
   world = updated_world(each(150, 600), 200, seed)
   expect world.model.matches(world.history)
 }
 
-test "such updates do leave steps out, and sometimes fail" {
+test "a session's updates do leave steps out, and sometimes fail" {
   world = updated_world(600, 2000, 1)
   expect world.saved.layout > 20 and world.left_out > 20 and world.failed_updates > 10
   expect world.pruned > 20
@@ -167,12 +167,12 @@ fn collecting_world(limit: u16, count: Size, seed: u64) -> World {
   world
 }
 
-test "it agrees through a session of collecting presets" (seed: u64) {
+test "a history agrees with the model through a session of collecting presets" (seed: u64) {
   world = collecting_world(each(240, 330), 60, seed)
   expect world.model.matches(world.history)
 }
 
-test "such a session often needs its forks, or its snapshots left where they are" {
+test "a session of collecting presets often needs its forks, or its snapshots left unmoved" {
   world = collecting_world(330, 4000, 1)
   expect world.left_unmoved > 20 and world.refusals > 10
   expect world.forks_kept_for_side > 20 and world.forks_kept > world.forks_kept_for_side + 10
