@@ -30,8 +30,30 @@ prints() {
   printf '%s\n' "$@" | diff - printed
 }
 
-new_plugin first
-example 'disk.cut_power()' > src/main.stet
+new_plugin simulated
+cat > src/main.stet <<'END'
+import audio/undohistory { History }
+import audio/undohistory/simulated { SimulatedDisk }
+import audio/undohistory/storage { Storage }
+
+fn main() {
+  var disk = SimulatedDisk.new()
+  with Storage = edit disk {
+    var history = History.open([0, 0, 0, 0], 1 << 20)
+    for value in 1..=100 { history.drag(2, [u8(value)]) }
+    history.end_drag()
+    history.save()
+  }
+
+  disk.cut_power()
+  with Storage = edit disk {
+    var history = History.open([0, 0, 0, 0], 1 << 20)
+    Console.print("{history.parameters[2]}")  // 100
+    history.undo()
+    Console.print("{history.parameters[2]}")  // 0
+  }
+}
+END
 stet release
 prints 100 0
 
@@ -44,6 +66,14 @@ prints 'from 0, 1 left out' '[50, 20, 5, 100]' '[50, 10, 0, 100]' \
 new_plugin real_folder
 sed 's|^import undohistory|import audio/undohistory|' "$package/demo/real_file.stet" \
   > src/real_file.stet
+example 'fn edit_and_save' > src/main.stet
+stet needs --fix
+stet release
+prints 100 10
+prints 100 10
+
+# This one reads what an earlier run saved.
+rm -r sounds
 cat > src/main.stet <<'END'
 import audio/undohistory { History }
 import audio/undohistory/storage { Storage }
@@ -58,7 +88,6 @@ fn main() {
   }
 }
 END
-stet needs --fix
 stet release
 prints 1
 prints 2
