@@ -92,7 +92,7 @@ fn Model.newest_descendant(self, id: StepId) -> StepId {
   newest
 }
 
-// Lists the unprotected steps in the order that NOTES.md says they go.
+// Lists the unprotected steps in the order that README.md and NOTES.md say they go.
 pub fn Model.drop_order(self) -> List<StepId> {
   abandoned = @abandoned()
   protected = @protected()
