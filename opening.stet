@@ -156,7 +156,6 @@ fn read_history(
     }
   } by {
     prove contents.payloads == earlier.journal.payloads
-    prove stored.is_same_as(earlier.logged[earlier.logged.size - 1])
     tree.records_settle_steps(stored.tree, earlier.tree)
     tree.records_settle_steps(earlier.tree, stored.tree)
   }

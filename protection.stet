@@ -30,7 +30,6 @@ pub fn protected_steps(tree: Tree, marks: Marks, other_side: StepId?) -> List<Bo
 
   var is_protected = List.filled(tree.steps.size, false)
   for at, id in ids {
-    invariant is_protected.size == tree.steps.size
     invariant every index, step in tree.steps { is_protected[index] == ids[..at].has(step.id) }
 
     if tree.find(id) is some(index) { is_protected[index] = true }
